@@ -1,0 +1,81 @@
+// Days and times as plain numbers, which is how rules and time zones work with them.
+import time
+
+pub type Day = Int      // Days since 1970-01-01.
+pub type Wall = Int     // What a local clock shows, in seconds since it showed 1970-01-01 00:00.
+pub type Instant = Int  // Seconds since 1970-01-01 00:00 UTC.
+
+pub const day_seconds = 86_400
+
+// Both formats write a year in four digits, so these are 0000-01-01 and 9999-12-31.
+pub const first_day = -719_528
+pub const last_day = 2_932_896
+
+pub data Date { year: Int, month: time.Month, day: time.Day }
+
+pub table Weekday | code: Str {
+  mon             | "MO"
+  tue             | "TU"
+  wed             | "WE"
+  thu             | "TH"
+  fri             | "FR"
+  sat             | "SA"
+  sun             | "SU"
+}
+
+// This works after 9999 too, where a session that starts on the last day can end.
+pub fn date_of(day: Day) -> Date {
+  days_in_400_years = 146_097  // The calendar repeats after that.
+  date = time.Date.from_day_number(day.floor_mod(days_in_400_years))
+  Date {
+    year: date.year + day.floor_div(days_in_400_years) * 400,
+    month: date.month,
+    day: date.day,
+  }
+}
+
+// Returns none if there's no such date.
+pub fn day_number(year: Int, month: Int, day: Int) -> Day? {
+  (try time.Date.of(year, month, day)).day_number()
+}
+
+pub fn weekday_of(day: Day) -> Weekday { Weekday.all[(day + 3).floor_mod(7)] }
+pub fn day_of(wall: Wall) -> Day { wall.floor_div(day_seconds) }
+pub fn midnight(day: Day) -> Wall { day * day_seconds }
+pub fn time_of_day(wall: Wall) -> Int { wall.floor_mod(day_seconds) }
+
+// Returns the same time of day on another day.
+pub fn on_day(wall: Wall, day: Day) -> Wall { midnight(day) + time_of_day(wall) }
+
+pub fn is_writable(wall: Wall) -> Bool { first_day <= day_of(wall) <= last_day }
+
+// Reads YYYY-MM-DD.
+pub fn parse_day(text: Str) -> Day? { (try time.Date.parse(text)).day_number() }
+
+// Reads HH:MM or HH:MM:SS, as seconds since midnight.
+pub fn parse_clock(text: Str) -> Int? {
+  if text.has('.') { return none }
+  (try time.TimeOfDay.parse(text)).ms_since_midnight() / 1000
+}
+
+pub fn day_text(day: Day) -> Text {
+  date = date_of(day)
+  "{date.year.zero_pad(4)}-{date.month.zero_pad(2)}-{date.day.zero_pad(2)}"
+}
+
+// Writes HH:MM, with the seconds only if there are any.
+pub fn clock_text(seconds: Int) -> Text {
+  text = "{(seconds / 3600).zero_pad(2)}:{(seconds / 60 % 60).zero_pad(2)}"
+  if seconds % 60 == 0 { text } else { "{text}:{(seconds % 60).zero_pad(2)}" }
+}
+
+pub fn wall_text(wall: Wall) -> Text { "{day_text(day_of(wall))} {clock_text(time_of_day(wall))}" }
+
+expect day_text(first_day) == "0000-01-01" and day_text(last_day) == "9999-12-31"
+expect day_text(last_day + 1) == "10000-01-01"
+expect wall_text(-1) == "1969-12-31 23:59:59"
+expect parse_day("2027-01-06").map(day => weekday_of(day)) == :wed
+expect parse_day("2027-02-29") is none
+expect parse_clock("09:30") == 34_200 and parse_clock("09:30:00.5") is none
+
+test "a day reads back" (day: time.DayNumber) { expect parse_day(day_text(day)) == day }

@@ -1,0 +1,194 @@
+// Recurrence rules (RFC 5545, section 3.3.10). A rule picks days, and knows nothing of clocks,
+// which is why a session keeps its local time across a daylight saving change.
+import time
+import ./dates { Date, Day, Weekday }
+
+pub table Frequency | unit: Str {
+  daily             | "day"
+  weekly            | "week"
+  monthly           | "month"
+  yearly            | "year"
+}
+
+pub type Positive = Int where it >= 1
+
+// These count from the end if they're negative, so -1 is the last.
+pub type Week = Int where -53 <= it <= 53 and it != 0
+pub type MonthDay = Int where -31 <= it <= 31 and it != 0
+pub type Position = Int where -366 <= it <= 366 and it != 0
+
+// Every Tuesday, or with `nth` just one of them in the month or the year.
+pub data NthWeekday { nth: Week?, weekday: Weekday }
+
+pub type Limit = forever | count(Positive) | until(Day)
+
+pub data Rule {
+  frequency: Frequency,
+  interval: Positive = 1,
+  limit: Limit = :forever,
+  months: List<time.Month> = [],
+  month_days: List<MonthDay> = [],
+  weekdays: List<NthWeekday> = [],
+  positions: List<Position> = [],  // Which of each period's days to keep, or all if it's empty.
+  week_start: Weekday = :mon,
+}
+
+// Returns the limit for a rule that may still apply on `last`, and not after it.
+pub fn until(last: Day) -> Limit {
+  if last >= dates.last_day { :forever } else { :until(last) }
+}
+
+// Says why the RFC forbids this rule, if it does.
+pub fn Rule.flaw(self) -> Text? {
+  if @frequency is :daily | :weekly and @weekdays.any(each => each.nth is not none) {
+    return "a {@frequency.name} rule can't number its weekdays"
+  }
+
+  if @frequency is :weekly and not @month_days.is_empty() {
+    return "a weekly rule can't have days of the month"
+  }
+
+  if not @positions.is_empty() and @months.size + @month_days.size + @weekdays.size == 0 {
+    return "the rule picks from a set of days, but doesn't give one"
+  }
+
+  none
+}
+
+// Lists the days in `from..=to` of a series that starts on `start`. As the RFC says, `start` is
+// always the first of them, and counts toward the limit, even if the rule wouldn't pick it.
+pub fn Rule.days(self, start: Day, from: Day, to: Day) -> List<Day> {
+  // No day is listed twice, and none is outside the series or what was asked for.
+  claim every i in 1..result.size { result[i - 1] < result[i] }
+  claim every day in result { from <= day <= to and day >= start }
+  claim if from <= start <= to { result.has(start) }
+  claim if @limit is :until(until) {
+    every day in result { day <= until or day == start }
+  }
+
+  claim if @limit is :count(count) { result.size <= count }
+
+  var days: List<Day> = if from <= start <= to { [start] } else { [] }
+  last = min(to, if @limit is :until(until) { until } else { dates.last_day })
+  if last <= start { return days }
+
+  // Only a rule with a count has to look at the periods before `from`.
+  origin = @period_of(start)
+  skipped = if @limit is :count(_) { 0 } else { @period_of(max(from, start)) - origin }
+  rule = @completed(start)
+  var counted = 1, latest = start
+  for step in skipped / @interval..(@period_of(last) - origin) / @interval + 1 {
+    invariant is_rising_within(days, max(from, start), min(latest, last))
+    invariant days.size <= counted and if @limit is :count(count) { counted <= count }
+
+    for day in rule.days_in(origin + step * @interval) {
+      invariant is_rising_within(days, max(from, start), min(latest, last))
+      invariant days.size <= counted and if @limit is :count(count) { counted <= count }
+
+      if day <= latest { continue }
+      if day > last or @limit == :count(counted) { return days }
+      if day >= from { days.push(day) }
+      counted += 1
+      latest = day
+    }
+  }
+
+  days
+}
+
+spec fn is_rising_within(days: [Day], low: Int, high: Int) -> Bool {
+  (every i in 1..days.size { days[i - 1] < days[i] }) and every day in days { low <= day <= high }
+}
+
+// Returns true if the rule itself picks the day on which its series starts.
+pub fn Rule.picks_start(self, start: Day) -> Bool {
+  @completed(start).days_in(@period_of(start)).has(start)
+}
+
+// Fills in what the rule leaves to its first day, as a plain weekly rule does its weekday.
+fn Rule.completed(self, start: Day) -> Rule {
+  if not @weekdays.is_empty() or not @month_days.is_empty() { return self }
+  date = dates.date_of(start)
+  match @frequency {
+    :daily => self
+    :weekly => Rule {
+      ..self,
+      weekdays: [NthWeekday { nth: none, weekday: dates.weekday_of(start) }],
+    }
+    :monthly => Rule { ..self, month_days: [date.day] }
+    :yearly => Rule {
+      ..self,
+      month_days: [date.day],
+      months: if @months.is_empty() { [date.month] } else { @months },
+    }
+  }
+}
+
+// The first day of week 0. Day -3 was a Monday.
+fn Rule.week_origin(self) -> Day { Int(@week_start) - 3 }
+
+// Numbers the day, the week, the month or the year that this day is in.
+fn Rule.period_of(self, day: Day) -> Int {
+  date = dates.date_of(day)
+  match @frequency {
+    :daily => day
+    :weekly => (day - @week_origin()).floor_div(7)
+    :monthly => date.year * 12 + date.month - 1
+    :yearly => date.year
+  }
+}
+
+// Lists the days that the rule picks in one period, in order.
+fn Rule.days_in(self, period: Int) -> List<Day> {
+  var days = List<Day>()
+  match @frequency {
+    :daily => if @matches(period, dates.date_of(period)) { days.push(period) }
+    :weekly => {
+      first = @week_origin() + period * 7
+      for day in first..first + 7 {
+        if @matches(day, dates.date_of(day)) { days.push(day) }
+      }
+    }
+    :monthly => @add_month(edit days, period / 12, period % 12 + 1)
+    :yearly => for month in 1..=12 { @add_month(edit days, period, month) }
+  }
+
+  if @positions.is_empty() { return days }
+  var kept = List<Day>()
+  for index, day in days {
+    if @positions.any(each => each == index + 1 or each == index - days.size) { kept.push(day) }
+  }
+
+  kept
+}
+
+fn Rule.add_month(self, edit days: List<Day>, year: Int, month: time.Month) {
+  if not @allows_month(month) { return }
+  first = dates.day_number(year, month, 1) else panic("rules stay within the years 0 to 9999")
+  for offset in 0..time.days_in_month(year, month) {
+    if @matches(first + offset, Date { year, month, day: offset + 1 }) { days.push(first + offset) }
+  }
+}
+
+fn Rule.allows_month(self, month: time.Month) -> Bool { @months.is_empty() or @months.has(month) }
+
+fn Rule.matches(self, day: Day, date: Date) -> Bool {
+  from_end = date.day - time.days_in_month(date.year, date.month) - 1
+  weekday = dates.weekday_of(day)
+  @allows_month(date.month)
+    and (@month_days.is_empty() or @month_days.any(each => each == date.day or each == from_end))
+    and (@weekdays.is_empty()
+      or @weekdays.any(each => each.weekday == weekday and @is_nth(each.nth, date)))
+}
+
+// Weekdays are numbered within the month, except in a yearly rule that names no months.
+fn Rule.is_nth(self, nth: Week?, date: Date) -> Bool {
+  week = nth else return true
+  var before = date.day - 1, after = time.days_in_month(date.year, date.month) - date.day
+  if @frequency is :yearly and @months.is_empty() {
+    for month in 1..date.month { before += time.days_in_month(date.year, month) }
+    for month in date.month + 1..=12 { after += time.days_in_month(date.year, month) }
+  }
+
+  week == before / 7 + 1 or week == -(after / 7 + 1)
+}
