@@ -1,4 +1,5 @@
-fn day(text: Str) -> Day { dates.parse_day(text) else panic("not a date") }
+import ./samples { day }
+
 fn nth(week: Week, weekday: Weekday) -> NthWeekday { NthWeekday { nth: week, weekday } }
 
 fn on(weekdays: [Weekday]) -> List<NthWeekday> {

@@ -1,0 +1,41 @@
+// Values that several modules' tests share.
+import ./dates { Day, Wall }
+import ./recurrence { NthWeekday, Rule }
+import ./zones { Observance, Zone, Zones }
+
+pub fn day(text: Str) -> Day { dates.parse_day(text) else panic("not a date") }
+
+// Reads "2027-03-28 02:00".
+pub fn wall(text: Str) -> Wall {
+  dates.midnight(day(text[..10])) + (dates.parse_clock(text[11..]) else panic("not a time"))
+}
+
+// Berlin's rules up to 2030. In 2027 its clocks change on March 28 and October 31.
+pub fn berlin() -> Zone {
+  last_sunday = Rule {
+    frequency: :yearly,
+    weekdays: [NthWeekday { nth: -1, weekday: :sun }],
+    limit: :until(day("2030-12-31")),
+  }
+
+  Zone.from_observances([
+    Observance {
+      season: :daylight,
+      name: "CEST",
+      from: 3600,
+      to: 7200,
+      start: wall("2020-03-29 02:00"),
+      rule: Rule { ..last_sunday, months: [3] },
+    },
+    Observance {
+      season: :standard,
+      name: "CET",
+      from: 7200,
+      to: 3600,
+      start: wall("2020-10-25 03:00"),
+      rule: Rule { ..last_sunday, months: [10] },
+    },
+  ]) else panic("it has observances")
+}
+
+pub fn with_berlin() -> Zones { Map.of_pairs([("Berlin", berlin())]) }

@@ -1,0 +1,52 @@
+// Times as a file writes them: what a clock shows, and which clock that is.
+import ./dates { Day, Instant, Wall, day_seconds }
+import ./zones { Offset, Zone, Zones }
+
+pub type Basis =
+  | all_day   // A date with no time of day.
+  | floating  // Whatever the local time is where the reader is.
+  | utc
+  | zone(Text)
+
+pub data Time { wall: Wall, basis: Basis }
+
+// Nothing can last longer than the calendar that both formats can write.
+const max_days = dates.last_day - dates.first_day + 1
+pub type Days = Int where 0 <= it <= max_days
+pub type Seconds = Int where 0 <= it <= max_days * day_seconds
+
+// A day runs to the same local time on the next day, which isn't always 24 hours later.
+pub data Length { days: Days = 0, seconds: Seconds = 0 }
+
+// Returns true if times on this clock are points in real time.
+pub fn Basis.is_fixed(self) -> Bool { self is :utc | :zone(_) }
+
+// The length of a session that doesn't give one.
+pub fn Basis.default_length(self) -> Length {
+  Length { days: if self is :all_day { 1 } else { 0 } }
+}
+
+fn zone_named(zones: Zones, name: Str) -> read Zone {
+  zones.get(name) else panic("the readers only accept a zone that's defined")
+}
+
+// Dates and floating times are placed as if they were in UTC, which keeps them in order.
+pub fn Basis.offset_at(self, instant: Instant, zones: Zones) -> Offset {
+  if self is :zone(name) { zone_named(zones, name).offset_at(instant) } else { 0 }
+}
+
+pub fn Basis.wall_at(self, instant: Instant, zones: Zones) -> Wall {
+  instant + @offset_at(instant, zones)
+}
+
+pub fn Time.instant(self, zones: Zones) -> Instant {
+  if @basis is :zone(name) { zone_named(zones, name).instant_of(@wall) } else { @wall }
+}
+
+pub fn Time.day(self) -> Day { dates.day_of(@wall) }
+pub fn Time.on_day(self, day: Day) -> Time { Time { ..self, wall: dates.on_day(@wall, day) } }
+
+pub fn Length.end(self, start: Instant, basis: Basis, zones: Zones) -> Instant {
+  if @days == 0 { return start + @seconds }
+  Time { wall: basis.wall_at(start, zones) + @days * day_seconds, basis }.instant(zones) + @seconds
+}
