@@ -1,0 +1,61 @@
+// A conference's schedule, which both formats are read into and written from.
+import ./dates { Day, Instant }
+import ./recurrence { Rule }
+import ./times { Length, Time }
+import ./zones { Zones }
+
+pub type Status = confirmed | tentative | cancelled
+pub type Revision = Int where it >= 0
+
+// All that a change to one occurrence can replace. An empty text means that there's none.
+pub data Details {
+  start: Time,
+  length: Length,
+  title: Text = "",
+  room: Text = "",
+  speakers: List<Text> = [],
+  description: Text = "",
+  url: Text = "",
+  tags: List<Text> = [],
+  status: Status = :confirmed,
+  revision: Revision = 0,
+}
+
+pub type Effect = skip | change(Details)
+pub data Exception { original: Time, effect: Effect }
+
+pub data Session {
+  id: Text,
+  details: Details,
+  rule: Rule? = none,
+  extra: List<Time> = [],  // Starts besides the first and the rule's.
+
+  // The key is when the occurrence would have started, so none can have two exceptions.
+  exceptions: Map<Instant, Exception> = Map(),
+}
+
+pub data Schedule { name: Text = "", zones: Zones = Map(), sessions: List<Session> = [] }
+
+pub fn Session.rule_days(self, from: Day, to: Day) -> List<Day> {
+  if @rule is some(rule) { rule.days(@details.start.day(), from, to) } else { [] }
+}
+
+// Returns the first start, the extra ones and those on these days, before any exception is applied.
+// An instant that's given twice is one occurrence.
+pub fn Session.starts(self, rule_days: [Day], zones: Zones) -> Map<Instant, Time> {
+  var starts = Map<Instant, Time>()
+  for start in [@details.start] + rule_days.map(day => @details.start.on_day(day)) + @extra {
+    _ = starts.get_or_insert(start.instant(zones), start)
+  }
+
+  starts
+}
+
+// Returns the details of the occurrence that was first planned for `original`.
+pub fn Session.details_of(self, original: Instant) -> read Details {
+  if @exceptions.get(original) is some(exception) and exception.effect is :change(details) {
+    return details
+  }
+
+  @details
+}
