@@ -39,3 +39,15 @@ pub fn berlin() -> Zone {
 }
 
 pub fn with_berlin() -> Zones { Map.of_pairs([("Berlin", berlin())]) }
+
+// Turns any rule into one that a reader accepts, for a series that starts on this day.
+pub fn valid_rule(take rule: Rule, start: Day) -> Rule {
+  if rule.frequency is :daily | :weekly {
+    for edit weekday in rule.weekdays { weekday.nth = none }
+  }
+
+  if rule.frequency is :weekly { rule.month_days.clear() }
+  if rule.flaw() is not none { rule.positions.clear() }
+  if rule.limit is :until(last) { rule.limit = recurrence.until(start + last.floor_mod(800)) }
+  rule
+}
