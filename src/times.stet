@@ -50,3 +50,47 @@ pub fn Length.end(self, start: Instant, basis: Basis, zones: Zones) -> Instant {
   if @days == 0 { return start + @seconds }
   Time { wall: basis.wall_at(start, zones) + @days * day_seconds, basis }.instant(zones) + @seconds
 }
+
+// Returns when a session ends, if a time on its own clock says exactly that. One in the second pass
+// of a repeated hour can't, and a length in days would be lost.
+pub fn Length.end_time(self, start: Time, zones: Zones) -> Time? {
+  if @days > 0 { return none }
+  instant = start.instant(zones) + @seconds
+  end = Time { wall: start.basis.wall_at(instant, zones), basis: start.basis }
+  if dates.is_writable(end.wall) and end.instant(zones) == instant { end } else { none }
+}
+
+// Returns none if the end is before the start. For dates, the end is the first day that's free.
+pub fn Length.between(start: Time, end: Time, zones: Zones) -> Length? {
+  Length { seconds: try Seconds.of(end.instant(zones) - start.instant(zones)) }.fitted_to(
+    start.basis
+  )
+}
+
+// An all-day session lasts whole days, and at least one. Returns none if this isn't whole days.
+pub fn Length.fitted_to(self, basis: Basis) -> Length? {
+  if basis is not :all_day { return self }
+  if @seconds % day_seconds != 0 { return none }
+  Length { days: try Days.of(max(@days + @seconds / day_seconds, 1)) }
+}
+
+// Adds up amounts like "1h30m", given each unit's letter and size in the order that they come.
+// Returns the total, and the text that's left.
+pub fn sum_units(text: Str, units: [(u8, Int)]) -> (Int, Str)? {
+  var total = 0, rest = text
+  for (letter, size) in units {
+    digits = rest.bytes.skip(0, ascii_set("0123456789"))
+    if digits == 0 or rest.get(digits) != letter { continue }
+    amount = try rest[..digits].parse_digits(10)
+    total = try total.checked_add(try amount.checked_mul(size))
+    rest = rest[digits + 1..].trim_start()
+  }
+
+  (total, rest)
+}
+
+// Writes the hours, minutes and seconds that aren't zero, as in "1h30m".
+pub fn seconds_text(seconds: Seconds) -> Text {
+  parts = [(seconds / 3600, "h"), (seconds / 60 % 60, "m"), (seconds % 60, "s")]
+  parts.filter(part => part.0 > 0).map(((amount, unit)) => "{amount}{unit}").join("")
+}

@@ -1,0 +1,88 @@
+// A timetable's times and lengths.
+import /src/dates { Day }
+import /src/times { Basis, Days, Length, Seconds, Time }
+import /src/zones { Zones }
+import ./outline { Entry }
+
+// What a time means by the parts that it leaves out.
+pub data Defaults { basis: Basis?, day: Day? = none }
+
+// Inside a session, times are on that session's clock.
+pub fn Defaults.inside(self, start: Time) -> Defaults {
+  if start.basis is :all_day { self } else { Defaults { ..self, basis: start.basis } }
+}
+
+// Reads "2027-03-26", or "2027-03-26 09:00 ZONE" with any part but the time of day left out.
+pub fn read_time(entry: Entry, defaults: Defaults, zones: Zones) -> Time {
+  (first, after_first) = next_word(entry.value())
+  written_day = dates.parse_day(first)
+  if written_day is some(day) and after_first.is_empty() {
+    return Time { wall: dates.midnight(day), basis: :all_day }
+  }
+
+  (clock, zone) = if written_day is none { (first, after_first) } else { next_word(after_first) }
+  (some(day), some(seconds)) = (written_day else defaults.day, dates.parse_clock(clock))
+    else fail entry.problem("expected a real date and time like `2027-03-26 09:00`, or just a date")
+
+  basis = if zone.is_empty() { defaults.basis } else { read_basis(entry, zone, zones) }
+  Time {
+    wall: dates.midnight(day) + seconds,
+    basis: basis else fail entry.problem(
+      "this time needs a zone after it, or a `timezone` for the whole file"
+    ),
+  }
+}
+
+fn next_word(text: Str) -> (Str, Str) {
+  (word, rest) = text.cut_in(ascii_set(" \t"))
+  (word, (rest else "").trim_start())
+}
+
+pub fn read_basis(entry: Entry, text: Str, zones: Zones) -> Basis {
+  if text == "UTC" { return :utc }
+  if text == "floating" { return :floating }
+  name = outline.unquote(text)
+  if not zones.has(name) {
+    fail entry.problem("there's no `zone: {name}` in this file. Define it, or use UTC or floating")
+  }
+
+  :zone(name)
+}
+
+// Returns "" for a date, which has no clock.
+pub fn basis_text(basis: Basis) -> Text {
+  match basis {
+    :all_day => ""
+    :floating => "floating"
+    :utc => "UTC"
+    :zone(name) => if name is "UTC" | "floating" {
+      outline.quote(name)
+    } else {
+      outline.quote_if_needed(name)
+    }
+  }
+}
+
+pub fn time_text(time: Time, defaults: Defaults) -> Text {
+  if time.basis is :all_day { return dates.day_text(time.day()) }
+  text = if defaults.day == time.day() {
+    dates.clock_text(dates.time_of_day(time.wall))
+  } else {
+    dates.wall_text(time.wall)
+  }
+
+  if defaults.basis == time.basis { text } else { "{text} {basis_text(time.basis)}" }
+}
+
+// Reads "45m", "1h 30m" or "2d".
+pub fn parse_length(text: Str) -> Length? {
+  (days, clock) = try times.sum_units(text, [('d', 1)])
+  (seconds, rest) = try times.sum_units(clock, [('h', 3600), ('m', 60), ('s', 1)])
+  if text.is_empty() or not rest.is_empty() { return none }
+  Length { days: try Days.of(days), seconds: try Seconds.of(seconds) }
+}
+
+pub fn length_text(length: Length) -> Text {
+  if length == Length {} { return "0m" }
+  "{if length.days > 0 { "{length.days}d" } else { "" }}{times.seconds_text(length.seconds)}"
+}
