@@ -26,6 +26,10 @@ pub fn Warnings.list(self) -> List<Problem> {
   warnings.sorted_by(warning => warning.line)
 }
 
+// Both readers give these warnings.
+pub const start_not_in_rule = "the start isn't on a day that the rule picks. It counts as the first occurrence, but some apps disagree"
+pub const skipped_and_changed = "this occurrence is also excluded, so its change is left out"
+
 // iCalendar has no way to write these, so neither format has them in a line.
 pub fn is_control(byte: u8) -> Bool { (byte < ' ' and byte != '\t') or byte == 0x7f }
 

@@ -36,6 +36,16 @@ pub data Session {
 
 pub data Schedule { name: Text = "", zones: Zones = Map(), sessions: List<Session> = [] }
 
+// The length is kept, unless the move is between a whole day and a time of day.
+pub fn Details.moved_to(self, start: Time) -> Details {
+  is_same_kind = (start.basis is :all_day) == (@start.basis is :all_day)
+  Details {
+    ..self,
+    start,
+    length: if is_same_kind { @length } else { start.basis.default_length() },
+  }
+}
+
 pub fn Session.rule_days(self, from: Day, to: Day) -> List<Day> {
   if @rule is some(rule) { rule.days(@details.start.day(), from, to) } else { [] }
 }

@@ -1,0 +1,62 @@
+import /src/samples { wall }
+
+const example: [u8] = embed "../../examples/conference.txt"
+
+test "a change keeps the details that it doesn't give" {
+  var warnings = Warnings()
+  conference = parse(example, edit warnings)
+  expect warnings.list().is_empty()
+  expect conference.sessions[0].details.speakers == ["Zoë Müller", "山田 太郎"]
+  expect conference.sessions[0].details.length == Length { seconds: 3600 }
+
+  yoga = conference.sessions[1]
+  expect yoga.exceptions[wall("2027-03-27 07:00")].effect is :skip
+  expect yoga.details_of(wall("2027-03-29 06:00")) == Details {
+    start: Time { wall: wall("2027-03-29 17:30"), basis: :zone("Europe/Berlin") },
+    length: Length { seconds: 45 * 60 },
+    title: "Morning yoga",
+    room: "Roof",
+  }
+}
+
+test "an all-day session's end is its last day" {
+  var warnings = Warnings()
+  conference = parse("session: a\n start: 2027-03-26\n end: 2027-03-28", edit warnings)
+  expect conference.sessions[0].details.length == Length { days: 3 }
+}
+
+// Returns the first mistake or warning.
+fn complaint(input: Str) -> Text {
+  var warnings = Warnings()
+  _ = parse(input, edit warnings) catch problem { return "{problem.line}: {problem.message}" }
+  warnings.list().map(warning => "{warning.line}: warning: {warning.message}").join("\n")
+}
+
+test complaint {
+  "session: a"                                       => "1: this `session` needs a `start` indented under it"
+  "session: a\n start: 2027-03-26\nsession: a"       => "3: there's already a session with the id `a`"
+  "session: a\n start: 2027-03-26 09:00"             => "2: this time needs a zone after it, or a `timezone` for the whole file"
+  "session: a\n start: 2027-03-26\n duration: 1h"    => "3: an all-day session lasts whole days"
+  "session: a\n start: 2027-03-26\n end: 2027-03-25" => "3: this is before the start"
+  "timezone: Paris"                                  => "1: there's no `zone: Paris` in this file. Define it, or use UTC or floating"
+  "zone: Paris"                                      => "1: a zone needs a `standard` or a `daylight` indented under it"
+  "zone: P\n standard:\n  start: 2027-01-01 00:00\n  repeat: daily" => "4: a zone's rule has to be yearly"
+}
+
+// The lines are added to a session that starts on Friday 2027-03-26 at 09:00, from line 3 on.
+fn in_session(lines: Str) -> Text {
+  complaint("session: a\n start: 2027-03-26 09:00 UTC\n {lines}")
+}
+
+test in_session {
+  "end: 08:00"                                    => "3: this is before the start"
+  "end: 10:00\n duration: 1h"                     => "3: give an `end` or a `duration`, but not both"
+  "repeat: daily; until 2027-03-25"               => "3: this rule ends before it starts"
+  "repeat: weekly\n skip: 2027-03-27"             => "4: this session has no occurrence at 2027-03-27"
+  "repeat: daily\n change: 2027-03-27 10:00"      => "4: this session has no occurrence at 2027-03-27 10:00"
+  "also: 2027-03-26 14:00\n change: 2027-03-26"   => "4: that day has several occurrences, so give the time too"
+  "change: 2027-03-26\n change: 2027-03-26 09:00" => "4: this occurrence already has a change"
+  "change: 2027-03-26\n skip: 2027-03-26"         => "3: warning: this occurrence is also excluded, so its change is left out"
+}
+
+expect in_session("repeat: weekly; on mon") == "3: warning: {problems.start_not_in_rule}"
