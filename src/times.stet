@@ -73,24 +73,3 @@ pub fn Length.fitted_to(self, basis: Basis) -> Length? {
   if @seconds % day_seconds != 0 { return none }
   Length { days: try Days.of(max(@days + @seconds / day_seconds, 1)) }
 }
-
-// Adds up amounts like "1h30m", given each unit's letter and size in the order that they come.
-// Returns the total, and the text that's left.
-pub fn sum_units(text: Str, units: [(u8, Int)]) -> (Int, Str)? {
-  var total = 0, rest = text
-  for (letter, size) in units {
-    digits = rest.bytes.skip(0, ascii_set("0123456789"))
-    if digits == 0 or rest.get(digits) != letter { continue }
-    amount = try rest[..digits].parse_digits(10)
-    total = try total.checked_add(try amount.checked_mul(size))
-    rest = rest[digits + 1..].trim_start()
-  }
-
-  (total, rest)
-}
-
-// Writes the hours, minutes and seconds that aren't zero, as in "1h30m".
-pub fn seconds_text(seconds: Seconds) -> Text {
-  parts = [(seconds / 3600, "h"), (seconds / 60 % 60, "m"), (seconds % 60, "s")]
-  parts.filter(part => part.0 > 0).map(((amount, unit)) => "{amount}{unit}").join("")
-}

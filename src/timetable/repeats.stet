@@ -1,6 +1,7 @@
 // A timetable's words for a rule, such as "every 2 weeks; on mon, wed; 10 times".
 import time
 import /src/dates { Weekday }
+import /src/parsing { parse_list }
 import /src/recurrence { Frequency, MonthDay, NthWeekday, Position, Positive, Rule, Week }
 
 pub data BadRule { message: Text }
@@ -71,12 +72,6 @@ fn apply_clause(edit rule: Rule, clause: Str) -> Clause? {
     rule.limit = :count(try Positive.of(try number.parse_digits(10)))
     :limit
   }
-}
-
-fn parse_list<T>(list: Str, parse_item: fn(Str) -> T?) -> List<T>? {
-  var items = List<T>()
-  for item in list.split(',') { items.push(try parse_item(item.trim())) }
-  items
 }
 
 fn parse_weekday(item: Str) -> NthWeekday? {

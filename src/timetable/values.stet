@@ -1,5 +1,6 @@
 // A timetable's times and lengths.
 import /src/dates { Day }
+import /src/parsing { sum_units }
 import /src/times { Basis, Days, Length, Seconds, Time }
 import /src/zones { Zones }
 import ./outline { Entry }
@@ -76,13 +77,19 @@ pub fn time_text(time: Time, defaults: Defaults) -> Text {
 
 // Reads "45m", "1h 30m" or "2d".
 pub fn parse_length(text: Str) -> Length? {
-  (days, clock) = try times.sum_units(text, [('d', 1)])
-  (seconds, rest) = try times.sum_units(clock, [('h', 3600), ('m', 60), ('s', 1)])
+  (days, clock) = try sum_units(text, [('d', 1)])
+  (seconds, rest) = try sum_units(clock, [('h', 3600), ('m', 60), ('s', 1)])
   if text.is_empty() or not rest.is_empty() { return none }
   Length { days: try Days.of(days), seconds: try Seconds.of(seconds) }
 }
 
 pub fn length_text(length: Length) -> Text {
   if length == Length {} { return "0m" }
-  "{if length.days > 0 { "{length.days}d" } else { "" }}{times.seconds_text(length.seconds)}"
+  "{if length.days > 0 { "{length.days}d" } else { "" }}{seconds_text(length.seconds)}"
+}
+
+// Writes the hours, minutes and seconds that aren't zero, as in "1h30m".
+fn seconds_text(seconds: Seconds) -> Text {
+  parts = [(seconds / 3600, "h"), (seconds / 60 % 60, "m"), (seconds % 60, "s")]
+  parts.filter(part => part.0 > 0).map(((amount, unit)) => "{amount}{unit}").join("")
 }
