@@ -4,6 +4,7 @@ import io
 import system
 import time
 import ./expansion { Period }
+import ./ical/writer as ical_writer
 import ./listing
 import ./problems { Problem, Warnings }
 import ./schedule { Schedule }
@@ -16,6 +17,7 @@ data Options {
 }
 
 type Command =
+  | export(file: cli.FileOrDash)         // turn a timetable into iCalendar
   | expand(file: cli.FileOrDash, Dates)  // list the occurrences in a period
 
 data Dates {
@@ -34,17 +36,26 @@ table Trouble  | exit_code: u8 {
 
 data Failure { trouble: Trouble, message: Text }
 
+// The whole input is read before anything is written, so a mistake in it leaves --out as it was.
 fn run(options: Options) {
   match options.command {
+    :export(file) => {
+      conference = load(file, options.out)
+      write(options.out, add => add(ical_writer.format(conference, Clock.now().seconds())))
+    }
     :expand(file, days) => {
       conference = load(file, options.out)
       period = Period { from: days.from.day_number(), to: days.to.day_number() }
-      io.save_or_print(options.out?.path(), add => {
+      write(options.out, add => {
         for each in expansion.expand(conference, period) { add(listing.line(each, conference)) }
-      }) catch e {
-        fail Failure { trouble: :write_failed, message: e.unquoted() }
-      }
+      })
     }
+  }
+}
+
+fn write(out: cli.File?, fill: fn(fn([u8]) fails io.Error) fails io.Error) {
+  io.save_or_print(out?.path(), fill) catch e {
+    fail Failure { trouble: :write_failed, message: e.unquoted() }
   }
 }
 

@@ -79,3 +79,29 @@ test "a reader that goes away ends the tool with 141" with scenarios {
     expect process.wait_for_exit(1m) == 141
   })
 }
+
+const example_ics: [u8] = embed "../examples/conference.ics"
+
+test "export writes iCalendar, stamped with the time" with scenarios {
+  with_tool(() => {
+    expect run_command("export in.txt") == CommandResult { stdout: example_ics.utf8_lossy() }
+  })
+}
+
+test "whatever fails, --out holds the old file or the new one" with scenarios {
+  with_tool(() => {
+    write_file("list", "old")
+    scenarios.check_all_or_nothing("expand in.txt {march} -o list")
+  })
+}
+
+test "a mistake in the input leaves --out as it was" with scenarios {
+  with_tool(() => {
+    write_file("out.ics", "old")
+    expect run_command(
+      "export - -o out.ics",
+      input: concat([example, "oops"]).utf8_lossy(),
+    ).exit_code == 1
+    expect read_file("out.ics") == "old"
+  })
+}

@@ -1,6 +1,6 @@
 // Time zones, as a file defines them. The machine's own zones are never consulted, so a file means
 // the same everywhere.
-import ./dates { Instant, Wall, day_seconds }
+import ./dates { Day, Instant, Wall, day_seconds }
 import ./recurrence { Rule }
 
 // Seconds ahead of UTC.
@@ -40,6 +40,9 @@ pub fn Zone.from_observances(take observances: List<Observance>) -> Zone? {
   transitions.sort_by_int(transition => transition.at)
   Zone { observances, transitions }
 }
+
+// Returns when this change would happen, if its rule picked this day.
+pub fn Observance.instant_on(self, day: Day) -> Instant { dates.on_day(@start, day) - @from }
 
 fn Observance.onsets(self) -> List<Wall> {
   rule = @rule else return [@start] + @extra
