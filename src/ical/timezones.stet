@@ -1,0 +1,105 @@
+// Reads VTIMEZONE components.
+import /src/dates { Wall }
+import /src/problems { Warnings }
+import /src/recurrence
+import /src/times { Time }
+import /src/zones { Observance, Offset, Season, Zone, Zones }
+import ./content { Component }
+import ./omissions { LeftOut, Understood }
+import ./properties { required }
+import ./rules
+import ./values
+
+pub fn read_zones(components: [Component], edit warnings: Warnings) -> Zones {
+  var known = Map<Text, Zone>()
+  for component in components {
+    id = required(component, "TZID")
+    name = id.text()
+    if name.is_empty() or name.has('\n') { fail id.problem("TZID needs a name, on one line") }
+    zone = read_zone(component, edit warnings) catch LeftOut(left_out) {
+      warnings.add(left_out.line, "the zone `{name}` is left out: {left_out.reason}")
+      continue
+    }
+
+    // Calendars that were joined into one file often repeat a zone.
+    match known.get(name) {
+      none => known[name] = zone
+      some(first) => if first.observances != zone.observances {
+        warnings.add(component.line, "a second definition of the zone `{name}` is left out")
+      }
+    }
+  }
+
+  known
+}
+
+fn read_zone(component: Component, edit warnings: Warnings) -> Zone {
+  omissions.warn_about_rest(
+    component,
+    Understood { once: "TZID", children: "STANDARD DAYLIGHT" },
+    edit warnings,
+  )
+  var observances = List<Observance>()
+  for child in component.children {
+    season = Season.from_name(child.name.lower_ascii()) else continue
+    observances.push(read_observance(child, season, edit warnings))
+  }
+
+  Zone.from_observances(observances)
+    else fail LeftOut { line: component.line, reason: "it has no STANDARD or DAYLIGHT" }
+}
+
+fn read_observance(component: Component, season: Season, edit warnings: Warnings) -> Observance {
+  if component.get("EXDATE") is some(exclusion) {
+    fail LeftOut { line: exclusion.line, reason: "EXDATE isn't supported in a zone" }
+  }
+
+  start = required(component, "DTSTART")
+  var observance = Observance {
+    season,
+    name: component.text("TZNAME"),
+    from: read_offset(component, "TZOFFSETFROM"),
+    to: read_offset(component, "TZOFFSETTO"),
+    start: local(properties.read_time(start), start.line),
+  }
+
+  for property in component.all("RDATE") {
+    observance.extra.append(properties.read_times(property).map(time => local(time, property.line)))
+  }
+
+  if properties.read_rule(component, observance.start) is some(parsed) {
+    if parsed.rule.frequency != :yearly {
+      fail LeftOut { line: component.line, reason: "its rule isn't yearly" }
+    }
+
+    var rule = copy parsed.rule
+    if parsed.until is some(until) {
+      last = rules.last_day(until, observance.start, day => observance.instant_on(day))
+      rule.limit = recurrence.until(max(last, dates.day_of(observance.start)))
+    }
+
+    observance.rule = rule
+  }
+
+  understood = Understood {
+    once: "DTSTART TZOFFSETFROM TZOFFSETTO TZNAME RRULE",
+    repeatable: "RDATE",
+  }
+
+  omissions.warn_about_rest(component, understood, edit warnings)
+  observance
+}
+
+fn local(time: Time, line: Int) -> Wall {
+  if time.basis is not :floating {
+    fail LeftOut { line, reason: "its changes have to be given in local time" }
+  }
+
+  time.wall
+}
+
+fn read_offset(component: Component, name: Str) -> Offset {
+  property = required(component, name)
+  values.parse_offset(property.keyword())
+    else fail property.problem("{name} needs an offset like +0100")
+}

@@ -1,0 +1,51 @@
+import /src/samples { wall }
+
+fn zones_in(text: Str, edit warnings: Warnings) -> Zones {
+  calendars = content.parse("BEGIN:VCALENDAR\n{text}\nEND:VCALENDAR", edit warnings)
+  read_zones(calendars[0].children, edit warnings)
+}
+
+// The United States moved its changes in 2007.
+const new_york = """
+  BEGIN:VTIMEZONE
+  TZID:New York\\, NY
+  BEGIN:DAYLIGHT
+  DTSTART:19870405T020000
+  RRULE:FREQ=YEARLY;BYMONTH=4;BYDAY=1SU;UNTIL=20060402T070000Z
+  TZOFFSETFROM:-0500
+  TZOFFSETTO:-0400
+  END:DAYLIGHT
+  BEGIN:STANDARD
+  DTSTART:19671029T020000
+  RRULE:FREQ=YEARLY;BYMONTH=10;BYDAY=-1SU;UNTIL=20061029T060000Z
+  RDATE:20071104T020000,20081102T020000
+  TZOFFSETFROM:-0400
+  TZOFFSETTO:-0500
+  END:STANDARD
+  BEGIN:DAYLIGHT
+  DTSTART:20070311T020000
+  RRULE:FREQ=YEARLY;BYMONTH=3;BYDAY=2SU;COUNT=2
+  TZOFFSETFROM:-0500
+  TZOFFSETTO:-0400
+  END:DAYLIGHT
+  END:VTIMEZONE
+  """
+
+test "a zone's rules can change over the years" {
+  var warnings = Warnings()
+  known = zones_in("{new_york}\n{new_york}", edit warnings)
+  expect warnings.list().is_empty()
+  days = [
+    "2006-03-20", "2006-04-02", "2006-10-29", "2007-03-20", "2007-10-29", "2007-11-04",
+    "2008-11-02",
+  ]
+  expect days.map(day => known["New York, NY"].offset_at(wall("{day} 12:00")) / 3600)
+    == [-5, -4, -5, -4, -4, -5, -5]
+}
+
+test "a zone that can't be followed is left out" {
+  var warnings = Warnings()
+  expect zones_in(new_york.replace("COUNT=2", "BYYEARDAY=70"), edit warnings).is_empty()
+  expect warnings.list().map(warning => warning.message)
+    == ["the zone `New York, NY` is left out: BYYEARDAY isn't supported in a rule"]
+}
