@@ -1,0 +1,126 @@
+// Reads one VEVENT, without regard to its rule or to the other events that share its UID.
+import /src/matching
+import /src/problems { Warnings }
+import /src/schedule { Details, Revision, Status }
+import /src/times { Length, Time }
+import /src/zones { Zones }
+import ./content { Component, Property }
+import ./escaping
+import ./omissions { Understood }
+import ./properties
+import ./speakers
+import ./values
+
+pub fn read_time(property: Property, known: Zones, edit warnings: Warnings) -> Time {
+  in_its_zone(properties.read_time(property), property, known, edit warnings)
+}
+
+pub fn read_times(property: Property, known: Zones, edit warnings: Warnings) -> List<Time> {
+  properties.read_times(property).map(time => in_its_zone(time, property, known, edit warnings))
+}
+
+fn in_its_zone(time: Time, property: Property, known: Zones, edit warnings: Warnings) -> Time {
+  (:floating, some(name)) = (time.basis, property.parameter("TZID")) else return time
+  if known.has(name) { return Time { ..time, basis: :zone(name) } }
+  if not is_undefined(name, known) { return Time { ..time, basis: :utc } }
+  warnings.add(
+    property.line,
+    "the zone `{name}` isn't defined in this file, so its times are read as floating",
+  )
+  time
+}
+
+// UTC needs no definition.
+pub fn is_undefined(zone: Str, known: Zones) -> Bool {
+  not known.has(zone) and zone is not "UTC" | "Etc/UTC"
+}
+
+pub fn read_details(
+  event: Component,
+  start: Time,
+  known: Zones,
+  edit warnings: Warnings,
+) -> Details {
+  names = read_speakers(event, edit warnings)
+  details = Details {
+    start,
+    length: read_length(event, start, known, edit warnings) else start.basis.default_length(),
+    title: event.text("SUMMARY"),
+    room: event.text("LOCATION"),
+    speakers: names,
+    description: speakers.without_heading(event.text("DESCRIPTION"), names),
+    url: event.get("URL")?.value else "",
+    tags: event.all("CATEGORIES")
+      .flat_map(each => escaping.unescape_list(each.value))
+      .filter(tag => not tag.is_empty()),
+    status: read_status(event, edit warnings),
+    revision: read_revision(event),
+  }
+
+  once = "UID DTSTART DTEND DURATION SUMMARY LOCATION DESCRIPTION URL STATUS SEQUENCE RECURRENCE-ID"
+  lists = "CONTACT ATTENDEE CATEGORIES"
+  repeatable = if event.get("RECURRENCE-ID") is none { "{lists} RRULE RDATE EXDATE" } else { lists }
+  omissions.warn_about_rest(event, Understood { once, repeatable }, edit warnings)
+  details
+}
+
+// Returns none if the event doesn't say.
+fn read_length(event: Component, start: Time, known: Zones, edit warnings: Warnings) -> Length? {
+  property = event.get("DTEND") else return read_duration(try event.get("DURATION"), start)
+  if event.get("DURATION") is some(duration) {
+    warnings.add(duration.line, "a DURATION beside a DTEND is left out")
+  }
+
+  written = read_time(property, known, edit warnings)
+  is_same_kind = (written.basis is :all_day) == (start.basis is :all_day)
+  (true, some(end)) = (is_same_kind, matching.align(written, start)) else {
+    warnings.add(
+      property.line,
+      "a DTEND that isn't the same kind of time as its DTSTART is left out",
+    )
+    return none
+  }
+
+  Length.between(start, end, known)
+    else fail property.problem("DTEND is before DTSTART, or too long after it")
+}
+
+fn read_duration(property: Property, start: Time) -> Length {
+  length = values.parse_duration(property.keyword())
+    else fail property.problem("DURATION needs a length like PT45M")
+  length.fitted_to(start.basis) else fail property.problem("an all-day event lasts whole days")
+}
+
+fn read_speakers(event: Component, edit warnings: Warnings) -> List<Text> {
+  var names = event.all("CONTACT").map(contact => contact.text())
+  for attendee in event.all("ATTENDEE") {
+    // Conference tools write a speaker as an attendee with this address. Other attendees are the
+    // audience, whose names don't belong in a timetable.
+    has_address = attendee.keyword() != "INVALID:NOMAIL"
+    is_speaker = not has_address or attendee.parameter("ROLE")?.upper_ascii() == "CHAIR"
+    if is_speaker and attendee.parameter("CN") is some(name) {
+      if has_address {
+        warnings.add(attendee.line, "a speaker's address is left out")
+      }
+
+      if not names.has(name) { names.push(name) }
+    } else {
+      warnings.add(attendee.line, "an ATTENDEE who isn't a speaker is left out")
+    }
+  }
+
+  names.filter(name => not name.is_empty())
+}
+
+fn read_status(event: Component, edit warnings: Warnings) -> Status {
+  property = event.get("STATUS") else return :confirmed
+  Status.from_name(property.keyword().lower_ascii()) else {
+    warnings.add(property.line, "STATUS:{property.keyword()} is left out")
+    return :confirmed
+  }
+}
+
+pub fn read_revision(event: Component) -> Revision {
+  property = event.get("SEQUENCE") else return 0
+  property.keyword().parse_digits(10) else fail property.problem("SEQUENCE needs a whole number")
+}
