@@ -61,6 +61,24 @@ pub fn Session.starts(self, rule_days: [Day], zones: Zones) -> Map<Instant, Time
   starts
 }
 
+// A skip replaces any change to the same occurrence.
+pub fn Session.skip(edit self, original: Time, zones: Zones) {
+  @exceptions[original.instant(zones)] = Exception { original, effect: :skip }
+}
+
+pub type Changed = changed | was_skipped | was_changed
+
+// This does nothing to an occurrence that already has an exception, so it can't undo a skip.
+pub fn Session.change(edit self, original: Time, details: Details, zones: Zones) -> Changed {
+  instant = original.instant(zones)
+  if @exceptions.get(instant) is some(earlier) {
+    return if earlier.effect is :skip { :was_skipped } else { :was_changed }
+  }
+
+  @exceptions[instant] = Exception { original, effect: :change(details) }
+  :changed
+}
+
 // Returns the details of the occurrence that was first planned for `original`.
 pub fn Session.details_of(self, original: Instant) -> read Details {
   if @exceptions.get(original) is some(exception) and exception.effect is :change(details) {

@@ -4,7 +4,7 @@ import /src/dates { Day, Wall }
 import /src/matching { Index }
 import /src/problems { Warnings }
 import /src/recurrence { Rule }
-import /src/schedule { Details, Exception, Revision, Schedule, Session, Status }
+import /src/schedule { Details, Revision, Schedule, Session, Status }
 import /src/times { Length, Time }
 import /src/zones { Observance, Offset, Season, Zone, Zones }
 import ./outline { Entry }
@@ -130,7 +130,8 @@ fn add_exceptions(
   known: Zones,
   edit warnings: Warnings,
 ) {
-  exceptions = entry.all("skip") + entry.all("change")  // Skips come first, because they win.
+  // Skips go first, so that a change to one is warned of.
+  exceptions = entry.all("skip") + entry.all("change")
   references = exceptions.map(each => read_time(each, defaults, known))
   index = Index(session, references, known)
   for at, each in exceptions {
@@ -140,10 +141,7 @@ fn add_exceptions(
     }
 
     if each.key == "skip" {
-      for original in originals {
-        session.exceptions[original.instant(known)] = Exception { original, effect: :skip }
-      }
-
+      for original in originals { session.skip(original, known) }
       continue
     }
 
@@ -155,11 +153,10 @@ fn add_exceptions(
     }
 
     change = read_details(each, session.details.moved_to(start), defaults, known)
-    instant = original.instant(known)
-    match session.exceptions.get(instant) {
-      none => session.exceptions[instant] = Exception { original, effect: :change(change) }
-      some(Exception { effect: :skip, .. }) => warnings.add(each.line, problems.skipped_and_changed)
-      some(_) => fail each.problem("this occurrence already has a change")
+    match session.change(original, change, known) {
+      :changed => {}
+      :was_skipped => warnings.add(each.line, problems.skipped_and_changed)
+      :was_changed => fail each.problem("this occurrence already has a change")
     }
   }
 }

@@ -1,0 +1,68 @@
+// Reads iCalendar. Damage stops it, and what it doesn't support is left out with a warning.
+import /src/problems { Warnings }
+import /src/schedule { Schedule, Session }
+import ./content { Component }
+import ./omissions { LeftOut, Understood }
+import ./series
+import ./timezones
+
+// Several calendars in one file are read as one.
+pub fn parse(input: [u8], edit warnings: Warnings) -> Schedule {
+  var name = "", zones = List<Component>(), events = List<Component>()
+  for calendar in take content.parse(input, edit warnings) {
+    if calendar.get("VERSION") is some(version) and version.keyword() != "2.0" {
+      fail version.problem("this isn't iCalendar, whose VERSION is 2.0")
+    }
+
+    understood = Understood { once: "VERSION NAME X-WR-CALNAME", children: "VEVENT VTIMEZONE" }
+    omissions.warn_about_rest(calendar, understood, edit warnings)
+    for property in calendar.all("NAME").first_items(1)
+        + calendar.all("X-WR-CALNAME").first_items(1) {
+      if name.is_empty() { name = property.text() }
+      if name != property.text() {
+        warnings.add(property.line, "a second name for the calendar is left out")
+      }
+    }
+
+    for child in take calendar.children {
+      if child.name == "VTIMEZONE" {
+        zones.push(child)
+      } else if child.name == "VEVENT" {
+        events.push(child)
+      }
+    }
+  }
+
+  known = timezones.read_zones(zones, edit warnings)
+  var sessions = List<Session>()
+  for id, group in group_by_id(events, edit warnings) {
+    session = series.read_session(id, group, known, edit warnings) catch LeftOut(left_out) {
+      warnings.add(left_out.line, "the session `{id}` is left out: {left_out.reason}")
+      continue
+    }
+
+    sessions.push(session)
+  }
+
+  Schedule { name, zones: known, sessions }
+}
+
+fn group_by_id(
+  take events: List<Component>,
+  edit warnings: Warnings,
+) -> Map<Text, List<Component>> {
+  given = Set.of(events.map(event => event.text("UID")))
+  var groups = Map<Text, List<Component>>()
+  for event in take events {
+    var id = event.text("UID")
+    if id.is_empty() {
+      warnings.add(event.line, "an event with no UID is given one")
+      id = "line-{event.line}"
+      while given.has(id) { id.add("+") }
+    }
+
+    groups.get_or_insert(id, []).push(event)
+  }
+
+  groups
+}
