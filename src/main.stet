@@ -4,11 +4,14 @@ import io
 import system
 import time
 import ./expansion { Period }
+import ./ical/content
+import ./ical/reader as ical_reader
 import ./ical/writer as ical_writer
 import ./listing
-import ./problems { Problem, Warnings }
+import ./problems { Warnings }
 import ./schedule { Schedule }
 import ./timetable/reader as timetable_reader
+import ./timetable/writer as timetable_writer
 
 // Converts conference timetables to and from iCalendar. A FILE of - is standard input.
 data Options {
@@ -18,7 +21,8 @@ data Options {
 
 type Command =
   | export(file: cli.FileOrDash)         // turn a timetable into iCalendar
-  | expand(file: cli.FileOrDash, Dates)  // list the occurrences in a period
+  | import(file: cli.FileOrDash)         // turn iCalendar into a timetable
+  | expand(file: cli.FileOrDash, Dates)  // list the occurrences in a period, from either format
 
 data Dates {
   from: time.Date,  // the first day, as YYYY-MM-DD
@@ -34,17 +38,30 @@ table Trouble  | exit_code: u8 {
   write_failed | 3
 }
 
+type Format = timetable | icalendar
+
 data Failure { trouble: Trouble, message: Text }
 
 // The whole input is read before anything is written, so a mistake in it leaves --out as it was.
 fn run(options: Options) {
   match options.command {
     :export(file) => {
-      conference = load(file, options.out)
+      conference = load(file, :timetable, options.out)
+      if conference.sessions.is_empty() and conference.zones.is_empty() {
+        fail Failure {
+          trouble: :bad_input,
+          message: "{name_of(file)} has no sessions, and iCalendar can't be empty",
+        }
+      }
+
       write(options.out, add => add(ical_writer.format(conference, Clock.now().seconds())))
     }
+    :import(file) => {
+      conference = load(file, :icalendar, options.out)
+      write(options.out, add => add(timetable_writer.format(conference)))
+    }
     :expand(file, days) => {
-      conference = load(file, options.out)
+      conference = load(file, none, options.out)
       period = Period { from: days.from.day_number(), to: days.to.day_number() }
       write(options.out, add => {
         for each in expansion.expand(conference, period) { add(listing.line(each, conference)) }
@@ -59,15 +76,29 @@ fn write(out: cli.File?, fill: fn(fn([u8]) fails io.Error) fails io.Error) {
   }
 }
 
-// Reads the input and prints its warnings.
-fn load(file: cli.FileOrDash, out: cli.File?) -> Schedule {
+// Reads the input, in either format if none is expected, and prints its warnings.
+fn load(file: cli.FileOrDash, expected: Format?, out: cli.File?) -> Schedule {
   input = read_input(file, out) catch io.Error(e) {
     fail Failure { trouble: :bad_usage, message: e.unquoted() }
   }
 
-  name = if file.path() is none { "standard input" } else { file.text() }
+  name = name_of(file)
+  is_icalendar = content.is_icalendar(input)
+  if is_icalendar and expected == :timetable {
+    fail Failure {
+      trouble: :bad_input,
+      message: "{name} is already iCalendar. Did you mean `import`?",
+    }
+  }
+
   var warnings = Warnings()
-  conference = timetable_reader.parse(input, edit warnings) catch problem {
+  conference = {
+    if is_icalendar or expected == :icalendar {
+      ical_reader.parse(input, edit warnings)
+    } else {
+      timetable_reader.parse(input, edit warnings)
+    }
+  } catch problem {
     fail Failure { trouble: :bad_input, message: "{name}:{problem.line}: {problem.message}" }
   }
 
@@ -76,6 +107,10 @@ fn load(file: cli.FileOrDash, out: cli.File?) -> Schedule {
   }
 
   conference
+}
+
+fn name_of(file: cli.FileOrDash) -> Text {
+  if file.path() is none { "standard input" } else { file.text() }
 }
 
 fn read_input(file: cli.FileOrDash, out: cli.File?) -> List<u8> {

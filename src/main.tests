@@ -105,3 +105,61 @@ test "a mistake in the input leaves --out as it was" with scenarios {
     expect read_file("out.ics") == "old"
   })
 }
+
+test "the example comes back from iCalendar as the same schedule" with scenarios {
+  with_tool(() => {
+    write_file("in.ics", example_ics)
+    expect run_command("expand in.ics {march}") == CommandResult { stdout: example_listing }
+    expect run_command("import in.ics -o back.txt") == CommandResult {}
+    expect run_command("expand back.txt {march}") == CommandResult { stdout: example_listing }
+  })
+}
+
+test "import mends folded names, and warns about what it leaves out" with scenarios {
+  input = concat([
+    "BEGIN:VCALENDAR\r\nBEGIN:VEVENT\r\nUID:a\r\nDTSTART:20270301T090000Z\r\nDURATION:PT1H\r\n",
+    "CONTACT:Zo",
+    [0xc3],
+    "\r\n ",
+    [0xab],
+    "\r\nDESCRIPTION:One\\, two\\n three\r\nRRULE:FREQ=MONTHLY;BYDAY=1MO\r\n",
+    "BEGIN:VALARM\r\nEND:VALARM\r\nEND:VEVENT\r\nEND:VCALENDAR\r\n",
+  ])
+
+  timetable = """
+    timezone: UTC
+
+    session: a
+      start: 2027-03-01 09:00
+      end: 10:00
+      speaker: Zoë
+      description:
+        | One, two
+        | " three"
+      repeat: monthly; on 1st mon
+
+    """
+
+  with_tool(() => {
+    write_file("in.ics", input)
+    expect run_command("import in.ics") == CommandResult {
+      stdout: timetable,
+      stderr: "confcal: in.ics:10: warning: VALARM is left out\n",
+    }
+  })
+}
+
+test "empty input, or the wrong format, is refused" with scenarios {
+  with_tool(() => {
+    write_file("in.ics", example_ics)
+    write_file("empty", "")
+    (command, message) = each(
+      ("import in.txt", "in.txt:1: expected BEGIN:VCALENDAR"),
+      ("import empty", "empty:1: expected BEGIN:VCALENDAR"),
+      ("export in.ics", "in.ics is already iCalendar. Did you mean `import`?"),
+      ("export empty", "empty has no sessions, and iCalendar can't be empty"),
+    )
+
+    expect run_command(command) == CommandResult { exit_code: 1, stderr: "confcal: {message}\n" }
+  })
+}
