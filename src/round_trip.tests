@@ -1,0 +1,134 @@
+// Generated schedules have to come back from both formats exactly as they were.
+import ./dates
+import ./ical/reader as ical_reader
+import ./ical/writer as ical_writer
+import ./matching
+import ./problems { Warnings }
+import ./recurrence { Rule }
+import ./samples { berlin, day }
+import ./schedule { Details, Revision, Schedule, Session, Status }
+import ./times { Basis, Length, Time }
+import ./timetable/reader as timetable_reader
+import ./timetable/writer as timetable_writer
+import ./zones { Zones }
+
+// What either format has to escape, quote or fold.
+table Piece | text: Str {
+  name      | "Zoë 山田 🎤 Zoë 山田 🎤 Zoë 山田 🎤"
+  space     | " "
+  tab       | "\t"
+  newline   | "\n"
+  quote     | "\""
+  backslash | "\\"
+  n         | "n"
+  marks     | ",;:^"
+  bar       | "| #"
+  mark      | "\u{feff}"
+}
+
+// The days on which Berlin's clocks change, those before them, and the ends of the calendar.
+table Date | text: Str {
+  saturday | "2027-03-27"
+  spring   | "2027-03-28"
+  friday   | "2027-10-29"
+  autumn   | "2027-10-31"
+  first    | "0000-01-01"
+  last     | "9999-12-31"
+}
+
+const odd_name = " (UTC+01:00) \"Berlin\"; Bern, Rom\\n^n"
+
+type Clock = berlin | odd_name | named_utc | utc | floating | all_day
+type Small = Int where 0 <= it <= 7
+type Few<T> = List<T> where it.size <= 4
+
+data DrawnTime { date: Date, half_hours: Small, clock: Clock }
+
+data DrawnDetails {
+  start: DrawnTime,
+  days: Small?,
+  half_hours: Small,
+  texts: [Few<Piece>; 4],
+  speakers: Few<Few<Piece>>,
+  tags: Few<Few<Piece>>,
+  status: Status,
+  revision: Revision,
+}
+
+data DrawnSession {
+  id: Few<Piece>,
+  details: DrawnDetails,
+  rule: Rule?,
+  extra: Few<DrawnTime>,
+  exceptions: Few<(Small, DrawnDetails?)>,  // Which occurrence, and its change if it isn't skipped.
+}
+
+fn text_of(pieces: [Piece]) -> Text { pieces.map(piece => piece.text).join("") }
+
+fn texts_of(lists: [Few<Piece>]) -> List<Text> {
+  lists.map(pieces => text_of(pieces)).filter(text => not text.is_empty())
+}
+
+fn time_of(drawn: DrawnTime) -> Time {
+  midnight = dates.midnight(day(drawn.date.text))
+  basis: Basis = match drawn.clock {
+    :berlin => :zone("Berlin")
+    :odd_name => :zone(odd_name)
+    :named_utc => :zone("UTC")
+    :utc => :utc
+    :floating => :floating
+    :all_day => return Time { wall: midnight, basis: :all_day }
+  }
+
+  Time { wall: midnight + drawn.half_hours * 1800, basis }
+}
+
+fn details_of(drawn: DrawnDetails) -> Details {
+  start = time_of(drawn.start)
+  length = Length { days: drawn.days else 0, seconds: drawn.half_hours * 1800 }
+  Details {
+    start,
+    length: length.fitted_to(start.basis) else start.basis.default_length(),
+    title: text_of(drawn.texts[0]),
+    room: text_of(drawn.texts[1]),
+    description: text_of(drawn.texts[2]),
+    url: text_of(drawn.texts[3]).replace("\n", ""),
+    speakers: texts_of(drawn.speakers),
+    tags: texts_of(drawn.tags),
+    status: drawn.status,
+    revision: drawn.revision,
+  }
+}
+
+fn session_of(number: Int, drawn: DrawnSession, known: Zones) -> Session {
+  details = details_of(drawn.details)
+  first = details.start.day()
+  var session = Session {
+    id: "{text_of(drawn.id)}{number}",
+    details,
+    rule: drawn.rule.map(rule => samples.valid_rule(rule, first)),
+    extra: drawn.extra.filter_map(time => matching.align(time_of(time), details.start)),
+  }
+
+  starts = session.starts(session.rule_days(first, first + 100), known).values()
+  for (pick, change) in drawn.exceptions {
+    original = starts[pick % starts.size]
+    match change {
+      some(changed) => _ = session.change(original, details_of(changed), known)
+      none => session.skip(original, known)
+    }
+  }
+
+  session
+}
+
+test "a schedule survives both formats" (name: Few<Piece>, drawn: Few<DrawnSession>) {
+  known: Zones = Map.of_pairs([("Berlin", berlin()), (odd_name, berlin()), ("UTC", berlin())])
+  var conference = Schedule { name: text_of(name), zones: known }
+  for number, session in drawn { conference.sessions.push(session_of(number, session, known)) }
+
+  var warnings = Warnings()
+  expect ical_reader.parse(ical_writer.format(conference, 0), edit warnings) == conference
+  expect timetable_reader.parse(timetable_writer.format(conference), edit warnings) == conference
+  expect warnings.list().all(warning => warning.message.starts_with(problems.start_not_in_rule))
+}
