@@ -163,3 +163,20 @@ test "empty input, or the wrong format, is refused" with scenarios {
     expect run_command(command) == CommandResult { exit_code: 1, stderr: "confcal: {message}\n" }
   })
 }
+
+test "import lists a session's exceptions by date" with scenarios {
+  timetable = """
+    session: a
+      start: 2027-01-01
+      repeat: daily
+      change: 2027-01-02
+      change: 2027-01-03
+      skip: 2027-01-04
+
+    """
+
+  with_tool(() => {
+    exported = run_command("export -", input: timetable).stdout
+    expect run_command("import -", input: exported) == CommandResult { stdout: timetable }
+  })
+}

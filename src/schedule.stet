@@ -79,6 +79,11 @@ pub fn Session.change(edit self, original: Time, details: Details, zones: Zones)
   :changed
 }
 
+// Lists them by their original starts, so that what's written doesn't depend on how they were read.
+pub fn Session.sorted_exceptions(self) -> List<Exception> {
+  @exceptions.keys().sorted().map(original => @exceptions[original])
+}
+
 // Returns the details of the occurrence that was first planned for `original`.
 pub fn Session.details_of(self, original: Instant) -> read Details {
   if @exceptions.get(original) is some(exception) and exception.effect is :change(details) {

@@ -70,7 +70,7 @@ fn events(session: Session, known: Zones, now: Instant) -> List<Component> {
   }
 
   for start in session.extra { series.properties.push(time_property("RDATE", start)) }
-  for _, exception in session.exceptions {
+  for exception in session.sorted_exceptions() {
     match exception.effect {
       :skip => series.properties.push(time_property("EXDATE", exception.original))
       :change(details) => {

@@ -47,7 +47,7 @@ fn session_text(session: Session, file_defaults: Defaults, known: Zones) -> Text
   text.add(details_text(1, session.details, blank, time_text(start, file_defaults), known))
   if session.rule is some(rule) { text.add(format_value(1, "repeat", repeats.format(rule))) }
   for time in session.extra { text.add(format_value(1, "also", time_text(time, defaults))) }
-  for _, exception in session.exceptions {
+  for exception in session.sorted_exceptions() {
     text.add(
       format_value(
         1,
