@@ -16,24 +16,28 @@ pub fn read_zones(components: [Component], edit warnings: Warnings) -> Zones {
     id = required(component, "TZID")
     name = id.text()
     if name.is_empty() or name.has('\n') { fail id.problem("TZID needs a name, on one line") }
-    zone = read_zone(component, edit warnings) catch LeftOut(left_out) {
+    observances = read_observances(component, edit warnings) catch LeftOut(left_out) {
       warnings.add(left_out.line, "the zone `{name}` is left out: {left_out.reason}")
       continue
     }
 
-    // Calendars that were joined into one file often repeat a zone.
-    match known.get(name) {
-      none => known[name] = zone
-      some(first) => if first.observances != zone.observances {
+    // Calendars that were joined into one file can repeat a zone for every event. Working out a
+    // zone's transitions takes milliseconds, so that's only done for the first.
+    if known.get(name) is some(first) {
+      if first.observances != observances {
         warnings.add(component.line, "a second definition of the zone `{name}` is left out")
       }
+    } else if Zone.from_observances(observances) is some(zone) {
+      known[name] = zone
+    } else {
+      warnings.add(component.line, "the zone `{name}` is left out: it has no STANDARD or DAYLIGHT")
     }
   }
 
   known
 }
 
-fn read_zone(component: Component, edit warnings: Warnings) -> Zone {
+fn read_observances(component: Component, edit warnings: Warnings) -> List<Observance> {
   omissions.warn_about_rest(
     component,
     Understood { once: "TZID", children: "STANDARD DAYLIGHT" },
@@ -45,8 +49,7 @@ fn read_zone(component: Component, edit warnings: Warnings) -> Zone {
     observances.push(read_observance(child, season, edit warnings))
   }
 
-  Zone.from_observances(observances)
-    else fail LeftOut { line: component.line, reason: "it has no STANDARD or DAYLIGHT" }
+  observances
 }
 
 fn read_observance(component: Component, season: Season, edit warnings: Warnings) -> Observance {
