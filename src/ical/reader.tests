@@ -70,6 +70,10 @@ test "a session whose dates can't be worked out is left out, and the others aren
   (events, reason): (List<Text>, Text) = each(
     (["UID:a"], "it has no DTSTART"),
     ([daily.replace("DAILY", "HOURLY")], "FREQ=HOURLY isn't supported"),
+    (
+      ["UID:a DTSTART:20270328T070000Z EXDATE;TZID=Mars:20270328T080000"],
+      "it mixes zones, and `Mars` isn't defined in this file",
+    ),
     (["{daily} EXRULE:FREQ=WEEKLY"], "EXRULE isn't supported"),
     (["{daily} RRULE:FREQ=WEEKLY"], "a second RRULE isn't supported"),
     (

@@ -46,6 +46,7 @@ fn check_zones(group: [Component], known: Zones) {
   var names = Set<Text>()
   for event in group {
     names.extend(event.properties.filter_map(property => property.parameter("TZID")))
+    if event.get("DTSTART") is some(start) and start.keyword().ends_with("Z") { names.add("UTC") }
   }
 
   if names.size > 1
