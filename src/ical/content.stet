@@ -17,9 +17,9 @@ pub data Component {
 const byte_order_mark = "\u{feff}"
 const name_bytes = ascii_set_where(c => c is 'A'..='Z' | 'a'..='z' | '0'..='9' | '-' | '_')
 
-// A calendar holds events and zones, and those hold alarms and observances. What's deeper than that
-// is inside something that's left out, so it isn't kept.
-const max_depth = 3
+// The deepest component that's read is the third, a zone's observance, and the fourth is kept to be
+// warned about. Anything deeper is inside something that's left out.
+const max_depth = 4
 
 // Returns true if the input's first line is a BEGIN, which a timetable's never is.
 pub fn is_icalendar(input: [u8]) -> Bool {

@@ -49,3 +49,12 @@ test "a zone that can't be followed is left out" {
   expect warnings.list().map(warning => warning.message)
     == ["the zone `New York, NY` is left out: BYYEARDAY isn't supported in a rule"]
 }
+
+test "a component inside an observance is warned about" {
+  var warnings = Warnings()
+  _ = zones_in(
+    new_york.replace("END:STANDARD", "BEGIN:X-NOTE\nEND:X-NOTE\nEND:STANDARD"),
+    edit warnings,
+  )
+  expect warnings.list().map(warning => warning.message) == ["X-NOTE is left out"]
+}
