@@ -51,16 +51,6 @@ pub fn expand(schedule: Schedule, period: Period) -> List<Occurrence> {
 
   var all = List<Occurrence>()
   for index, session in schedule.sessions {
-    invariant every each in all { 0 <= each.session < index }
-    invariant every other: Int, original: Instant { appearances(all, other, original) <= 1 }
-    invariant every done in 0..index {
-      every original: Instant {
-        if is_moved_into(period, schedule.sessions[done], original, schedule.zones) {
-          appearances(all, done, original) == 1
-        }
-      }
-    }
-
     add_occurrences(edit all, index, session_starts(session, period, schedule.zones))
   }
 

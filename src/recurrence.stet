@@ -78,12 +78,10 @@ pub fn Rule.days(self, start: Day, from: Day, to: Day) -> List<Day> {
   rule = @completed(start)
   var counted = 1, latest = start
   for step in skipped / @interval..(@period_of(last) - origin) / @interval + 1 {
-    invariant is_rising_within(days, max(from, start), min(latest, last))
     invariant days.size <= counted and if @limit is :count(count) { counted <= count }
 
     for day in rule.days_in(origin + step * @interval) {
       invariant is_rising_within(days, max(from, start), min(latest, last))
-      invariant days.size <= counted and if @limit is :count(count) { counted <= count }
 
       if day <= latest { continue }
       if day > last or @limit == :count(counted) { return days }

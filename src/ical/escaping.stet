@@ -29,10 +29,7 @@ fn escape_bytes(text: [u8]) -> List<u8> {
   claim not result.has('\n')
 
   var value = List<u8>()
-  for at, byte in text {
-    invariant value == escaped(text[..at])
-    invariant not value.has('\n')
-
+  for byte in text {
     if byte is '\\' | ';' | ',' | '\n' { value.push('\\') }
     value.push(if byte == '\n' { 'n' } else { byte })
   }
@@ -45,7 +42,6 @@ fn unescape_bytes(value: [u8]) -> List<u8> {
 
   var text = List<u8>(), at = 0
   while at < value.size {
-    invariant 0 <= at <= value.size
     invariant text + unescaped(value[at..]) == unescaped(value)
 
     if value[at] == '\\' and value.get(at + 1) is some(code) and escaped_byte(code) is some(byte) {

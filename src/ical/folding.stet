@@ -21,7 +21,6 @@ pub fn unfold_line(input: [u8]) -> Unfolded {
 
   var line = List<u8>(), at = 0
   while at < input.size {
-    invariant 0 <= at <= input.size
     invariant line + first_line(input[at..]) == first_line(input)
     invariant at + first_line_size(input[at..]) == first_line_size(input)
 
@@ -54,7 +53,6 @@ pub fn fold_line(line: [u8]) -> List<u8> {
 
   var folded = List<u8>(), width = 0
   for at, byte in line {
-    invariant 0 <= width <= max_line_bytes
     invariant if is_one_line(line) { is_folding_of(folded, line[..at]) }
 
     if width + character_size(byte) > max_line_bytes {
