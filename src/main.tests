@@ -180,3 +180,26 @@ test "import lists a session's exceptions by date" with scenarios {
     expect run_command("import -", input: exported) == CommandResult { stdout: timetable }
   })
 }
+
+const outlook: [u8] = embed "../examples/outlook.ics"
+
+test "a calendar in Outlook's manner is read" with scenarios {
+  listed = """
+    2027-02-26 16:00 +01:00\t2027-02-26 17:00 +01:00\tMonthly review\t\t\treview\t
+    2027-04-01 08:00 UTC\t2027-04-01 10:00 UTC\tQuarterly review\t\t\treview\tmoved from 2027-03-31 16:00 +02:00
+    2027-05-31 16:00 +02:00\t2027-05-31 17:00 +02:00\tMonthly review\t\t\treview\t
+
+    """
+
+  warned = """
+    confcal: in.ics:24: warning: the LANGUAGE parameter of SUMMARY is left out (and 1 more like it)
+    confcal: in.ics:34: warning: X-MICROSOFT-CDO-IMPORTANCE in VEVENT is left out
+
+    """
+
+  with_tool(() => {
+    write_file("in.ics", outlook)
+    expect run_command("expand in.ics --from 2027-01-01 --to 2027-12-31")
+      == CommandResult { stdout: listed, stderr: warned }
+  })
+}

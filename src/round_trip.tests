@@ -10,7 +10,7 @@ import ./schedule { Details, Revision, Schedule, Session, Status }
 import ./times { Basis, Length, Time }
 import ./timetable/reader as timetable_reader
 import ./timetable/writer as timetable_writer
-import ./zones { Zones }
+import ./zones { Observance, Offset, Season, Zone, Zones }
 
 // What either format has to escape, quote or fold.
 table Piece | text: Str {
@@ -131,4 +131,40 @@ test "a schedule survives both formats" (name: Few<Piece>, drawn: Few<DrawnSessi
   expect ical_reader.parse(ical_writer.format(conference, 0), edit warnings) == conference
   expect timetable_reader.parse(timetable_writer.format(conference), edit warnings) == conference
   expect warnings.list().all(warning => warning.message.starts_with(problems.start_not_in_rule))
+}
+
+data DrawnObservance {
+  season: Season,
+  name: Few<Piece>,
+  from: Offset,
+  to: Offset,
+  start: DrawnTime,
+  rule: Rule?,
+  extra: Few<DrawnTime>,
+}
+
+fn observance_of(drawn: DrawnObservance) -> Observance {
+  start = time_of(drawn.start)
+
+  // A rule that ends keeps the zone's table short. The example's rules are the ones that don't.
+  rule = drawn.rule.map(rule => Rule { ..rule, frequency: :yearly, limit: :until(drawn.from) })
+  Observance {
+    season: drawn.season,
+    name: text_of(drawn.name),
+    from: drawn.from,
+    to: drawn.to,
+    start: start.wall,
+    rule: rule.map(yearly => samples.valid_rule(yearly, start.day())),
+    extra: drawn.extra.map(time => time_of(time).wall),
+  }
+}
+
+test "a zone survives both formats" (first: DrawnObservance, others: Few<DrawnObservance>) {
+  zone = Zone.from_observances(([first] + others).map(each => observance_of(each)))
+    else panic("it has one")
+  conference = Schedule { zones: Map.of_pairs([("Z", zone)]) }
+  var warnings = Warnings()
+  expect ical_reader.parse(ical_writer.format(conference, 0), edit warnings) == conference
+  expect timetable_reader.parse(timetable_writer.format(conference), edit warnings) == conference
+  expect warnings.list().is_empty()
 }

@@ -23,6 +23,14 @@ march='--from 2027-03-01 --to 2027-03-31'
 
 expect_exit 0 "$PROGRAM" expand "$example" $march
 expect_text out 'moved from 2027-03-29 08:00 +02:00'
+mv out expected
+
+"$PROGRAM" export "$example" | "$PROGRAM" import - > back.txt
+expect_exit 0 "$PROGRAM" expand back.txt $march
+diff expected out
+
+expect_exit 1 "$PROGRAM" import "$example"
+expect_text err 'expected BEGIN:VCALENDAR'
 
 expect_exit 2 "$PROGRAM" expand missing $march
 expect_text err 'no such file or folder'
