@@ -16,3 +16,31 @@
 4. Names and other text come through intact, wherever a line was folded.
 5. Exporting a timetable and importing it again gives the same schedule.
 6. Nothing that's left out goes without a warning, and damaged input never replaces a good file.
+
+## Other rules that a user would notice
+- The start is always the first occurrence, and counts toward a rule's count, even if the rule wouldn't
+  pick that day. That gets a warning.
+- An excluded occurrence still counts toward a rule's count.
+- An occurrence at a time that the clocks skip is kept and put off, as erratum 4271 to RFC 5545 says,
+  and isn't dropped.
+- A skip or an EXDATE that's only a date excludes every occurrence first planned for that day, and not
+  one that was moved there.
+- A skip or a change that names no occurrence is a mistake in a timetable. In iCalendar it's left out,
+  with a warning.
+- A change whose `start` is only a date makes that occurrence all-day.
+- Cancelling a session cancels its changed occurrences too.
+- A changed occurrence in iCalendar takes nothing from its series, so one with no SUMMARY has no title.
+- Of two events with the same UID and RECURRENCE-ID, the higher SEQUENCE wins, and then the later one.
+- Changed occurrences whose series isn't in the file make up a session of their own.
+- An event with no UID gets an id from its line number.
+- A session with no end takes no time, or one day if it's all-day.
+- An end is kept as a length, so one that was given in another zone comes back in the start's zone.
+- Several calendars in one file are read as one, and the first definition of a zone wins.
+- TZID=UTC and TZID=Etc/UTC need no definition. In a timetable, a zone that's itself named UTC or
+  floating is used by putting its name in quotes.
+- Before a zone's first change, its offset is that change's `from`.
+- Dates and floating times are sorted among the others as if they were in UTC.
+- A control character is a mistake in a timetable. In iCalendar it becomes a space, with a warning.
+- Text that isn't UTF-8, a bad date, an end before its start or a file that's cut short stops the
+  command, and nothing is written.
+- `export` refuses a timetable with no sessions or zones, and `-o` can't name the input.
