@@ -1,5 +1,6 @@
 // Days and times as plain numbers, which is how rules and time zones work with them.
 import time
+import ./specs/calendar
 
 pub type Day = Int      // Days since 1970-01-01.
 pub type Wall = Int     // What a local clock shows, in seconds since it showed 1970-01-01 00:00.
@@ -25,8 +26,13 @@ pub table Weekday | code: Str {
 
 // This works after 9999 too, where a session that starts on the last day can end.
 pub fn date_of(day: Day) -> Date {
+  claim result.year * 12 + result.month - 1 == calendar.month_of(day)
+  claim result.day == day - calendar.month_start(calendar.month_of(day)) + 1
+
   days_in_400_years = 146_097  // The calendar repeats after that.
   date = time.Date.from_day_number(day.floor_mod(days_in_400_years))
+  proof calendar.agrees_with_std(date, day.floor_div(days_in_400_years))
+  proof time.date_round_trip_from_day(day.floor_mod(days_in_400_years))
   Date {
     year: date.year + day.floor_div(days_in_400_years) * 400,
     month: date.month,
@@ -36,7 +42,15 @@ pub fn date_of(day: Day) -> Date {
 
 // Returns none if there's no such date.
 pub fn day_number(year: Int, month: Int, day: Int) -> Day? {
-  (try time.Date.of(year, month, day)).day_number()
+  claim (result is not none)
+    == (0 <= year <= 9999 and 1 <= month <= 12 and 1 <= day <= time.month_length(year, month))
+  claim if result is some(number) {
+    number == calendar.month_start(year * 12 + month - 1) + day - 1
+  }
+
+  date = try time.Date.of(year, month, day)
+  proof calendar.agrees_with_std(date, 0)
+  date.day_number()
 }
 
 pub fn weekday_of(day: Day) -> Weekday { Weekday.all[(day + 3).floor_mod(7)] }
