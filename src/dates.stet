@@ -14,6 +14,13 @@ pub const last_day = 2_932_896
 
 pub data Date { year: Int, month: time.Month, day: time.Day }
 
+pub spec fn Date.month_number(self) -> Int { @year * 12 + @month - 1 }
+pub spec fn Date.number(self) -> Int { calendar.month_start(@month_number()) + @day - 1 }
+
+pub spec fn Date.is_day(self, day: Int) -> Bool {
+  @number() == day and @month_number() == calendar.month_of(day)
+}
+
 pub table Weekday | code: Str {
   mon             | "MO"
   tue             | "TU"
@@ -26,8 +33,7 @@ pub table Weekday | code: Str {
 
 // This works after 9999 too, where a session that starts on the last day can end.
 pub fn date_of(day: Day) -> Date {
-  claim result.year * 12 + result.month - 1 == calendar.month_of(day)
-  claim result.day == day - calendar.month_start(calendar.month_of(day)) + 1
+  claim result.is_day(day)
 
   days_in_400_years = 146_097  // The calendar repeats after that.
   date = time.Date.from_day_number(day.floor_mod(days_in_400_years))

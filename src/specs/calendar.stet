@@ -47,9 +47,7 @@ pub spec fn month_of(day: Int) -> Int {
 // These two facts fix `month_start`, whatever its formula is.
 pub proof fn months_follow_on(month: Int) {
   claim month_start(1970 * 12) == 0
-  claim month_start(month + 1) == month_start(month) + month_length(month) by {
-    cases month.floor_mod(12)
-  }
+  claim month_start(month + 1) == month_start(month) + month_length(month)
 }
 
 pub proof fn months_are_in_order(earlier: Int, later: Int) {
@@ -70,9 +68,6 @@ pub proof fn month_is_known(day: Int, month: Int) {
   claim (month_of(day) <= month) == (day < month_start(month + 1))
 
   months_are_in_order(month, month_of(day))
-  months_are_in_order(month + 1, month_of(day))
-  months_are_in_order(month_of(day) + 1, month)
-  months_are_in_order(month_of(day) + 1, month + 1)
 }
 
 // std has the same calendar, which repeats every 400 years.
@@ -82,8 +77,6 @@ pub proof fn agrees_with_std(date: time.Date, cycles: Int) {
   claim month_start(month) + date.day - 1 == day
   claim month_of(day) == month
 
-  prove month_start(month) + date.day - 1 == day by { cases date.month }
-  prove month_length(month) == time.month_length(date.year, date.month)
+  prove month_start(month) + date.day - 1 == day
   months_follow_on(month)
-  month_is_known(day, month)
 }
