@@ -1,6 +1,7 @@
 // Turns sessions into the dated occurrences in a period.
 import ./dates { Day, Instant }
 import ./schedule { Details, Exception, Schedule, Session }
+import ./specs/clocks
 import ./times { Basis, Time }
 import ./zones { Zones }
 
@@ -15,6 +16,8 @@ pub data Occurrence {
 
 // An occurrence belongs to the day on which it starts, by its own clock.
 fn Period.has(self, start: Instant, basis: Basis, zones: Zones) -> Bool {
+  claim result == is_in(self, start, basis, zones)
+
   @from <= dates.day_of(basis.wall_at(start, zones)) <= @to
 }
 
@@ -31,7 +34,7 @@ pub fn expand(schedule: Schedule, period: Period) -> List<Occurrence> {
   // A moved occurrence is never at any time but its new one.
   claim every each in result {
     if change_of(schedule.sessions[each.session], each.original) is some(change) {
-      each.start == change.start.instant(schedule.zones)
+      each.start == clocks.instant(change.start, schedule.zones)
     } else {
       each.start == each.original
     }
@@ -44,6 +47,20 @@ pub fn expand(schedule: Schedule, period: Period) -> List<Occurrence> {
         appearances(result, index, original) == 1
       }
     }
+  }
+
+  // Every other occurrence that's planned for the period appears exactly once.
+  claim every index in 0..schedule.sessions.size {
+    every original: Instant {
+      if is_kept_in(period, schedule.sessions[index], original, schedule.zones) {
+        appearances(result, index, original) == 1
+      }
+    }
+  }
+
+  // Nothing else appears.
+  claim every each in result {
+    is_due_in(period, schedule.sessions[each.session], each.original, schedule.zones)
   }
 
   // No occurrence appears twice.
@@ -76,28 +93,39 @@ fn session_starts(session: Session, period: Period, zones: Zones) -> Map<Instant
   claim every original, start in result {
     not is_excluded(session, original)
       and if change_of(session, original) is some(change) {
-        start == change.start.instant(zones)
+        start == clocks.instant(change.start, zones)
       } else {
         start == original
       }
   }
 
   claim every original: Instant {
-    if is_moved_into(period, session, original, zones) { result.has(original) }
+    result.has(original) == is_due_in(period, session, original, zones)
   }
 
   var starts = Map<Instant, Instant>()
   if session.details.status is :cancelled { return starts }
 
-  // A time that the clocks skip is put off, by less than two days, which can bring it into the
-  // period.
-  for original, _ in session.starts(session.rule_days(period.from - 2, period.to), zones) {
+  // A time that the clocks skip is moved by less than two days, which can bring it into the period.
+  // It's nearly always put off, but a second change soon after the first can bring it forward.
+  planned = session.starts(session.rule_days(period.from - 2, period.to + 2), zones)
+  prove every original: Instant {
+    if is_kept_in(period, session, original, zones) { planned.has(original) }
+  }
+
+  prove every original, _ in planned { session.plan().has(original, zones) }
+
+  for original, _ in planned {
+    invariant every key, _ in starts { is_due_in(period, session, key, zones) }
+
     if session.exceptions.has(original) { continue }
     if period.has(original, session.details.start.basis, zones) { starts[original] = original }
   }
 
   // Every change is looked at, since one can move an occurrence here from any other time.
   for original, exception in session.exceptions {
+    invariant every key, _ in starts { is_due_in(period, session, key, zones) }
+
     :change(change) = exception.effect else continue
     if change.status is :cancelled { continue }
     start = change.start.instant(zones)
@@ -121,7 +149,22 @@ spec fn is_excluded(session: Session, original: Instant) -> Bool {
 spec fn is_moved_into(period: Period, session: Session, original: Instant, zones: Zones) -> Bool {
   change_of(session, original) is some(change)
     and not is_excluded(session, original)
-    and period.has(change.start.instant(zones), change.start.basis, zones)
+    and is_in(period, clocks.instant(change.start, zones), change.start.basis, zones)
+}
+
+spec fn is_kept_in(period: Period, session: Session, original: Instant, zones: Zones) -> Bool {
+  session.plan().has(original, zones)
+    and session.details.status is not :cancelled
+    and not session.exceptions.has(original)
+    and is_in(period, original, session.details.start.basis, zones)
+}
+
+spec fn is_due_in(period: Period, session: Session, original: Instant, zones: Zones) -> Bool {
+  is_kept_in(period, session, original, zones) or is_moved_into(period, session, original, zones)
+}
+
+spec fn is_in(period: Period, start: Instant, basis: Basis, zones: Zones) -> Bool {
+  period.from <= clocks.day_on(basis, start, zones) <= period.to
 }
 
 spec fn appearances(all: [Occurrence], session: Int, original: Instant) -> Int {

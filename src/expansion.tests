@@ -52,3 +52,12 @@ test "an extra start that the rule already gives isn't doubled" {
   expect listed(session, "2027-03-28", "2027-03-29") == "03-28 07:00, 03-29 07:00"
   expect listed(session, "2027-03-30", "2027-03-30") == "03-29 22:30"
 }
+
+test "a skipped time that a second change brings into the day before is listed there" {
+  zone = samples.with_changes([("2027-03-27 22:00", 3), ("2027-03-27 22:30", -3)])
+  session = Session { ..mornings([]), details: at("2027-03-26 00:30") }
+  schedule = Schedule { zones: Map.of_pairs([("Berlin", zone)]), sessions: [session] }
+  saturday = Period { from: day("2027-03-27"), to: day("2027-03-27") }
+  expect expand(schedule, saturday).map(each => each.start)
+    == [wall("2027-03-27 00:30"), wall("2027-03-28 00:30")]
+}

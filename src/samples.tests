@@ -1,7 +1,7 @@
 // Values that several modules' tests share.
 import ./dates { Day, Wall }
 import ./recurrence { NthWeekday, Rule }
-import ./zones { Observance, Zone, Zones }
+import ./zones { Observance, Offset, Zone, Zones }
 
 pub fn day(text: Str) -> Day { dates.parse_day(text) else panic("not a date") }
 
@@ -39,6 +39,18 @@ pub fn berlin() -> Zone {
 }
 
 pub fn with_berlin() -> Zones { Map.of_pairs([("Berlin", berlin())]) }
+
+// The zone starts on UTC, and then takes each offset, in hours, at its time in UTC.
+pub fn with_changes(changes: [(Text, Int)]) -> Zone {
+  var observances = List<Observance>(), from: Offset = 0
+  for (at, hours) in changes {
+    to = Offset(hours * 3600)
+    observances.push(Observance { season: :standard, from, to, start: wall(at) + from })
+    from = to
+  }
+
+  Zone.from_observances(observances) else panic("it has observances")
+}
 
 // Turns any rule into one that a reader accepts, for a series that starts on this day.
 pub fn valid_rule(take rule: Rule, start: Day) -> Rule {

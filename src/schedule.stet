@@ -1,6 +1,8 @@
 // A conference's schedule, which both formats are read into and written from.
 import ./dates { Day, Instant }
 import ./recurrence { Rule }
+import ./specs/clocks
+import ./specs/occurrences { Plan }
 import ./times { Length, Time }
 import ./zones { Zones }
 
@@ -46,17 +48,48 @@ pub fn Details.moved_to(self, start: Time) -> Details {
   }
 }
 
+pub spec fn Session.plan(self) -> Plan {
+  Plan { start: @details.start, rule: @rule, extra: @extra }
+}
+
 pub fn Session.rule_days(self, from: Day, to: Day) -> List<Day> {
+  claim every day in result { @plan().has_rule_day(day) }
+  claim every day in from..to + 1 {
+    if @plan().has_rule_day(day) { result.has(day) }
+  }
+
   if @rule is some(rule) { rule.days(@details.start.day(), from, to) } else { [] }
 }
 
-// Returns the first start, the extra ones and those on these days, before any exception is applied.
-// An instant that's given twice is one occurrence.
-pub fn Session.starts(self, rule_days: [Day], zones: Zones) -> Map<Instant, Time> {
-  var starts = Map<Instant, Time>()
-  for start in [@details.start] + rule_days.map(day => @details.start.on_day(day)) + @extra {
-    _ = starts.get_or_insert(start.instant(zones), start)
+// Lists the first start, those on these days and the extra ones, before any exception is applied.
+pub fn Session.planned_times(self, rule_days: [Day]) -> List<Time> {
+  proved require every day in rule_days { @plan().has_rule_day(day) }
+  claim every time in result { @plan().has_time(time) }
+  claim every time: Time {
+    if @is_planned_on(rule_days, time) { result.has(time) }
   }
+
+  [@details.start] + rule_days.map(day => @details.start.on_day(day)) + @extra
+}
+
+pub spec fn Session.is_planned_on(self, rule_days: [Day], time: Time) -> Bool {
+  day = time.wall.floor_div(dates.day_seconds)
+  @plan().has_time(time) and (rule_days.has(day) or time == @details.start or @extra.has(time))
+}
+
+// Returns the same by their instants. An instant that's given twice is one occurrence.
+pub fn Session.starts(self, rule_days: [Day], zones: Zones) -> Map<Instant, Time> {
+  proved require every day in rule_days { @plan().has_rule_day(day) }
+  claim every instant, time in result {
+    @plan().has_time(time) and instant == clocks.instant(time, zones)
+  }
+
+  claim every time: Time {
+    if @is_planned_on(rule_days, time) { result.has(clocks.instant(time, zones)) }
+  }
+
+  var starts = Map<Instant, Time>()
+  for start in @planned_times(rule_days) { _ = starts.get_or_insert(start.instant(zones), start) }
 
   starts
 }

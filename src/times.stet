@@ -1,5 +1,6 @@
 // Times as a file writes them: what a clock shows, and which clock that is.
 import ./dates { Day, Instant, Wall, day_seconds }
+import ./specs/clocks
 import ./zones { Offset, Zone, Zones }
 
 pub type Basis =
@@ -36,10 +37,14 @@ pub fn Basis.offset_at(self, instant: Instant, zones: Zones) -> Offset {
 }
 
 pub fn Basis.wall_at(self, instant: Instant, zones: Zones) -> Wall {
+  claim result == clocks.shown_on(self, instant, zones)
+
   instant + @offset_at(instant, zones)
 }
 
 pub fn Time.instant(self, zones: Zones) -> Instant {
+  claim result == clocks.instant(self, zones)
+
   if @basis is :zone(name) { zone_named(zones, name).instant_of(@wall) } else { @wall }
 }
 

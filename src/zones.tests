@@ -1,4 +1,4 @@
-import ./samples { berlin, wall }
+import ./samples { berlin, wall, with_changes }
 
 fn in_utc(local: Str) -> Text { dates.wall_text(berlin().instant_of(wall(local))) }
 
@@ -18,18 +18,6 @@ test "the offset changes at the very second" {
 }
 
 test "an offset reads back" (offset: Offset) { expect parse_offset(offset_text(offset)) == offset }
-
-// The zone starts on UTC, and then takes each offset, in hours, at its time in UTC.
-fn with_changes(changes: [(Text, Int)]) -> Zone {
-  var observances = List<Observance>(), from: Offset = 0
-  for (at, hours) in changes {
-    to = Offset(hours * 3600)
-    observances.push(Observance { season: :standard, from, to, start: wall(at) + from })
-    from = to
-  }
-
-  Zone.from_observances(observances) else panic("it has observances")
-}
 
 test "of two changes at one instant, the first skips nothing" {
   zone = with_changes([("2027-03-28 01:00", 2), ("2027-03-28 01:00", 1)])

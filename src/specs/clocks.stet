@@ -1,6 +1,7 @@
 // What a clock shows, and when (RFC 5545, sections 3.3.5 and 3.6.5).
 import /src/dates { day_seconds, last_day }
-import /src/zones { Observance, Transition, Zone }
+import /src/times { Basis, Time }
+import /src/zones { Observance, Transition, Zone, Zones }
 import ./series
 
 // True if the observance changes the clocks when they show this time.
@@ -90,4 +91,31 @@ pub proof fn local_time_is_kept(zone: Zone, wall: Int) {
 
   spec reached = first_reaching(zone, wall, wall - day_seconds)
   prove shown_at(zone, wall + day_seconds) >= wall and shown_at(zone, reached - 1) < wall
+}
+
+// When a clock of any kind shows this time. Only a zone's clock differs from UTC.
+pub spec fn instant_on(basis: Basis, wall: Int, zones: Zones) -> Int {
+  opaque
+
+  claim wall - day_seconds < result < wall + day_seconds
+
+  if basis is :zone(name) and zones.get(name) is some(zone) { instant_of(zone, wall) } else { wall }
+}
+
+pub spec fn instant(time: Time, zones: Zones) -> Int { instant_on(time.basis, time.wall, zones) }
+
+pub spec fn shown_on(basis: Basis, instant: Int, zones: Zones) -> Int {
+  opaque
+
+  claim instant - day_seconds < result < instant + day_seconds
+
+  if basis is :zone(name) and zones.get(name) is some(zone) {
+    shown_at(zone, instant)
+  } else {
+    instant
+  }
+}
+
+pub spec fn day_on(basis: Basis, instant: Int, zones: Zones) -> Int {
+  shown_on(basis, instant, zones).floor_div(day_seconds)
 }
