@@ -2,6 +2,8 @@
 // clock: other programs give them in UTC, and people give just the date.
 import ./dates { Day, Instant }
 import ./schedule { Session }
+import ./specs/clocks
+import ./specs/occurrences { Plan }
 import ./times { Time }
 import ./zones { Zones }
 
@@ -19,39 +21,148 @@ pub fn align(time: Time, start: Time) -> Time? {
   }
 }
 
+// Lists the original starts that each of these times names. A date names all of that day's. A time
+// that can't be compared with the session's gets none.
+pub fn find_all(session: Session, references: [Time], zones: Zones) -> List<List<Time>?> {
+  claim result.size == references.size
+  claim every at in 0..references.size {
+    is_answer(session.plan(), references[at], result[at], zones)
+  }
+
+  index = Index(session, references, zones)
+  var found = List<List<Time>?>()
+  for at, reference in references {
+    invariant found.size == at
+    invariant every done in 0..at {
+      is_answer(session.plan(), references[done], found[done], zones)
+    }
+
+    found.push(index.find(reference, zones, proof_only(session.plan())))
+  }
+
+  found
+}
+
+pub spec fn is_answer(plan: Plan, reference: Time, answer: List<Time>?, zones: Zones) -> Bool {
+  opaque
+
+  originals = answer else return not plan.can_place(reference)
+  plan.can_place(reference)
+    and (every time in originals { plan.names(reference, clocks.instant(time, zones), zones) })
+    and every original: Instant {
+      if plan.names(reference, original, zones) {
+        any time in originals { clocks.instant(time, zones) == original }
+      }
+    }
+}
+
+// Returns the day for which one of a session's starts is planned, on the clock of its first.
+pub fn planned_day(time: Time, first: Time, zones: Zones) -> Day {
+  if time.basis == first.basis { return time.day() }
+  dates.day_of(first.basis.wall_at(time.instant(zones), zones))
+}
+
 // A session's occurrences around the times that its exceptions name.
-pub type Index { first: Time, by_instant: Map<Instant, Time>, by_day: Map<Day, List<Time>> }
+type Index { first: Time, by_instant: Map<Instant, Time>, by_day: Map<Day, Set<Instant>> }
 
 // The index can only find these `references`, which keeps it small however long the series is.
-pub fn Index.new(session: Session, references: [Time], zones: Zones) -> Index {
-  // Two clocks differ by less than two days.
+fn Index.new(session: Session, references: [Time], zones: Zones) -> Index {
+  claim result.is_sound(session.plan(), zones)
+  claim every reference in references { result.covers(session.plan(), reference, zones) }
+
+  rule_days = rule_days_near(session, references)
+  first = session.details.start
+  times = session.planned_times(rule_days)
+  var by_day = Map<Day, Set<Instant>>()
+  for at, time in times {
+    invariant every day: Day, instant: Instant {
+      is_under(by_day, day, instant) == any done in times[..at] {
+        clocks.instant(done, zones) == instant and session.plan().day_of(done, zones) == day
+      }
+    }
+
+    by_day.get_or_insert(planned_day(time, first, zones), Set()).add(time.instant(zones))
+  }
+
+  prove every time in times { session.is_planned_on(rule_days, time) }
+  Index { first, by_instant: session.starts(rule_days, zones), by_day }
+}
+
+spec fn is_under(by_day: Map<Day, Set<Instant>>, day: Int, instant: Int) -> Bool {
+  by_day.get(day) is some(instants) and instants.has(instant)
+}
+
+// All that's in the index is planned.
+spec fn Index.is_sound(self, plan: Plan, zones: Zones) -> Bool {
+  @first == plan.start
+    and (every instant, time in @by_instant {
+      plan.has_time(time) and instant == clocks.instant(time, zones)
+    })
+    and every day: Day, instant: Instant {
+      if is_under(@by_day, day, instant) {
+        @by_instant.has(instant) and any time: Time {
+          plan.has_time(time)
+            and clocks.instant(time, zones) == instant
+            and plan.day_of(time, zones) == day
+        }
+      }
+    }
+}
+
+// All that's planned near this time is in the index.
+spec fn Index.covers(self, plan: Plan, reference: Time, zones: Zones) -> Bool {
+  every time: Time {
+    if plan.has_time(time)
+        and (is_near(time.wall.floor_div(dates.day_seconds), reference) or plan.extra.has(time)) {
+      @by_instant.has(clocks.instant(time, zones)) and any day: Day, instant: Instant {
+        is_under(@by_day, day, instant)
+          and day == plan.day_of(time, zones)
+          and instant == clocks.instant(time, zones)
+      }
+    }
+  }
+}
+
+// Two clocks differ by less than two days.
+spec fn is_near(day: Int, time: Time) -> Bool {
+  (day - time.wall.floor_div(dates.day_seconds)).abs() <= 2
+}
+
+fn rule_days_near(session: Session, references: [Time]) -> List<Day> {
+  claim every day in result { session.plan().has_rule_day(day) }
+  claim every time in references {
+    every day: Day {
+      if is_near(day, time) and session.plan().has_rule_day(day) { result.has(day) }
+    }
+  }
+
   var nearby = Set<Day>()
   for time in references {
-    for day in time.day() - 2..=time.day() + 2 { nearby.add(day) }
+    nearby.extend([-2, -1, 0, 1, 2].map(offset => time.day() + offset))
+  }
+
+  prove every time in references {
+    every day: Day {
+      if is_near(day, time) { nearby.has(day) }
+    }
   }
 
   days = nearby.keys()
-  rule_days = if (days.min(), days.max()) is (some(from), some(to)) {
-    session.rule_days(from, to)
-  } else {
-    []
-  }
-
-  by_instant = session.starts(rule_days.filter(day => nearby.has(day)), zones)
-  first = session.details.start
-  var by_day = Map<Day, List<Time>>()
-  for instant, start in by_instant {
-    wall = if start.basis == first.basis { start.wall } else { first.basis.wall_at(instant, zones) }
-    by_day.get_or_insert(dates.day_of(wall), []).push(start)
-  }
-
-  Index { first, by_instant, by_day }
+  (some(from), some(to)) = (days.min(), days.max()) else return []
+  session.rule_days(from, to).filter(day => nearby.has(day))
 }
 
-// Lists the original starts that a time names. A date names all of that day's. Returns none if the
-// time can't be compared with the session's.
-pub fn Index.find(self, reference: Time, zones: Zones) -> List<Time>? {
-  if reference.basis is :all_day { return @by_day.get(reference.day()) else [] }
+fn Index.find(self, reference: Time, zones: Zones, plan: ProofOnly<Plan>) -> List<Time>? {
+  proved require @is_sound(plan, zones) and @covers(plan, reference, zones)
+  claim is_answer(plan, reference, result, zones)
+
+  if reference.basis is :all_day {
+    instants = @by_day.get(reference.day()) else return []
+    return instants.keys().map(instant => @by_instant[instant])
+  }
+
   instant = (try align(reference, @first)).instant(zones)
+  prove instant == plan.instant_named(reference, zones)
+  prove @by_instant.has(instant) == plan.has(instant, zones)
   if @by_instant.get(instant) is some(start) { [start] } else { [] }
 }

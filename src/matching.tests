@@ -19,7 +19,7 @@ fn found(session_basis: Basis, reference: Str, basis: Basis) -> Text {
   }
 
   time = Time { wall: wall(reference), basis }
-  starts = Index(session, [time], with_berlin()).find(time, with_berlin()) else return "unknown"
+  starts = find_all(session, [time], with_berlin())[0] else return "unknown"
   starts.map(each => dates.wall_text(each.wall)).join(", ")
 }
 
@@ -33,4 +33,13 @@ test found {
   :floating, "2027-03-27 00:30", :utc            => "unknown"
   :all_day, "2027-03-27 00:00", :zone("Berlin")  => "2027-03-27 00:00"
   :all_day, "2027-03-26 23:00", :utc             => "unknown"
+}
+
+test "an occurrence that's planned for two days is named by either" {
+  known: Zones = Map.of_pairs([("Samoa", samples.samoa())])
+  start = Time { wall: wall("2027-03-26 09:00"), basis: :zone("Samoa") }
+  details = Details { start, length: start.basis.default_length() }
+  session = Session { id: "a", details, rule: Rule { frequency: :daily } }
+  date = Time { wall: wall(each("2027-03-28 00:00", "2027-03-29 00:00")), basis: :all_day }
+  expect find_all(session, [date], known)[0] == [Time { ..start, wall: wall("2027-03-28 09:00") }]
 }

@@ -52,6 +52,11 @@ pub fn with_changes(changes: [(Text, Int)]) -> Zone {
   Zone.from_observances(observances) else panic("it has observances")
 }
 
+// Its clocks skip all of 2027-03-28, as Samoa's skipped a day in 2011.
+pub fn samoa() -> Zone {
+  with_changes([("2020-01-01 00:00", -10), ("2027-03-28 10:00", 14)])
+}
+
 // Turns any rule into one that a reader accepts, for a series that starts on this day.
 pub fn valid_rule(take rule: Rule, start: Day) -> Rule {
   if rule.frequency is :daily | :weekly {

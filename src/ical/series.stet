@@ -1,5 +1,5 @@
 // Puts the events that share a UID together as one session.
-import /src/matching { Index }
+import /src/matching
 import /src/problems { Warnings }
 import /src/recurrence { Rule }
 import /src/schedule { Details, Session }
@@ -122,10 +122,10 @@ fn add_exceptions(
   known: Zones,
   edit warnings: Warnings,
 ) {
-  index = Index(session, references.map(reference => reference.time), known)
-  for reference in references {
+  found = matching.find_all(session, references.map(reference => reference.time), known)
+  for at, reference in references {
     line = reference.line
-    originals = index.find(reference.time, known) else fail incomparable(line)
+    originals = found[at] else fail incomparable(line)
     if originals.is_empty() {
       what = if reference.change is none {
         "an EXDATE that"

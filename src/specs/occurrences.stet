@@ -26,3 +26,46 @@ pub spec fn Plan.has(self, instant: Int, zones: Zones) -> Bool {
 
   any time: Time { @has_time(time) and clocks.instant(time, zones) == instant }
 }
+
+// The day for which a time is planned, on the session's own clock.
+pub spec fn Plan.day_of(self, time: Time, zones: Zones) -> Int {
+  if time.basis == @start.basis { return time.wall.floor_div(day_seconds) }
+  clocks.day_on(@start.basis, clocks.instant(time, zones), zones)
+}
+
+// A floating session can't be placed against a real time, and an all-day one only knows UTC's
+// midnight as a way to write a date.
+pub spec fn Plan.can_place(self, reference: Time) -> Bool {
+  match @start.basis {
+    :floating => reference.basis is :floating | :all_day
+    :all_day => reference.basis is not :utc or reference.wall.floor_mod(day_seconds) == 0
+    :utc | :zone(_) => true
+  }
+}
+
+// True if a skip or a change that's written with this time is about the occurrence that's planned
+// for `original`. A date names every occurrence that's planned for that day.
+pub spec fn Plan.names(self, reference: Time, original: Int, zones: Zones) -> Bool {
+  opaque
+
+  day = reference.wall.floor_div(day_seconds)
+  if reference.basis is :all_day {
+    return any time: Time {
+      @has_time(time) and clocks.instant(time, zones) == original and @day_of(time, zones) == day
+    }
+  }
+
+  @can_place(reference) and @has(original, zones) and original == @instant_named(reference, zones)
+}
+
+pub spec fn Plan.instant_named(self, reference: Time, zones: Zones) -> Int {
+  if @start.basis is :all_day {
+    return reference.wall.floor_div(day_seconds) * day_seconds + @start.wall.floor_mod(day_seconds)
+  }
+
+  clocks.instant_on(
+    if reference.basis is :floating { @start.basis } else { reference.basis },
+    reference.wall,
+    zones,
+  )
+}

@@ -1,7 +1,7 @@
 // Reads a timetable. Anything that it doesn't understand is a mistake, since a typo that was passed
 // over could send people to the wrong room.
 import /src/dates { Day, Wall }
-import /src/matching { Index }
+import /src/matching
 import /src/problems { Warnings }
 import /src/recurrence { Rule }
 import /src/schedule { Details, Revision, Schedule, Session, Status }
@@ -133,9 +133,9 @@ fn add_exceptions(
   // Skips go first, so that a change to one is warned of.
   exceptions = entry.all("skip") + entry.all("change")
   references = exceptions.map(each => read_time(each, defaults, known))
-  index = Index(session, references, known)
+  found = matching.find_all(session, references, known)
   for at, each in exceptions {
-    originals = index.find(references[at], known) else fail mismatch(each)
+    originals = found[at] else fail mismatch(each)
     if originals.is_empty() {
       fail each.problem("this session has no occurrence at {each.value()}")
     }
