@@ -147,8 +147,9 @@ fn add_exceptions(
 
     [original] =
       originals else fail each.problem("that day has several occurrences, so give the time too")
+    day = matching.planned_day(original, session.details.start, known)
     start = match each.get("start") {
-      some(moved) => read_time(moved, Defaults { ..defaults, day: original.day() }, known)
+      some(moved) => read_time(moved, Defaults { ..defaults, day }, known)
       none => original
     }
 

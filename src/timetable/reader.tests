@@ -25,6 +25,20 @@ test "an all-day session's end is its last day" {
   expect conference.sessions[0].details.length == Length { days: 3 }
 }
 
+test "a change's time of day is on the day that the session's own clock gives" {
+  lines = """
+    session: a
+      start: 2027-03-26 09:00
+      also: 2027-03-29 23:30 UTC
+      change: 2027-03-30
+        start: 17:30
+    """
+
+  var warnings = Warnings()
+  session = parse(concat([example, lines]), edit warnings).sessions[2]
+  expect session.details_of(wall("2027-03-29 23:30")).start.wall == wall("2027-03-30 17:30")
+}
+
 // Returns the first mistake or warning.
 fn complaint(input: Str) -> Text {
   var warnings = Warnings()
