@@ -115,7 +115,7 @@ fn session_of(number: Int, drawn: DrawnSession, known: Zones) -> Session {
     original = starts[pick % starts.size]
     match change {
       some(changed) => _ = session.change(original, details_of(changed), known)
-      none => session.skip(original, known)
+      none => session.skip([original], known)
     }
   }
 

@@ -95,8 +95,17 @@ pub fn Session.starts(self, rule_days: [Day], zones: Zones) -> Map<Instant, Time
 }
 
 // A skip replaces any change to the same occurrence.
-pub fn Session.skip(edit self, original: Time, zones: Zones) {
-  @exceptions[original.instant(zones)] = Exception { original, effect: :skip }
+pub fn Session.skip(edit self, originals: [Time], zones: Zones) {
+  claim @plan() == (old self).plan()
+  claim every original in originals { @is_skipped(clocks.instant(original, zones)) }
+  claim every key: Instant {
+    (any original in originals { clocks.instant(original, zones) == key })
+      or @exceptions.get(key) == (old @exceptions).get(key)
+  }
+
+  for original in originals {
+    @exceptions[original.instant(zones)] = Exception { original, effect: :skip }
+  }
 }
 
 pub type Changed = changed | was_skipped | was_changed
@@ -110,6 +119,10 @@ pub fn Session.change(edit self, original: Time, details: Details, zones: Zones)
 
   @exceptions[instant] = Exception { original, effect: :change(details) }
   :changed
+}
+
+pub spec fn Session.is_skipped(self, original: Int) -> Bool {
+  @exceptions.get(original) is some(exception) and exception.effect is :skip
 }
 
 // Lists them by their original starts, so that what's written doesn't depend on how they were read.

@@ -12,14 +12,45 @@ import ./speakers
 import ./values
 
 pub fn read_time(property: Property, known: Zones, edit warnings: Warnings) -> Time {
+  claim if succeeds { gives_time(property, result, known) }
+
   in_its_zone(properties.read_time(property), property, known, edit warnings)
 }
 
 pub fn read_times(property: Property, known: Zones, edit warnings: Warnings) -> List<Time> {
+  claim if succeeds {
+    every time: Time { result.has(time) == lists_time(property, time, known) }
+  }
+
   properties.read_times(property).map(time => in_its_zone(time, property, known, edit warnings))
 }
 
+pub spec fn gives_time(property: Property, time: Time, known: Zones) -> Bool {
+  opaque
+
+  properties.read_time(property) returns written and time == placed(written, property, known)
+}
+
+pub spec fn lists_time(property: Property, time: Time, known: Zones) -> Bool {
+  opaque
+
+  properties.read_times(property) returns times
+    and any written in times { time == placed(written, property, known) }
+}
+
+// A TZID says which clock a local time is on, if that zone is known.
+spec fn placed(written: Time, property: Property, known: Zones) -> Time {
+  if written.basis is :floating and property.parameter("TZID") is some(name) {
+    if known.has(name) { return Time { ..written, basis: :zone(name) } }
+    if name == "UTC" or name == "Etc/UTC" { return Time { ..written, basis: :utc } }
+  }
+
+  written
+}
+
 fn in_its_zone(time: Time, property: Property, known: Zones, edit warnings: Warnings) -> Time {
+  claim result == placed(time, property, known)
+
   (:floating, some(name)) = (time.basis, property.parameter("TZID")) else return time
   if known.has(name) { return Time { ..time, basis: :zone(name) } }
   if not is_undefined(name, known) { return Time { ..time, basis: :utc } }
@@ -41,6 +72,8 @@ pub fn read_details(
   known: Zones,
   edit warnings: Warnings,
 ) -> Details {
+  claim if succeeds { result.start == start }
+
   names = read_speakers(event, edit warnings)
   details = Details {
     start,

@@ -1,11 +1,15 @@
 // Puts the events that share a UID together as one session.
+part specs/exceptions
+
+import /src/dates { Instant }
 import /src/matching
 import /src/problems { Warnings }
 import /src/recurrence { Rule }
-import /src/schedule { Details, Session }
+import /src/schedule { Details, Effect, Session }
+import /src/specs/occurrences { Plan }
 import /src/times { Time }
 import /src/zones { Zones }
-import ./content { Component }
+import ./content { Component, Property }
 import ./events
 import ./omissions { LeftOut }
 import ./properties
@@ -15,15 +19,35 @@ import ./rules
 data Reference { line: Int, time: Time, change: Details? }
 
 pub fn read_session(id: Str, group: [Component], known: Zones, edit warnings: Warnings) -> Session {
+  // Every occurrence that one of the series' EXDATEs names is skipped.
+  claim if succeeds and any event in group { is_master(event) } {
+    any master in group { is_master(master) and keeps_exdates(result, master, known) }
+  }
+
+  // Every occurrence that a RECURRENCE-ID names is changed, or else skipped.
+  claim if succeeds {
+    every event in group { keeps_change(result, event, known) }
+  }
+
+  // Nothing else is skipped or changed, and a change starts when its event says.
+  claim if succeeds {
+    every original, exception in result.exceptions {
+      any event in group {
+        asks_for(event, result.plan(), original, exception.effect, known)
+      }
+    }
+  }
+
   check_zones(group, known)
 
   // The highest SEQUENCE is the current version. Among equals it's the last in the file.
   newest_first = group.sorted_by(event => (-events.read_revision(event), -event.line))
   masters = newest_first.filter(event => event.get("RECURRENCE-ID") is none)
-  changes = newest_first.filter_map(event => read_change(event, known, edit warnings))
+  changes = read_changes(newest_first, known, edit warnings)
   master = masters.first() else {
     var session = stand_in(id, changes)
     add_exceptions(edit session, changes, known, edit warnings)
+    proof changes_are_kept(session, changes, group, known)
     return session
   }
 
@@ -31,14 +55,77 @@ pub fn read_session(id: Str, group: [Component], known: Zones, edit warnings: Wa
     warnings.add(older.line, "another event with this UID replaces this one")
   }
 
-  skips = master.all("EXDATE").flat_map(property => {
-    events.read_times(property, known, edit warnings)
-      .map(time => Reference { line: property.line, time, change: none })
-  })
-
+  references = read_skips(master, known, edit warnings) + changes
   var session = read_master(id, master, known, edit warnings)
-  add_exceptions(edit session, skips + changes, known, edit warnings)
+  add_exceptions(edit session, references, known, edit warnings)
+  proof changes_are_kept(session, references, group, known)
+  proof exdates_are_kept(session, references, master, known)
+  prove any event in group { identical(event, master) } and is_master(master)
   session
+}
+
+fn read_skips(event: Component, known: Zones, edit warnings: Warnings) -> List<Reference> {
+  claim if succeeds {
+    every skip in result {
+      skip.change is none and is_exdate_of(event, skip.time, known)
+    }
+  }
+
+  claim if succeeds {
+    every time: Time {
+      if is_exdate_of(event, time, known) {
+        any skip in result { skip.time == time }
+      }
+    }
+  }
+
+  var skips = List<Reference>()
+  for at, property in event.properties {
+    invariant every skip in skips {
+      skip.change is none and is_exdate_of(event, skip.time, known)
+    }
+
+    invariant every time: Time {
+      if any done in event.properties[..at] { lists_exdate(done, time, known) } {
+        any skip in skips { skip.time == time }
+      }
+    }
+
+    if property.name != "EXDATE" { continue }
+    times = events.read_times(property, known, edit warnings)
+    skips.append(times.map(time => Reference { line: property.line, time, change: none }))
+  }
+
+  skips
+}
+
+fn read_changes(group: [Component], known: Zones, edit warnings: Warnings) -> List<Reference> {
+  claim if succeeds {
+    every change in result {
+      any event in group { is_change_of(event, change, known) }
+    }
+  }
+
+  claim if succeeds {
+    every event in group {
+      is_master(event) or any change in result { is_change_of(event, change, known) }
+    }
+  }
+
+  var changes = List<Reference>()
+  for at, event in group {
+    invariant every change in changes {
+      any each in group { is_change_of(each, change, known) }
+    }
+
+    invariant every each in group[..at] {
+      is_master(each) or any change in changes { is_change_of(each, change, known) }
+    }
+
+    if read_change(event, known, edit warnings) is some(change) { changes.push(change) }
+  }
+
+  changes
 }
 
 // Times in an undefined zone are read as floating, which is only sound if they're all in that one.
@@ -59,6 +146,8 @@ fn check_zones(group: [Component], known: Zones) {
 }
 
 fn read_master(id: Str, event: Component, known: Zones, edit warnings: Warnings) -> Session {
+  claim if succeeds { result.exceptions.is_empty() }
+
   first = event.get("DTSTART") else fail LeftOut { line: event.line, reason: "it has no DTSTART" }
   start = events.read_time(first, known, edit warnings)
   rule = read_rule(event, start, known, edit warnings)
@@ -89,6 +178,10 @@ fn read_rule(event: Component, start: Time, known: Zones, edit warnings: Warning
 
 // Returns none if the event isn't a change to one occurrence.
 fn read_change(event: Component, known: Zones, edit warnings: Warnings) -> Reference? {
+  claim if succeeds {
+    if result is some(change) { is_change_of(event, change, known) } else { is_master(event) }
+  }
+
   property = try event.get("RECURRENCE-ID")
   if property.parameter("RANGE") is some(range) {
     fail LeftOut { line: property.line, reason: "RANGE={range} isn't supported" }
@@ -122,8 +215,15 @@ fn add_exceptions(
   known: Zones,
   edit warnings: Warnings,
 ) {
+  proved require session.exceptions.is_empty()
+  claim session.plan() == (old session).plan()
+  claim if succeeds { applies(session, references, known) }
+
   found = matching.find_all(session, references.map(reference => reference.time), known)
   for at, reference in references {
+    invariant session.plan() == (old session).plan()
+    invariant applies(session, references[..at], known)
+
     line = reference.line
     originals = found[at] else fail incomparable(line)
     if originals.is_empty() {
@@ -138,7 +238,7 @@ fn add_exceptions(
     }
 
     change = reference.change else {
-      for original in originals { session.skip(original, known) }
+      session.skip(originals, known)
       continue
     }
 

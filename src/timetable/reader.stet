@@ -141,7 +141,7 @@ fn add_exceptions(
     }
 
     if each.key == "skip" {
-      for original in originals { session.skip(original, known) }
+      session.skip(originals, known)
       continue
     }
 
