@@ -1,5 +1,7 @@
 // Works out which occurrences a skip or a change is about. They needn't be written on the session's
 // clock: other programs give them in UTC, and people give just the date.
+part proofs/matching
+
 import ./dates { Day, Instant }
 import ./schedule { Session }
 import ./specs/clocks
@@ -48,7 +50,9 @@ pub spec fn is_answer(plan: Plan, reference: Time, answer: List<Time>?, zones: Z
 
   originals = answer else return not plan.can_place(reference)
   plan.can_place(reference)
-    and (every time in originals { plan.names(reference, clocks.instant(time, zones), zones) })
+    and (every time in originals {
+      plan.has_time(time) and plan.names(reference, clocks.instant(time, zones), zones)
+    })
     and every original: Instant {
       if plan.names(reference, original, zones) {
         any time in originals { clocks.instant(time, zones) == original }
@@ -58,6 +62,8 @@ pub spec fn is_answer(plan: Plan, reference: Time, answer: List<Time>?, zones: Z
 
 // Returns the day for which one of a session's starts is planned, on the clock of its first.
 pub fn planned_day(time: Time, first: Time, zones: Zones) -> Day {
+  claim result == occurrences.planned_day(time, first, zones)
+
   if time.basis == first.basis { return time.day() }
   dates.day_of(first.basis.wall_at(time.instant(zones), zones))
 }
@@ -73,68 +79,32 @@ fn Index.new(session: Session, references: [Time], zones: Zones) -> Index {
   rule_days = rule_days_near(session, references)
   first = session.details.start
   times = session.planned_times(rule_days)
+  index = Index {
+    first,
+    by_instant: session.starts(rule_days, zones),
+    by_day: group_by_day(times, first, zones),
+  }
+
+  proof index_is_right(index, session, references, rule_days, times, zones)
+  index
+}
+
+fn group_by_day(times: [Time], first: Time, zones: Zones) -> Map<Day, Set<Instant>> {
+  claim is_grouping(result, times, first, zones)
+
   var by_day = Map<Day, Set<Instant>>()
   for at, time in times {
-    invariant every day: Day, instant: Instant {
-      is_under(by_day, day, instant) == any done in times[..at] {
-        clocks.instant(done, zones) == instant and session.plan().day_of(done, zones) == day
-      }
-    }
+    invariant is_grouping(by_day, times[..at], first, zones)
 
     by_day.get_or_insert(planned_day(time, first, zones), Set()).add(time.instant(zones))
   }
 
-  prove every time in times { session.is_planned_on(rule_days, time) }
-  Index { first, by_instant: session.starts(rule_days, zones), by_day }
-}
-
-spec fn is_under(by_day: Map<Day, Set<Instant>>, day: Int, instant: Int) -> Bool {
-  by_day.get(day) is some(instants) and instants.has(instant)
-}
-
-// All that's in the index is planned.
-spec fn Index.is_sound(self, plan: Plan, zones: Zones) -> Bool {
-  @first == plan.start
-    and (every instant, time in @by_instant {
-      plan.has_time(time) and instant == clocks.instant(time, zones)
-    })
-    and every day: Day, instant: Instant {
-      if is_under(@by_day, day, instant) {
-        @by_instant.has(instant) and any time: Time {
-          plan.has_time(time)
-            and clocks.instant(time, zones) == instant
-            and plan.day_of(time, zones) == day
-        }
-      }
-    }
-}
-
-// All that's planned near this time is in the index.
-spec fn Index.covers(self, plan: Plan, reference: Time, zones: Zones) -> Bool {
-  every time: Time {
-    if plan.has_time(time)
-        and (is_near(time.wall.floor_div(dates.day_seconds), reference) or plan.extra.has(time)) {
-      @by_instant.has(clocks.instant(time, zones)) and any day: Day, instant: Instant {
-        is_under(@by_day, day, instant)
-          and day == plan.day_of(time, zones)
-          and instant == clocks.instant(time, zones)
-      }
-    }
-  }
+  by_day
 }
 
 // Two clocks differ by less than two days.
-spec fn is_near(day: Int, time: Time) -> Bool {
-  (day - time.wall.floor_div(dates.day_seconds)).abs() <= 2
-}
-
 fn rule_days_near(session: Session, references: [Time]) -> List<Day> {
-  claim every day in result { session.plan().has_rule_day(day) }
-  claim every time in references {
-    every day: Day {
-      if is_near(day, time) and session.plan().has_rule_day(day) { result.has(day) }
-    }
-  }
+  claim lists_days_near(result, session.plan(), references)
 
   var nearby = Set<Day>()
   for time in references {
@@ -157,6 +127,10 @@ fn Index.find(self, reference: Time, zones: Zones, plan: ProofOnly<Plan>) -> Lis
   claim is_answer(plan, reference, result, zones)
 
   if reference.basis is :all_day {
+    prove every original: Instant {
+      plan.names(reference, original, zones) == is_under(@by_day, reference.day(), original)
+    }
+
     instants = @by_day.get(reference.day()) else return []
     return instants.keys().map(instant => @by_instant[instant])
   }

@@ -64,7 +64,7 @@ pub fn Session.rule_days(self, from: Day, to: Day) -> List<Day> {
 // Lists the first start, those on these days and the extra ones, before any exception is applied.
 pub fn Session.planned_times(self, rule_days: [Day]) -> List<Time> {
   proved require every day in rule_days { @plan().has_rule_day(day) }
-  claim every time in result { @plan().has_time(time) }
+  claim every time in result { @is_planned_on(rule_days, time) }
   claim every time: Time {
     if @is_planned_on(rule_days, time) { result.has(time) }
   }

@@ -28,9 +28,11 @@ pub spec fn Plan.has(self, instant: Int, zones: Zones) -> Bool {
 }
 
 // The day for which a time is planned, on the session's own clock.
-pub spec fn Plan.day_of(self, time: Time, zones: Zones) -> Int {
-  if time.basis == @start.basis { return time.wall.floor_div(day_seconds) }
-  clocks.day_on(@start.basis, clocks.instant(time, zones), zones)
+pub spec fn Plan.day_of(self, time: Time, zones: Zones) -> Int { planned_day(time, @start, zones) }
+
+pub spec fn planned_day(time: Time, start: Time, zones: Zones) -> Int {
+  if time.basis == start.basis { return time.wall.floor_div(day_seconds) }
+  clocks.day_on(start.basis, clocks.instant(time, zones), zones)
 }
 
 // A floating session can't be placed against a real time, and an all-day one only knows UTC's

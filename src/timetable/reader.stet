@@ -1,10 +1,14 @@
 // Reads a timetable. Anything that it doesn't understand is a mistake, since a typo that was passed
 // over could send people to the wrong room.
-import /src/dates { Day, Wall }
+part specs/exceptions
+
+import /src/dates { Day, Instant, Wall }
 import /src/matching
 import /src/problems { Warnings }
 import /src/recurrence { Rule }
-import /src/schedule { Details, Revision, Schedule, Session, Status }
+import /src/schedule { Details, Effect, Revision, Schedule, Session, Status }
+import /src/specs/clocks
+import /src/specs/occurrences { Plan }
 import /src/times { Length, Time }
 import /src/zones { Observance, Offset, Season, Zone, Zones }
 import ./outline { Entry }
@@ -96,6 +100,12 @@ fn read_session(
   known: Zones,
   edit warnings: Warnings,
 ) -> Session {
+  // Every occurrence that a `skip` names is skipped, and every one that a `change` names is changed
+  // or else skipped. Nothing else is, and a change starts when it says.
+  claim if succeeds {
+    applies(result, entry.children, file_defaults.inside(result.plan().start), known)
+  }
+
   start = read_time(entry.required("start"), file_defaults, known)
   defaults = file_defaults.inside(start)
   details =
@@ -130,11 +140,25 @@ fn add_exceptions(
   known: Zones,
   edit warnings: Warnings,
 ) {
+  proved require session.exceptions.is_empty()
+  claim session.plan() == (old session).plan()
+  claim if succeeds { applies(session, entry.children, defaults, known) }
+
   // Skips go first, so that a change to one is warned of.
   exceptions = entry.all("skip") + entry.all("change")
   references = exceptions.map(each => read_time(each, defaults, known))
   found = matching.find_all(session, references, known)
   for at, each in exceptions {
+    invariant session.plan() == (old session).plan()
+    invariant applies(session, exceptions[..at], defaults, known)
+
+    prove gives_time(each, references[at], defaults, known)
+    prove every original: Instant {
+      names(each, session.plan(), original, defaults, known)
+        == session.plan().names(references[at], original, known)
+    }
+
+    prove each.key == "skip" or each.key == "change"
     originals = found[at] else fail mismatch(each)
     if originals.is_empty() {
       fail each.problem("this session has no occurrence at {each.value()}")
@@ -147,12 +171,7 @@ fn add_exceptions(
 
     [original] =
       originals else fail each.problem("that day has several occurrences, so give the time too")
-    day = matching.planned_day(original, session.details.start, known)
-    start = match each.get("start") {
-      some(moved) => read_time(moved, Defaults { ..defaults, day }, known)
-      none => original
-    }
-
+    start = read_new_start(each, session, original, defaults, known)
     change = read_details(each, session.details.moved_to(start), defaults, known)
     match session.change(original, change, known) {
       :changed => {}
@@ -162,8 +181,30 @@ fn add_exceptions(
   }
 }
 
+fn read_new_start(
+  change: Entry,
+  session: Session,
+  original: Time,
+  defaults: Defaults,
+  known: Zones,
+) -> Time {
+  proved require session.plan().has_time(original)
+  claim if succeeds {
+    is_new_start(change, session.plan(), clocks.instant(original, known), result, defaults, known)
+  }
+
+  moved = change.get("start") else return original
+  day = matching.planned_day(original, session.details.start, known)
+  start = read_time(moved, Defaults { ..defaults, day }, known)
+  prove gives_time_on(moved, start, day, defaults, known)
+    and day == session.plan().day_of(original, known)
+  start
+}
+
 // Replaces those details that the entry gives, apart from the start.
 fn read_details(entry: Entry, take details: Details, defaults: Defaults, known: Zones) -> Details {
+  claim if succeeds { result.start == old details.start }
+
   if entry.get("end") is some(end) {
     if entry.get("duration") is not none {
       fail end.problem("give an `end` or a `duration`, but not both")
