@@ -168,3 +168,13 @@ test "a zone survives both formats" (first: DrawnObservance, others: Few<DrawnOb
   expect timetable_reader.parse(timetable_writer.format(conference), edit warnings) == conference
   expect warnings.list().is_empty()
 }
+
+test "a rule that ends on a day that the clocks skip doesn't gain the next one" {
+  known: Zones = Map.of_pairs([("Samoa", samples.samoa())])
+  start = Time { wall: samples.wall("2027-03-22 09:00"), basis: :zone("Samoa") }
+  rule = Rule { frequency: :weekly, limit: :until(day("2027-03-22") + each(4..9)) }
+  session = Session { id: "a", details: Details { start, length: Length {} }, rule }
+  conference = Schedule { zones: known, sessions: [session] }
+  var warnings = Warnings()
+  expect ical_reader.parse(ical_writer.format(conference, 0), edit warnings) == conference
+}

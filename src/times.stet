@@ -52,6 +52,14 @@ pub fn Time.day(self) -> Day { dates.day_of(@wall) }
 pub fn Time.on_day(self, day: Day) -> Time { Time { ..self, wall: dates.on_day(@wall, day) } }
 
 pub fn Length.end(self, start: Instant, basis: Basis, zones: Zones) -> Instant {
+  // Days keep the local time, and seconds are exact.
+  claim result - @seconds
+    == if @days == 0 {
+      start
+    } else {
+      clocks.instant_on(basis, clocks.shown_on(basis, start, zones) + @days * day_seconds, zones)
+    }
+
   if @days == 0 { return start + @seconds }
   Time { wall: basis.wall_at(start, zones) + @days * day_seconds, basis }.instant(zones) + @seconds
 }
@@ -70,6 +78,14 @@ pub fn Length.between(start: Time, end: Time, zones: Zones) -> Length? {
   Length { seconds: try Seconds.of(end.instant(zones) - start.instant(zones)) }.fitted_to(
     start.basis
   )
+}
+
+// A length that's written as an end is read back as the same length.
+pub proof fn end_reads_back(length: Length, start: Time, zones: Zones) {
+  require start.basis is not :all_day
+  claim if length.end_time(start, zones) returns some(end) {
+    end.basis == start.basis and Length.between(start, end, zones) == length
+  }
 }
 
 // An all-day session lasts whole days, and at least one. Returns none if this isn't whole days.

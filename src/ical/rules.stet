@@ -3,7 +3,9 @@ import time
 import /src/dates { Day, Instant, Wall, Weekday }
 import /src/parsing { parse_list }
 import /src/recurrence { Frequency, Limit, MonthDay, NthWeekday, Position, Positive, Rule, Week }
+import /src/specs/clocks
 import /src/times { Time }
+import /src/zones { Zones }
 import ./values
 
 pub type BadRule =
@@ -92,6 +94,49 @@ pub fn last_day(until: Time, start: Wall, instant_on: fn(Day) -> Instant) -> Day
   var day = until.day() + 1  // No clock is a whole day ahead of UTC.
   while instant_on(day) > until.wall { day -= 1 }
   day
+}
+
+// The same for a session that starts at this time.
+pub fn last_day_of_session(until: Time, start: Time, known: Zones) -> Day {
+  claim is_last_day(until, start, result, known)
+
+  last_day(until, start.wall, day => start.on_day(day).instant(known))
+}
+
+// Returns the UNTIL that ends a session's rule on this day. The RFC wants it in UTC when the start
+// is in a zone. But where a zone skips a whole day, that day's occurrence starts with the next
+// one's, and only a local time can tell them apart.
+pub fn until_for(start: Time, day: Day, known: Zones) -> Time {
+  claim is_last_day(result, start, day, known)
+
+  last = start.on_day(day)
+  if not start.basis.is_fixed() { return last }
+  instant = last.instant(known)
+  if start.on_day(day + 1).instant(known) <= instant { return Time { ..last, basis: :floating } }
+  Time { wall: instant, basis: :utc }
+}
+
+// A rule ends on the same day after an export and an import, whatever the clocks do.
+pub proof fn until_reads_back(start: Time, day: Day, known: Zones) {
+  claim if until_for(start, day, known) returns until {
+    if last_day_of_session(until, start, known) returns last { last == day }
+  }
+}
+
+// True if UNTIL allows this day's occurrence, and none after it.
+spec fn is_last_day(until: Time, start: Time, day: Int, known: Zones) -> Bool {
+  allows(until, start, day, known) and every later: Day {
+    if later > day { not allows(until, start, later, known) }
+  }
+}
+
+spec fn allows(until: Time, start: Time, day: Int, known: Zones) -> Bool {
+  wall = day * dates.day_seconds + start.wall.floor_mod(dates.day_seconds)
+  match until.basis {
+    :all_day => day <= until.wall.floor_div(dates.day_seconds)
+    :utc => clocks.instant_on(start.basis, wall, known) <= until.wall
+    :floating | :zone(_) => wall <= until.wall
+  }
 }
 
 // `until_on` gives the time at which a day's occurrence starts, in the form that UNTIL needs.

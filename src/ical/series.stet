@@ -168,7 +168,7 @@ fn read_rule(event: Component, start: Time, known: Zones, edit warnings: Warning
     warnings.add(line, "UNTIL is in UTC and the start has no zone, so UNTIL is read as local time")
   }
 
-  last = rules.last_day(until, start.wall, day => start.on_day(day).instant(known))
+  last = rules.last_day_of_session(until, start, known)
   if last < start.day() {
     warnings.add(line, "UNTIL is before the start, which still counts as an occurrence")
   }

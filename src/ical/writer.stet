@@ -65,7 +65,7 @@ fn events(session: Session, known: Zones, now: Instant) -> List<Component> {
   if session.rule is some(rule) {
     series.add(
       "RRULE",
-      rules.format(rule, day => until_time(session.details.start.on_day(day), known)),
+      rules.format(rule, day => rules.until_for(session.details.start, day, known)),
     )
   }
 
@@ -82,11 +82,6 @@ fn events(session: Session, known: Zones, now: Instant) -> List<Component> {
   }
 
   [series] + changes
-}
-
-// The RFC wants UNTIL in UTC when the start is in a zone.
-fn until_time(last: Time, known: Zones) -> Time {
-  if last.basis.is_fixed() { Time { wall: last.instant(known), basis: :utc } } else { last }
 }
 
 fn event(id: Str, details: Details, known: Zones, now: Instant) -> Component {
