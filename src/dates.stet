@@ -1,6 +1,7 @@
 // Days and times as plain numbers, which is how rules and time zones work with them.
 import time
 import ./specs/calendar
+import ./specs/digits
 
 pub type Day = Int      // Days since 1970-01-01.
 pub type Wall = Int     // What a local clock shows, in seconds since it showed 1970-01-01 00:00.
@@ -74,22 +75,56 @@ pub fn parse_day(text: Str) -> Day? { (try time.Date.parse(text)).day_number() }
 
 // Reads HH:MM or HH:MM:SS, as seconds since midnight.
 pub fn parse_clock(text: Str) -> Int? {
+  claim every seconds in 0..day_seconds {
+    if text.bytes == clock_bytes(seconds) { result == seconds }
+  }
+
   if text.has('.') { return none }
   (try time.TimeOfDay.parse(text)).ms_since_midnight() / 1000
 }
 
 pub fn day_text(day: Day) -> Text {
+  claim if first_day <= day <= last_day { result == time.date_text(time.date_of_epoch_day(day)) }
+
   date = date_of(day)
+  proof time.date_round_trip_from_day(day)
+  proof calendar.agrees_with_std(time.date_of_epoch_day(day), 0)
   "{date.year.zero_pad(4)}-{date.month.zero_pad(2)}-{date.day.zero_pad(2)}"
 }
 
 // Writes HH:MM, with the seconds only if there are any.
 pub fn clock_text(seconds: Int) -> Text {
+  claim if 0 <= seconds < day_seconds { result == clock_bytes(seconds) }
+
+  proof if 0 <= seconds < day_seconds {
+    digits.padded_to_two(seconds / 3600)
+    digits.padded_to_two(seconds / 60 % 60)
+    digits.padded_to_two(seconds % 60)
+  }
+
   text = "{(seconds / 3600).zero_pad(2)}:{(seconds / 60 % 60).zero_pad(2)}"
   if seconds % 60 == 0 { text } else { "{text}:{(seconds % 60).zero_pad(2)}" }
 }
 
+pub spec fn clock_bytes(seconds: Int) -> [u8] {
+  minutes = digits.two(seconds / 3600) + [':'] + digits.two(seconds / 60 % 60)
+  if seconds % 60 == 0 { minutes } else { minutes + [':'] + digits.two(seconds % 60) }
+}
+
 pub fn wall_text(wall: Wall) -> Text { "{day_text(day_of(wall))} {clock_text(time_of_day(wall))}" }
+
+pub proof fn day_reads_back(day: Day) {
+  require first_day <= day <= last_day
+  claim parse_day(day_text(day)) == day
+
+  time.date_round_trip_from_day(day)
+  time.date_text_round_trip(time.date_of_epoch_day(day), [])
+}
+
+pub proof fn clock_reads_back(seconds: Int) {
+  require 0 <= seconds < day_seconds
+  claim parse_clock(clock_text(seconds)) == seconds
+}
 
 expect day_text(first_day) == "0000-01-01" and day_text(last_day) == "9999-12-31"
 expect day_text(last_day + 1) == "10000-01-01"

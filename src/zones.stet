@@ -137,3 +137,5 @@ pub fn parse_offset(text: Str) -> Offset? {
   if text.strip_prefix("+") is some(clock) { return Offset.of(try dates.parse_clock(clock)) }
   Offset.of(-(try dates.parse_clock(try text.strip_prefix("-"))))
 }
+
+pub proof fn offset_reads_back(offset: Offset) { claim parse_offset(offset_text(offset)) == offset }

@@ -1,0 +1,74 @@
+// How RFC 5545 spells a time and an offset, and why their digits read back.
+part of values
+
+spec fn time_bytes(written: Time) -> [u8] {
+  date = date_bytes(dates.day_of(written.wall))
+  clock = clock_bytes(dates.time_of_day(written.wall))
+  match written.basis {
+    :all_day => date
+    :utc => date + ['T'] + clock + ['Z']
+    :floating | :zone(_) => date + ['T'] + clock
+  }
+}
+
+spec fn date_bytes(day: Int) -> [u8] {
+  opaque
+
+  claim result.size == 8 and digits.is_digits(result)
+
+  month = calendar.month_of(day)
+  four(month.floor_div(12))
+    + two(month.floor_mod(12) + 1)
+    + two(day - calendar.month_start(month) + 1)
+}
+
+spec fn clock_bytes(seconds: Int) -> [u8] {
+  claim result.size == 6 and digits.is_digits(result)
+
+  two(seconds / 3600) + two(seconds / 60 % 60) + two(seconds % 60)
+}
+
+spec fn offset_bytes(offset: Int) -> [u8] {
+  [if offset < 0 { '-' } else { '+' }]
+    + clock_bytes(offset.abs())[..if offset % 60 == 0 { 4 } else { 6 }]
+}
+
+proof fn date_digits(day: Int) {
+  require dates.first_day <= day <= dates.last_day
+
+  spec date = time.date_of_epoch_day(day)
+  claim calendar.month_of(day) == date.year * 12 + date.month - 1
+  claim day == calendar.month_start(calendar.month_of(day)) + date.day - 1
+  claim date_bytes(day)
+    == zero_padded(date.year, 4) + zero_padded(date.month, 2) + zero_padded(date.day, 2)
+  claim value_of_digits(date_bytes(day), 10) == date.year * 10_000 + date.month * 100 + date.day
+
+  time.date_round_trip_from_day(day)
+  calendar.agrees_with_std(date, 0)
+  prove date_bytes(day) == four(date.year) + two(date.month) + two(date.day)
+  digits.padded_to_four(date.year)
+  digits.padded_to_two(date.month)
+  digits.padded_to_two(date.day)
+  digits.two_more([], date.year / 100)
+  digits.two_more(two(date.year / 100), date.year % 100)
+  digits.two_more(four(date.year), date.month)
+  digits.two_more(four(date.year) + two(date.month), date.day)
+}
+
+proof fn clock_digits(seconds: Int) {
+  require 0 <= seconds < dates.day_seconds
+
+  spec hour = seconds / 3600
+  spec minute = seconds / 60 % 60
+  spec second = seconds % 60
+  claim clock_bytes(seconds)
+    == zero_padded(hour, 2) + zero_padded(minute, 2) + zero_padded(second, 2)
+  claim value_of_digits(clock_bytes(seconds), 10) == hour * 10_000 + minute * 100 + second
+
+  digits.padded_to_two(hour)
+  digits.padded_to_two(minute)
+  digits.padded_to_two(second)
+  digits.two_more([], hour)
+  digits.two_more(two(hour), minute)
+  digits.two_more(two(hour) + two(minute), second)
+}
