@@ -3,7 +3,7 @@ part specs/values
 
 import time
 import /src/dates { Day }
-import /src/parsing { sum_units }
+import /src/parsing { amount_reads_back, sum_units, summed }
 import /src/specs/calendar
 import /src/specs/digits { four, two }
 import /src/times { Days, Length, Seconds, Time }
@@ -95,6 +95,12 @@ fn clock_text(seconds: Int) -> Text {
 
 // Reads P2W, P1DT2H or PT45M. A session can't have a negative one.
 pub fn parse_duration(value: Str) -> Length? {
+  claim every length: Length {
+    if value.bytes == duration_bytes(length) { result == length }
+  } by {
+    duration_sums(length)
+  }
+
   amounts = try value.trim_prefix("+").strip_prefix("P")
   if amounts is "" | "T" { return none }
   (days, clock) = try sum_units(amounts, [('W', 7), ('D', 1)])
@@ -105,6 +111,8 @@ pub fn parse_duration(value: Str) -> Length? {
 }
 
 pub fn duration_text(length: Length) -> Text {
+  claim result == duration_bytes(length)
+
   if length.seconds == 0 { return "P{length.days}D" }
   (hours, minutes, seconds) = (length.seconds / 3600, length.seconds / 60 % 60, length.seconds % 60)
   "P{if length.days > 0 { "{length.days}D" } else { "" }}T{hours}H{minutes}M{seconds}S"
@@ -137,6 +145,10 @@ pub fn offset_text(offset: Offset) -> Text {
 pub proof fn time_reads_back(written: Time) {
   require is_exact(written)
   claim parse_time(time_text(written)) == without_zone(written)
+}
+
+pub proof fn duration_reads_back(length: Length) {
+  claim parse_duration(duration_text(length)) == length
 }
 
 pub proof fn offset_reads_back(offset: Offset) { claim parse_offset(offset_text(offset)) == offset }

@@ -1,6 +1,8 @@
 // A timetable's times and lengths.
+part specs/values
+
 import /src/dates { Day }
-import /src/parsing { sum_units }
+import /src/parsing { amount_reads_back, first_amount, sum_units, summed }
 import /src/times { Basis, Days, Length, Seconds, Time }
 import /src/zones { Zones }
 import ./outline { Entry }
@@ -77,6 +79,12 @@ pub fn time_text(time: Time, defaults: Defaults) -> Text {
 
 // Reads "45m", "1h 30m" or "2d".
 pub fn parse_length(text: Str) -> Length? {
+  claim every length: Length {
+    if text.bytes == length_bytes(length) { result == length }
+  } by {
+    length_sums(length)
+  }
+
   (days, clock) = try sum_units(text, [('d', 1)])
   (seconds, rest) = try sum_units(clock, [('h', 3600), ('m', 60), ('s', 1)])
   if text.is_empty() or not rest.is_empty() { return none }
@@ -84,12 +92,20 @@ pub fn parse_length(text: Str) -> Length? {
 }
 
 pub fn length_text(length: Length) -> Text {
+  claim result == length_bytes(length)
+
   if length == Length {} { return "0m" }
-  "{if length.days > 0 { "{length.days}d" } else { "" }}{seconds_text(length.seconds)}"
+  seconds = length.seconds
+  amount_text(length.days, 'd') + (
+    amount_text(seconds / 3600, 'h')
+      + (amount_text(seconds / 60 % 60, 'm') + amount_text(seconds % 60, 's'))
+  )
 }
 
-// Writes the hours, minutes and seconds that aren't zero, as in "1h30m".
-fn seconds_text(seconds: Seconds) -> Text {
-  parts = [(seconds / 3600, "h"), (seconds / 60 % 60, "m"), (seconds % 60, "s")]
-  parts.filter(part => part.0 > 0).map(((amount, unit)) => "{amount}{unit}").join("")
+fn amount_text(amount: Int, letter: Ascii) -> Text {
+  claim result == amount_bytes(amount, letter)
+
+  if amount > 0 { "{amount}{Char(letter)}" } else { "" }
 }
+
+pub proof fn length_reads_back(length: Length) { claim parse_length(length_text(length)) == length }

@@ -1,4 +1,4 @@
-// How RFC 5545 spells a time and an offset, and why their digits read back.
+// How RFC 5545 spells a time, a duration and an offset, and why their digits read back.
 part of values
 
 spec fn time_bytes(written: Time) -> [u8] {
@@ -31,6 +31,36 @@ spec fn clock_bytes(seconds: Int) -> [u8] {
 spec fn offset_bytes(offset: Int) -> [u8] {
   [if offset < 0 { '-' } else { '+' }]
     + clock_bytes(offset.abs())[..if offset % 60 == 0 { 4 } else { 6 }]
+}
+
+spec fn duration_bytes(length: Length) -> [u8] { ['P'] + amounts_bytes(length) }
+
+spec fn amounts_bytes(length: Length) -> [u8] {
+  days = decimal(length.days) + ['D']
+  if length.seconds == 0 { return days }
+  (if length.days > 0 { days } else { [] }) + ['T'] + seconds_bytes(length.seconds)
+}
+
+spec fn seconds_bytes(seconds: Int) -> [u8] {
+  decimal(seconds / 3600)
+    + ['H']
+    + (decimal(seconds / 60 % 60) + ['M'] + (decimal(seconds % 60) + ['S']))
+}
+
+proof fn duration_sums(length: Length) {
+  spec days = summed(amounts_bytes(length), [('W', 7), ('D', 1)])
+  spec seconds = summed(seconds_bytes(length.seconds), [('H', 3600), ('M', 60), ('S', 1)])
+  spec clock = if length.seconds == 0 { [] } else { ['T'] + seconds_bytes(length.seconds) }
+  claim days.0 == length.days and days.1 == clock
+  claim seconds.0 == length.seconds and seconds.1.size == 0
+
+  spec second_part = decimal(length.seconds % 60) + ['S']
+  spec minute_part = decimal(length.seconds / 60 % 60) + ['M'] + second_part
+  amount_reads_back(length.days, 'D', clock, 'W')
+  amount_reads_back(length.days, 'D', clock, 'D')
+  amount_reads_back(length.seconds % 60, 'S', [], 'S')
+  amount_reads_back(length.seconds / 60 % 60, 'M', second_part, 'M')
+  amount_reads_back(length.seconds / 3600, 'H', minute_part, 'H')
 }
 
 proof fn date_digits(day: Int) {
