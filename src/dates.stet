@@ -71,7 +71,17 @@ pub fn on_day(wall: Wall, day: Day) -> Wall { midnight(day) + time_of_day(wall) 
 pub fn is_writable(wall: Wall) -> Bool { first_day <= day_of(wall) <= last_day }
 
 // Reads YYYY-MM-DD.
-pub fn parse_day(text: Str) -> Day? { (try time.Date.parse(text)).day_number() }
+pub fn parse_day(text: Str) -> Day? {
+  claim text.size == 10 or result is none
+  claim every day in first_day..last_day + 1 {
+    if text.bytes == day_bytes(day) { result == day }
+  } by {
+    time.date_round_trip_from_day(day)
+    time.date_text_round_trip(time.date_of_epoch_day(day), [])
+  }
+
+  (try time.Date.parse(text)).day_number()
+}
 
 // Reads HH:MM or HH:MM:SS, as seconds since midnight.
 pub fn parse_clock(text: Str) -> Int? {
@@ -84,12 +94,24 @@ pub fn parse_clock(text: Str) -> Int? {
 }
 
 pub fn day_text(day: Day) -> Text {
-  claim if first_day <= day <= last_day { result == time.date_text(time.date_of_epoch_day(day)) }
+  claim if first_day <= day <= last_day { result == day_bytes(day) }
 
   date = date_of(day)
   proof time.date_round_trip_from_day(day)
   proof calendar.agrees_with_std(time.date_of_epoch_day(day), 0)
   "{date.year.zero_pad(4)}-{date.month.zero_pad(2)}-{date.day.zero_pad(2)}"
+}
+
+pub spec fn day_bytes(day: Int) -> [u8] {
+  opaque
+
+  claim result.size == 10 and every byte in result { byte > ' ' } by {
+    digits.padded_to_four(time.date_of_epoch_day(day).year)
+    digits.padded_to_two(time.date_of_epoch_day(day).month)
+    digits.padded_to_two(time.date_of_epoch_day(day).day)
+  }
+
+  time.date_text(time.date_of_epoch_day(day))
 }
 
 // Writes HH:MM, with the seconds only if there are any.
@@ -107,6 +129,8 @@ pub fn clock_text(seconds: Int) -> Text {
 }
 
 pub spec fn clock_bytes(seconds: Int) -> [u8] {
+  claim result.size <= 8 and every byte in result { byte > ' ' }
+
   minutes = digits.two(seconds / 3600) + [':'] + digits.two(seconds / 60 % 60)
   if seconds % 60 == 0 { minutes } else { minutes + [':'] + digits.two(seconds % 60) }
 }
@@ -116,9 +140,6 @@ pub fn wall_text(wall: Wall) -> Text { "{day_text(day_of(wall))} {clock_text(tim
 pub proof fn day_reads_back(day: Day) {
   require first_day <= day <= last_day
   claim parse_day(day_text(day)) == day
-
-  time.date_round_trip_from_day(day)
-  time.date_text_round_trip(time.date_of_epoch_day(day), [])
 }
 
 pub proof fn clock_reads_back(seconds: Int) {

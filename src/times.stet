@@ -48,6 +48,11 @@ pub fn Time.instant(self, zones: Zones) -> Instant {
   if @basis is :zone(name) { zone_named(zones, name).instant_of(@wall) } else { @wall }
 }
 
+// True if a file can hold this time.
+pub spec fn Time.is_exact(self) -> Bool {
+  dates.is_writable(@wall) and (@basis is not :all_day or dates.time_of_day(@wall) == 0)
+}
+
 pub fn Time.day(self) -> Day { dates.day_of(@wall) }
 pub fn Time.on_day(self, day: Day) -> Time { Time { ..self, wall: dates.on_day(@wall, day) } }
 

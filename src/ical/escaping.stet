@@ -1,11 +1,15 @@
 // The escapes in iCalendar's text values (RFC 5545, section 3.3.11).
 
 pub fn escape(text: Str) -> Text {
+  claim result == escaped(text)
+
   escape_bytes(text).into_text() else panic("escaping only changes ASCII characters")
 }
 
 // A backslash that starts no escape is kept, so that nothing is lost from a path like C:\temp.
 pub fn unescape(value: Str) -> Text {
+  claim result == unescaped(value)
+
   unescape_bytes(value).into_text() else panic("unescaping only changes ASCII characters")
 }
 
@@ -85,6 +89,14 @@ spec fn unescaped(value: [u8]) -> [u8] {
 
 pub proof fn escaping_is_undone(text: [u8]) {
   claim unescape_bytes(escape_bytes(text)) == text
+
+  undone_before(text, [])
+}
+
+pub proof fn text_reads_back(text: Str) {
+  claim if escape(text) returns value {
+    if unescape(value) returns back { back == text }
+  }
 
   undone_before(text, [])
 }

@@ -19,6 +19,10 @@ pub fn without_heading(description: Str, speakers: [Text]) -> Text {
   }
 }
 
+pub proof fn description_reads_back(description: Str, speakers: [Text]) {
+  claim without_heading(with_heading(description, speakers), speakers) == description
+}
+
 test "only the heading that was added is taken off" (speakers: List<Text>, text: Text) {
   description = each(text, heading(speakers), with_heading(text, speakers))
   expect without_heading(with_heading(description, speakers), speakers) == description

@@ -12,12 +12,12 @@ import /src/zones { Offset }
 // Reads 20270326, 20270326T090000, which is floating, or 20270326T090000Z.
 pub fn parse_time(value: Str) -> Time? {
   claim every written: Time {
-    if is_exact(written) and value.bytes == time_bytes(written) { result == without_zone(written) }
+    if written.is_exact() and value.bytes == time_bytes(written) { result == without_zone(written) }
   }
 
   (date, rest) = value.bytes.cut('T')
   prove every written: Time {
-    if is_exact(written) and value.bytes == time_bytes(written) {
+    if written.is_exact() and value.bytes == time_bytes(written) {
       date == date_bytes(written.day()) and match rest {
         none => written.basis is :all_day
         some(clock) => written.basis is not :all_day
@@ -66,7 +66,7 @@ fn parse_clock(clock: [u8]) -> Int? {
 
 // A zone's name isn't part of the value, but a parameter beside it.
 pub fn time_text(written: Time) -> Text {
-  claim if is_exact(written) { result == time_bytes(written) }
+  claim if written.is_exact() { result == time_bytes(written) }
 
   (date, clock) = (date_text(written.day()), clock_text(dates.time_of_day(written.wall)))
   match written.basis {
@@ -143,7 +143,7 @@ pub fn offset_text(offset: Offset) -> Text {
 
 // A time comes back on the same clock, apart from its zone.
 pub proof fn time_reads_back(written: Time) {
-  require is_exact(written)
+  require written.is_exact()
   claim parse_time(time_text(written)) == without_zone(written)
 }
 
@@ -152,12 +152,6 @@ pub proof fn duration_reads_back(length: Length) {
 }
 
 pub proof fn offset_reads_back(offset: Offset) { claim parse_offset(offset_text(offset)) == offset }
-
-// True of any time that a reader gives.
-spec fn is_exact(written: Time) -> Bool {
-  dates.is_writable(written.wall)
-    and (written.basis is not :all_day or dates.time_of_day(written.wall) == 0)
-}
 
 spec fn without_zone(written: Time) -> Time {
   if written.basis is :zone(_) { Time { ..written, basis: :floating } } else { written }

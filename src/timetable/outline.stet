@@ -1,4 +1,6 @@
 // The layout of a timetable: `key: value` lines that nest by their indentation.
+part specs/quoting
+
 import /src/problems { Problem }
 
 pub data Entry {
@@ -115,14 +117,33 @@ pub fn Entry.text(self) -> Text { @values.map(value => unquote(value)).join("\n"
 
 // Text is taken as it's written, unless all of it is in quotes and any quotes inside are doubled.
 pub fn unquote(value: Str) -> Text {
+  claim every text: Text {
+    if spells(value, text) { result == text }
+  } by {
+    doubling_is_undone(text)
+  }
+
+  claim if looks_quoted(value) { result.size < value.size }
+
   inside = value.strip_prefix("\"")?.strip_suffix("\"") else return value
   if inside.replace("\"\"", "").has('"') { value } else { inside.replace("\"\"", "\"") }
 }
 
-pub fn quote(text: Str) -> Text { "\"{text.replace("\"", "\"\"")}\"" }
+pub fn quote(text: Str) -> Text {
+  claim is_quoted(result, text) by { doubling_is_undone(text) }
+
+  "\"{text.replace("\"", "\"\"")}\""
+}
 
 pub fn quote_if_needed(text: Str) -> Text {
+  claim spells(result, text) and result.trim() == result
+
   if text.trim() == text and unquote(text) == text { text } else { quote(text) }
+}
+
+// A line of text comes back as it was, though the reader trims each line.
+pub proof fn text_reads_back(text: Text) {
+  claim if quote_if_needed(text) returns value { value.trim() == value and unquote(value) == text }
 }
 
 // Writes an entry at a depth of nesting, with a value that has a syntax of its own.

@@ -17,13 +17,19 @@ pub fn Defaults.inside(self, start: Time) -> Defaults {
 
 // Reads "2027-03-26", or "2027-03-26 09:00 ZONE" with any part but the time of day left out.
 pub fn read_time(entry: Entry, defaults: Defaults, zones: Zones) -> Time {
-  (first, after_first) = next_word(entry.value())
-  written_day = dates.parse_day(first)
-  if written_day is some(day) and after_first.is_empty() {
+  claim every time: Time {
+    if entry.values.size == 1
+        and spells_time(entry.values[0], time, defaults)
+        and is_defined(time.basis, zones) {
+      succeeds and result == time
+    }
+  }
+
+  (written_day, clock, zone) = split_time(entry.value())
+  if written_day is some(day) and clock.is_empty() {
     return Time { wall: dates.midnight(day), basis: :all_day }
   }
 
-  (clock, zone) = if written_day is none { (first, after_first) } else { next_word(after_first) }
   (some(day), some(seconds)) = (written_day else defaults.day, dates.parse_clock(clock))
     else fail entry.problem("expected a real date and time like `2027-03-26 09:00`, or just a date")
 
@@ -36,12 +42,37 @@ pub fn read_time(entry: Entry, defaults: Defaults, zones: Zones) -> Time {
   }
 }
 
+// Returns the date, the time of day and the zone, any of which may be missing.
+fn split_time(text: Str) -> (Day?, Str, Str) {
+  claim every time: Time, defaults: Defaults {
+    if spells_time(text, time, defaults) {
+      are_parts_of(result.0, result.1, result.2, time, defaults)
+    }
+  }
+
+  (first, after_first) = next_word(text)
+  day = dates.parse_day(first) else return (none, first, after_first)
+  (clock, zone) = next_word(after_first)
+  (day, clock, zone)
+}
+
 fn next_word(text: Str) -> (Str, Str) {
+  claim if is_word(text) { result.0 == text and result.1.size == 0 }
+  claim every size in 0..text.size - 1 {
+    if is_word(text.bytes[..size]) and text[size] == ' ' and not text[size + 1].is_space() {
+      result.0.bytes == text.bytes[..size] and result.1.bytes == text.bytes[size + 1..]
+    }
+  }
+
   (word, rest) = text.cut_in(ascii_set(" \t"))
   (word, (rest else "").trim_start())
 }
 
 pub fn read_basis(entry: Entry, text: Str, zones: Zones) -> Basis {
+  claim every basis: Basis {
+    if spells_basis(text, basis) and is_defined(basis, zones) { succeeds and result == basis }
+  }
+
   if text == "UTC" { return :utc }
   if text == "floating" { return :floating }
   name = outline.unquote(text)
@@ -54,6 +85,8 @@ pub fn read_basis(entry: Entry, text: Str, zones: Zones) -> Basis {
 
 // Returns "" for a date, which has no clock.
 pub fn basis_text(basis: Basis) -> Text {
+  claim basis is :all_day or basis == :zone("") or spells_basis(result, basis)
+
   match basis {
     :all_day => ""
     :floating => "floating"
@@ -67,6 +100,8 @@ pub fn basis_text(basis: Basis) -> Text {
 }
 
 pub fn time_text(time: Time, defaults: Defaults) -> Text {
+  claim if time.is_exact() and time.basis != :zone("") { spells_time(result, time, defaults) }
+
   if time.basis is :all_day { return dates.day_text(time.day()) }
   text = if defaults.day == time.day() {
     dates.clock_text(dates.time_of_day(time.wall))
@@ -75,6 +110,14 @@ pub fn time_text(time: Time, defaults: Defaults) -> Text {
   }
 
   if defaults.basis == time.basis { text } else { "{text} {basis_text(time.basis)}" }
+}
+
+// A time comes back on the same clock, whichever of its parts were left to the defaults.
+pub proof fn time_reads_back(time: Time, entry: Entry, defaults: Defaults, zones: Zones) {
+  require time.is_exact(), is_defined(time.basis, zones), time.basis != :zone("")
+  claim if time_text(time, defaults) returns text and entry.values == [text] {
+    read_time(entry, defaults, zones) == time
+  }
 }
 
 // Reads "45m", "1h 30m" or "2d".

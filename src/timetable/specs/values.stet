@@ -1,5 +1,54 @@
-// How a timetable spells a length, and why it reads back.
+// How a timetable spells a time and a length, and why they read back.
 part of values
+
+spec fn is_defined(basis: Basis, zones: Zones) -> Bool {
+  if basis is :zone(name) { zones.has(name) } else { true }
+}
+
+spec fn is_word(text: [u8]) -> Bool {
+  every byte in text { byte > ' ' }
+}
+
+spec fn spells_basis(text: [u8], basis: Basis) -> Bool {
+  opaque
+
+  claim if result { text.size > 0 and not text[0].is_space() }
+
+  text.size > 0 and not text[0].is_space() and match basis {
+    :all_day => false
+    :floating => text == "floating"
+    :utc => text == "UTC"
+    :zone(name) => text != "UTC" and text != "floating" and outline.spells(text, name)
+  }
+}
+
+// The date and the zone are left out if they're the defaults.
+spec fn spells_time(text: [u8], time: Time, defaults: Defaults) -> Bool {
+  date = dates.day_bytes(dates.day_of(time.wall))
+  if not time.is_exact() { return false }
+  if time.basis is :all_day { return text == date }
+  if defaults.day == dates.day_of(time.wall) { return spells_clock(text, time, defaults) }
+  text.size > 11
+    and text[..10] == date
+    and text[10] == ' '
+    and spells_clock(text[11..], time, defaults)
+}
+
+spec fn spells_clock(text: [u8], time: Time, defaults: Defaults) -> Bool {
+  clock = dates.clock_bytes(dates.time_of_day(time.wall))
+  if defaults.basis == time.basis { return text == clock }
+  text.size > clock.size + 1
+    and text[..clock.size] == clock
+    and text[clock.size] == ' '
+    and spells_basis(text[clock.size + 1..], time.basis)
+}
+
+spec fn are_parts_of(day: Day?, clock: [u8], zone: [u8], time: Time, defaults: Defaults) -> Bool {
+  if time.basis is :all_day { return day == dates.day_of(time.wall) and clock.size == 0 }
+  (day else defaults.day) == dates.day_of(time.wall)
+    and clock == dates.clock_bytes(dates.time_of_day(time.wall))
+    and if defaults.basis == time.basis { zone.size == 0 } else { spells_basis(zone, time.basis) }
+}
 
 spec fn length_bytes(length: Length) -> [u8] {
   if length.days == 0 and length.seconds == 0 { return decimal(0) + ['m'] }
