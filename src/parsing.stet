@@ -1,10 +1,61 @@
 // Pieces of syntax that both formats have.
 
 // Reads items with commas between them. Returns none if any of them can't be read.
-pub fn parse_list<T>(list: Str, parse_item: fn(Str) -> T?) -> List<T>? {
+pub fn parse_list<T: Owned>(list: Str, parse_item: fn(Str) -> T?) -> List<T>? {
+  parse_each(split_list(list), parse_item)
+}
+
+fn split_list(list: Str) -> List<Str> {
+  claim result.size == items_of(list).size
+    and every at in 0..result.size { result[at].bytes == items_of(list)[at] }
+
+  list.split(',').map(item => item.trim())
+}
+
+fn parse_each<T>(texts: [Str], parse_item: fn(Str) -> T?) -> List<T>? {
+  claim match result {
+    none => any text in texts { parse_item(text) is none }
+    some(items) => items.size == texts.size
+      and every at in 0..texts.size { identical(parse_item(texts[at]), some(items[at])) }
+  }
+
   var items = List<T>()
-  for item in list.split(',') { items.push(try parse_item(item.trim())) }
+  for text in texts { items.push(try parse_item(text)) }
   items
+}
+
+pub spec fn items_of(list: [u8]) -> [[u8]] {
+  opaque
+
+  claim result.size > 0
+
+  list.parts(',').map(item => item.trim())
+}
+
+pub spec fn is_item(text: [u8]) -> Bool {
+  text.size > 0
+    and not text[0].is_space()
+    and not text[text.size - 1].is_space()
+    and not text.has(',')
+    and not text.has(';')
+}
+
+pub proof fn list_reads_back(items: [[u8]], separator: [u8]) {
+  require items.size > 0,
+    separator == "," or separator == ", ",
+    every item in items { is_item(item) }
+  claim items_of(items.join(separator)) == items and not items.join(separator).has(';')
+
+  spec last = items[items.size - 1]
+  prove last.trim() == last and (separator[1..] + last).trim() == last
+  if items.size == 1 {
+    parts_one(last, ',')
+  } else {
+    list_reads_back(items[..items.size - 1], separator)
+    parts_join(items[..items.size - 1].join(separator), ',', separator[1..] + last)
+    prove items.join(separator)
+      == items[..items.size - 1].join(separator) + [','] + (separator[1..] + last)
+  }
 }
 
 // Adds up amounts like "1h30m", given each unit's letter and size in the order that they come.

@@ -44,6 +44,8 @@ pub fn until(last: Day) -> Limit {
 
 // Says why the RFC forbids this rule, if it does.
 pub fn Rule.flaw(self) -> Text? {
+  claim (result is none) == is_permitted(self)
+
   if @frequency is :daily | :weekly and @weekdays.any(each => each.nth is not none) {
     return "a {@frequency.name} rule can't number its weekdays"
   }
@@ -57,6 +59,15 @@ pub fn Rule.flaw(self) -> Text? {
   }
 
   none
+}
+
+pub spec fn is_permitted(rule: Rule) -> Bool {
+  opaque
+
+  (rule.frequency is :monthly | :yearly or every each in rule.weekdays { each.nth is none })
+    and (rule.frequency is not :weekly or rule.month_days.size == 0)
+    and (rule.positions.size == 0
+      or rule.months.size + rule.month_days.size + rule.weekdays.size > 0)
 }
 
 // Lists the days in `from..=to` of a series that starts on `start`. As the RFC says, `start` is

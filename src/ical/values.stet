@@ -153,6 +153,12 @@ pub proof fn duration_reads_back(length: Length) {
 
 pub proof fn offset_reads_back(offset: Offset) { claim parse_offset(offset_text(offset)) == offset }
 
+pub spec fn spells_time(text: [u8], written: Time) -> Bool {
+  claim if result { not text.has(';') }
+
+  written.is_exact() and written.basis is not :zone(_) and text == time_bytes(written)
+}
+
 spec fn without_zone(written: Time) -> Time {
   if written.basis is :zone(_) { Time { ..written, basis: :floating } } else { written }
 }
