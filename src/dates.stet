@@ -105,7 +105,7 @@ pub fn day_text(day: Day) -> Text {
 pub spec fn day_bytes(day: Int) -> [u8] {
   opaque
 
-  claim result.size == 10 and every byte in result { byte > ' ' } by {
+  claim result.size == 10 and every byte in result { '-' <= byte <= '9' } by {
     digits.padded_to_four(time.date_of_epoch_day(day).year)
     digits.padded_to_two(time.date_of_epoch_day(day).month)
     digits.padded_to_two(time.date_of_epoch_day(day).day)
