@@ -42,7 +42,16 @@ type Format = timetable | icalendar
 
 data Failure { trouble: Trouble, message: Text }
 
-// The whole input is read before anything is written, so a mistake in it leaves --out as it was.
+// Damaged input never replaces a good file: nothing is written until all of the input has been
+// read, and nothing at all if a reader has found a mistake in it.
+claim before io.save_or_print(_, _) {
+  (ical_reader.parse returned _ or timetable_reader.parse returned _)
+    and not ical_reader.parse failed _
+    and not timetable_reader.parse failed _
+}
+
+claim never uses files except [files.read, io.save_or_print]
+
 fn run(options: Options) {
   match options.command {
     :export(file) => {
