@@ -1,117 +1,246 @@
 #!/usr/bin/env python3
-"""Compares the built program with dateutil's rules and the system's time zone data.
+"""Compares all that the built program lists with what model.py says.
 
-It makes up calendars with exclusions and moves, folds their lines at random bytes, and expands each
-of them as it is, after an import, and after exporting that again.
+It makes up schedules with extra starts, exclusions and moves, and writes each both as a timetable
+and as iCalendar that's folded at random bytes. It expands those, and what each converts to and back.
 """
 import os
 import random
 import subprocess
 import sys
-from datetime import datetime, timedelta, timezone
+from dataclasses import dataclass, replace
+from datetime import date, datetime, timedelta
 
-try:
-    from zoneinfo import ZoneInfo
-    from dateutil.rrule import rrulestr
-    ZoneInfo("Europe/Berlin")
-except (ImportError, KeyError):
-    with open(os.environ["SKIP_FILE"], "w") as reason:
-        reason.write("it needs Python's dateutil and the time zone database")
-    sys.exit(0)
+sys.dont_write_bytecode = True
+from model import ALL_DAY, DAY, FLOATING, LAST_DAY, UNITS, UTC, ZONES, Clock, Rule, Zone, midnight
 
-# Each zone's standard and summer offsets, and the start and rule of its two changes.
-ZONES = {
-    "Europe/Berlin": ("+0100", "+0200", "19810329T020000", "3;BYDAY=-1SU", "19961027T030000", "10;BYDAY=-1SU"),
-    "America/New_York": ("-0500", "-0400", "20070311T020000", "3;BYDAY=2SU", "20071104T020000", "11;BYDAY=1SU"),
-    # Its clocks move by half an hour, and its summer is in January.
-    "Australia/Lord_Howe": ("+1030", "+1100", "20081005T020000", "10;BYDAY=1SU", "20080406T020000", "4;BYDAY=1SU"),
-    # Its clocks skip the last hour of a day.
-    "America/Nuuk": ("-0200", "-0100", "20240330T230000", "3;BYDAY=SA;BYMONTHDAY=24,25,26,27,28,29,30",
-                     "20241027T000000", "10;BYDAY=-1SU"),
-}
-WEEKDAYS = ["MO", "TU", "WE", "TH", "FR", "SA", "SU"]
-UTC = timezone.utc
-HORIZON = datetime(2030, 1, 1, tzinfo=UTC)
+TEXTS = ["Zoë 山田 🎤", "Müller, Bo; Ann", ' "Quoted" ', '"A"', "C:\\new", "# 1 | 2", "Two\n lines", "a\tb"]
 
 
-def zone_lines(name):
-    winter, summer, spring, spring_rule, autumn, autumn_rule = ZONES[name]
-    lines = ["BEGIN:VTIMEZONE", f"TZID:{name}"]
-    for kind, start, rule, before, after in [
-        ("DAYLIGHT", spring, spring_rule, winter, summer),
-        ("STANDARD", autumn, autumn_rule, summer, winter),
-    ]:
-        lines += [f"BEGIN:{kind}", f"DTSTART:{start}", f"RRULE:FREQ=YEARLY;BYMONTH={rule}",
-                  f"TZOFFSETFROM:{before}", f"TZOFFSETTO:{after}", f"END:{kind}"]
-    return lines + ["END:VTIMEZONE"]
+@dataclass
+class Details:
+    clock: Clock
+    wall: datetime
+    days: int
+    minutes: int
+    title: str
+    room: str
+    speakers: list
+    status: str
+
+    def start(self):
+        return self.clock.instant(self.wall)
+
+    def end(self):
+        start = self.start()
+        if self.days:
+            start = self.clock.instant(self.clock.wall(start) + self.days * DAY)
+        return start + timedelta(minutes=self.minutes)
+
+
+def offset_text(minutes):
+    return f"{'-' if minutes < 0 else '+'}{abs(minutes) // 60:02}:{abs(minutes) % 60:02}"
+
+
+def listed_time(clock, instant):
+    wall = clock.wall(instant)
+    if clock is ALL_DAY:
+        return f"{wall:%Y-%m-%d}"
+    offset = offset_text((wall - instant) // timedelta(minutes=1))
+    return f"{wall:%Y-%m-%d %H:%M}" + ("" if clock is FLOATING else " UTC" if clock is UTC else f" {offset}")
+
+
+def row(uid, details, notes):
+    """Returns a line of the listing, and the instant that it's sorted by."""
+    end = details.end() - (DAY if details.clock is ALL_DAY else timedelta())
+    texts = [details.title, details.room, ", ".join(details.speakers), uid]
+    return "\t".join([listed_time(details.clock, details.start()), listed_time(details.clock, end)]
+                     + [text.replace("\n", " ").replace("\t", " ") for text in texts]
+                     + [", ".join(notes + ["tentative"] * (details.status == "tentative"))]), details.start()
+
+
+def ical_time(name, clock, wall):
+    if clock is ALL_DAY:
+        return f"{name};VALUE=DATE:{wall:%Y%m%d}"
+    zone = f";TZID={clock.name}" if isinstance(clock, Zone) else ""
+    return f"{name}{zone}:{wall:%Y%m%dT%H%M%S}{'Z' if clock is UTC else ''}"
+
+
+def ical_details(rng, uid, details):
+    def escaped(text):
+        return text.replace("\\", "\\\\").replace(",", "\\,").replace(";", "\\;").replace("\n", "\\n")
+
+    length = f"DURATION:P{details.days}D" + (f"T{details.minutes}M" if details.minutes else "")
+    if (details.clock is ALL_DAY or not details.days) and rng.random() < 0.5:
+        length = ical_time("DTEND", UTC if isinstance(details.clock, Zone) else details.clock, details.end())
+    return [f"UID:{uid}", ical_time("DTSTART", details.clock, details.wall), length,
+            f"SUMMARY:{escaped(details.title)}", f"LOCATION:{escaped(details.room)}",
+            f"STATUS:{details.status.upper()}"] + [f"CONTACT:{escaped(name)}" for name in details.speakers]
+
+
+def timetable_time(clock, wall, default):
+    if clock is ALL_DAY:
+        return f"{wall:%Y-%m-%d}"
+    return f"{wall:%Y-%m-%d %H:%M}" + ("" if clock is default else f" {clock.name}")
+
+
+def timetable_text(key, text):
+    lines = [line if line == line.strip(' "') else '"' + line.replace('"', '""') + '"' for line in text.split("\n")]
+    return [f"{key}: {lines[0]}"] + [f"  | {line}" for line in lines[1:]]
+
+
+def timetable_length(rng, details):
+    clock, end = details.clock, details.end()
+    if clock is ALL_DAY:
+        return rng.choice([f"duration: {details.days}d", f"end: {end - DAY:%Y-%m-%d}"])
+    wall = clock.wall(end)
+    if details.days or clock.instant(wall) != end or rng.random() < 0.5:
+        return f"duration: {details.days}d {details.minutes // 60}h {details.minutes % 60}m"
+    return f"end: {wall:%H:%M}" if wall.date() == details.wall.date() else f"end: {wall:%Y-%m-%d %H:%M}"
+
+
+def timetable_details(details, inherited):
+    lines = [line for key in ("title", "room", "status") if getattr(details, key) != getattr(inherited, key)
+             for line in timetable_text(key, getattr(details, key))]
+    if details.speakers != inherited.speakers:
+        lines += [line for name in details.speakers or [""] for line in timetable_text("speaker", name)]
+    return lines
+
+
+def indented(lines):
+    return [f"  {line}" for line in lines]
 
 
 def some(rng, choices):
-    return ",".join(str(choice) for choice in rng.sample(choices, rng.randint(1, 3)))
+    return tuple(rng.sample(list(choices), rng.randint(1, 3)))
 
 
 def random_rule(rng):
-    frequency = rng.choice(["DAILY", "WEEKLY", "MONTHLY", "YEARLY"])
-    rule = f"FREQ={frequency};INTERVAL={rng.choice([1, 1, 1, 5])};WKST={rng.choice(WEEKDAYS)}"
-    kind = rng.randrange(5)
-    if kind == 1:
-        rule += f";BYDAY={some(rng, WEEKDAYS)}"
-    elif kind == 2 and frequency in ("MONTHLY", "YEARLY"):
-        rule += f";BYDAY={some(rng, [f'{n}{day}' for n in (1, 2, 5, -1, -2) for day in WEEKDAYS])}"
-    elif kind == 3 and frequency != "WEEKLY":
-        rule += f";BYMONTHDAY={some(rng, [1, 13, 28, 29, 30, 31, -1, -31])}"
-    elif kind == 4 and frequency in ("MONTHLY", "YEARLY"):
-        rule += f";BYDAY={some(rng, WEEKDAYS)};BYSETPOS={some(rng, [1, 2, -1, -3])}"
+    rule = Rule(rng.choice(list(UNITS)), rng.choice([1, 1, 1, 2, 5]), rng.randrange(7))
+    kind = rng.randrange(6)
+    if kind in (1, 4, 5):
+        rule.weekdays = some(rng, [(0, day) for day in range(7)])
+    if kind == 2 and rule.frequency in ("monthly", "yearly"):
+        rule.weekdays = some(rng, [(nth, day) for nth in (1, 2, 5, -1, -2) for day in range(7)])
+    if kind in (3, 5) and rule.frequency != "weekly":
+        rule.month_days = some(rng, [1, 13, 28, 29, 30, 31, -1, -31])
+    if kind == 4 and rule.frequency != "daily":
+        rule.positions = some(rng, [1, 2, -1, -3])
     if rng.random() < 0.25:
-        rule += f";BYMONTH={some(rng, [1, 3, 5, 10, 12])}"
+        rule.months = some(rng, [1, 3, 5, 10, 12])
     return rule
 
 
-def random_time(rng, zone):
+def random_wall(rng, clock, day=None):
     hour, minute = rng.choice([(0, 0), (1, 30), (2, 0), (2, 15), (2, 30), (9, 0), (23, 30)])
-    return datetime(2027, 1, 1, hour, minute, tzinfo=zone) + timedelta(days=rng.randrange(500))
+    wall = midnight(day or date(2027, 1, 1) + rng.randrange(500) * DAY)
+    return wall if clock is ALL_DAY else wall.replace(hour=hour, minute=minute)
 
 
-def local(name, time):
-    return f"{name};TZID={time.tzinfo.key}:{time:%Y%m%dT%H%M%S}"
+def random_details(rng, clock, wall):
+    days, minutes = (rng.randint(1, 3), 0) if clock is ALL_DAY else rng.choice([(0, 45), (0, 60), (0, 180), (1, 30)])
+    return Details(clock, wall, days, minutes, rng.choice(TEXTS), rng.choice(TEXTS + [""]),
+                   rng.sample(TEXTS, rng.randrange(3)), rng.choice(["confirmed"] * 12 + ["tentative"] * 3 + ["cancelled"]))
 
 
-def on_either_clock(rng, name, time):
-    return rng.choice([local(name, time), f"{name}:{time.astimezone(UTC):%Y%m%dT%H%M%SZ}"])
+def random_clock(rng):
+    return rng.choice(ZONES * 3 + [UTC, FLOATING, ALL_DAY])
 
 
-def row(start, minutes, title):
-    instant = start.astimezone(UTC)
-    times = [(instant + timedelta(minutes=m)).astimezone(start.tzinfo) for m in (0, minutes)]
-    return tuple(f"{time:%Y-%m-%d %H:%M} {time.isoformat()[-6:]}" for time in times) + (title,)
+def random_series(rng, clock):
+    """Returns the times that a rule gives, and that rule in both formats."""
+    days = []
+    while not days:
+        rule = random_rule(rng)
+        days = rule.days(random_wall(rng, clock).date())
+    start = random_wall(rng, clock, days[0])
+    count, last = rng.randint(1, 300), start + min(rng.randrange(600) * DAY, LAST_DAY - days[0])
+
+    # UNTIL can be anything from an occurrence's start to just before the next day's.
+    until = ical_time("", UTC if isinstance(clock, Zone) else clock,
+                      clock.instant(last) + timedelta(hours=rng.choice([0, 22]))).split(":")[1]
+    days, ical, words = rng.choice([
+        (days, "", ""),
+        (days[:count], f";COUNT={count}", f"; {count} times"),
+        ([day for day in days if day <= last.date()], f";UNTIL={until}", f"; until {last:%Y-%m-%d}"),
+    ])
+    return [datetime.combine(day, start.time()) for day in days], rule.icalendar() + ical, rule.words() + words
 
 
-def random_session(rng, uid):
-    """Returns a session's events, and the rows that it should be listed as."""
-    zone = ZoneInfo(rng.choice(list(ZONES)))
-    rule = random_rule(rng)
-    start = next(iter(rrulestr(rule, dtstart=random_time(rng, zone))))
-    until = (start + timedelta(days=rng.randrange(1, 600))).astimezone(UTC)
-    rule += rng.choice(["", f";COUNT={rng.randint(1, 300)}", f";UNTIL={until:%Y%m%dT%H%M%SZ}"])
-    minutes = rng.choice([45, 60, 180])
-    common = [f"UID:{uid}", f"DURATION:PT{minutes}M"]
-    title = f"{uid} Zoë 山田 🎤"
-    series = common + [f"SUMMARY:{title}", local("DTSTART", start), f"RRULE:{rule}"]
+def random_change(rng, session, wall, written_on):
+    """Returns what becomes of the occurrence that's planned for `wall`, and the lines that say so."""
+    kind = rng.randrange(4)
+    clock = random_clock(rng) if kind == 0 else session.clock
+    moved = wall if kind == 1 else random_wall(rng, clock, wall.date() if kind == 2 else None)
+    drawn = random_details(rng, clock, moved)
+    change = replace(session, clock=clock, wall=moved)
+    if (clock is ALL_DAY) != (session.clock is ALL_DAY):
+        change.days, change.minutes = int(clock is ALL_DAY), 0
+    for key in rng.sample(["title", "room", "speakers", "status"], 2):
+        setattr(change, key, getattr(drawn, key))
+    start = f"{moved:%H:%M}" if kind == 2 and clock is not ALL_DAY else timetable_time(clock, moved, None)
+    # Left where it was, an extra start would keep the clock that it's written on.
+    lines = ([] if kind == 1 and written_on is clock else [f"start: {start}"]) + timetable_details(change, session)
+    if rng.random() < 0.3:
+        change.days, change.minutes = drawn.days, drawn.minutes
+        lines.append(f"duration: {change.days}d{change.minutes}m")
+    return change, lines
+
+
+def random_session(rng, uid, default):
+    """Returns a session's events, its lines in a timetable, and the rows that it's listed as."""
+    clock = random_clock(rng)
+    walls, rrule, repeat = random_series(rng, clock)
+    session = random_details(rng, clock, walls[0])
+    series = ical_details(rng, uid, session) + [f"RRULE:{rrule}"]
+    lines = [f"start: {timetable_time(clock, walls[0], default)}", timetable_length(rng, session), f"repeat: {repeat}"]
+    lines += timetable_details(session, replace(session, title="", room="", speakers=[], status="confirmed"))
+
+    def on_either_clock(wall):
+        return rng.choice([(clock, wall), (UTC, clock.instant(wall))]) if isinstance(clock, Zone) else (clock, wall)
+
+    # One extra start is new, at a time that no zone skips. The other is one that the rule gives.
+    extra = random_wall(rng, clock)
+    extra = extra if clock is ALL_DAY else extra.replace(hour=rng.choice([0, 12, 22]), minute=7)
+    written_on = {}
+    for wall in rng.sample([extra, rng.choice(walls)], rng.randrange(3)):
+        written = on_either_clock(wall)
+        series.append(ical_time("RDATE", *on_either_clock(wall)))
+        lines.append(f"also: {timetable_time(*written, clock)}")
+        if wall not in walls:
+            walls.append(wall)
+            written_on[wall] = written[0]
+
     events, rows = [series], []
-    for time in rrulestr(rule, dtstart=start):
-        if time > HORIZON:
-            break
-        fate = rng.random()
-        if fate < 0.05:
-            series.append(on_either_clock(rng, "EXDATE", time))
-        elif fate < 0.1:
-            moved = random_time(rng, ZoneInfo(rng.choice(list(ZONES))))
-            events.append(common + ["SUMMARY:Moved", local("DTSTART", moved),
-                                    on_either_clock(rng, "RECURRENCE-ID", time)])
-            rows.append(row(moved, minutes, "Moved"))
-        else:
-            rows.append(row(time, minutes, title))
-    return events, rows
+    for wall in walls:
+        original, fate = clock.instant(wall), rng.random() / (5 if wall == extra else 1)
+        details, notes = replace(session, wall=wall), []
+        if fate < 0.1:
+            is_alone = sum(other.date() == wall.date() for other in walls) == 1
+            named = (ALL_DAY, wall) if is_alone and rng.random() < 0.3 else on_either_clock(wall)
+            if fate < 0.05:
+                series.append(ical_time("EXDATE", *named))
+                lines.append(f"skip: {timetable_time(*named, clock)}")
+                continue
+            details, changed = random_change(rng, session, wall, written_on.get(wall, clock))
+            events.append(ical_details(rng, uid, details) + [ical_time("RECURRENCE-ID", *named)])
+            lines += [f"change: {timetable_time(*named, clock)}"] + indented(changed)
+            notes = ["changed" if details.start() == original else f"moved from {listed_time(clock, original)}"]
+        if "cancelled" not in (session.status, details.status):
+            rows.append(row(uid, details, notes))
+    return events, [f"session: {uid}"] + indented(lines), rows
+
+
+def zone_texts(zone):
+    """Returns a zone's lines in iCalendar and in a timetable."""
+    ical, lines = ["BEGIN:VTIMEZONE", f"TZID:{zone.name}"], [f"zone: {zone.name}"]
+    for season, start, rule, *offsets in zone.observances:
+        before, after = map(offset_text, offsets)
+        ical += [f"BEGIN:{season.upper()}", ical_time("DTSTART", FLOATING, start), f"RRULE:{rule.icalendar()}",
+                 f"TZOFFSETFROM:{before.replace(':', '')}", f"TZOFFSETTO:{after.replace(':', '')}", f"END:{season.upper()}"]
+        lines += indented([f"{season}:"] + indented(
+            [f"start: {start:%Y-%m-%d %H:%M}", f"from: {before}", f"to: {after}", f"repeat: {rule.words()}"]))
+    return ical + ["END:VTIMEZONE"], lines
 
 
 def fold_anywhere(rng, line):
@@ -128,25 +257,36 @@ def run(data, *arguments):
 
 def check(seed):
     rng = random.Random(seed)
-    sessions = [random_session(rng, uid) for uid in range(25)]
-    events = [event for events, _ in sessions for event in events]
+    default = rng.choice(ZONES)
+    sessions = [random_session(rng, f"s{number}@example.org", default) for number in range(30)]
+    events = [event for events, _, _ in sessions for event in events]
     rng.shuffle(events)
-    lines = ["BEGIN:VCALENDAR", "VERSION:2.0"] + [line for name in ZONES for line in zone_lines(name)]
+    zones = [zone_texts(zone) for zone in ZONES]
+    lines = ["BEGIN:VCALENDAR", "VERSION:2.0"] + [line for ical, _ in zones for line in ical]
     for event in events:
         lines += ["BEGIN:VEVENT", *event, "END:VEVENT"]
     calendar = b"".join(fold_anywhere(rng, line) for line in lines + ["END:VCALENDAR"])
-    timetable = run(calendar, "import")
-    exported = run(timetable, "export")
-    assert run(exported, "import") == timetable, f"seed {seed}: a second import differs"
+    blocks = [lines for _, lines, _ in sessions] + [lines for _, lines in zones] + [[f"timezone: {default.name}"]]
+    rng.shuffle(blocks)
+    timetable = "".join(f"{line}\n" for block in blocks for line in block).encode()
+
+    files = {"the calendar": calendar, "the timetable": timetable}
+    files["the calendar, imported"] = imported = run(calendar, "import")
+    files["the calendar, imported and exported"] = again = run(imported, "export")
+    assert run(again, "import") == imported, f"seed {seed}: a second import differs"
+    files["the timetable, exported"] = exported = run(timetable, "export")
+    files["the timetable, exported and imported"] = run(exported, "import")
 
     # The second period starts on the day into which Nuuk's skipped hour is put off.
+    rows = [each for _, _, rows in sessions for each in rows]
+    starts = dict(rows)
     for first, last in [("2027-01-01", "2029-12-01"), ("2028-03-26", "2028-10-28")]:
-        expected = sorted(each for _, rows in sessions for each in rows if first <= each[0][:10] <= last)
+        expected = sorted(line for line, _ in rows if first <= line[:10] <= last)
         assert expected
-        for data in (calendar, timetable, exported):
-            listing = run(data, "expand", "--from", first, "--to", last).decode()
-            actual = sorted(tuple(line.split("\t")[:3]) for line in listing.splitlines())
-            assert actual == expected, f"seed {seed}: {sorted(set(actual) ^ set(expected))[:4]}"
+        for name, data in files.items():
+            actual = run(data, "expand", "--from", first, "--to", last).decode().splitlines()
+            assert sorted(actual) == expected, f"seed {seed}, {name}: {sorted(set(actual) ^ set(expected))[:4]}"
+            assert actual == sorted(actual, key=starts.get), f"seed {seed}, {name}: it isn't in order"
 
 
 for seed in range(int(sys.argv[1]) if len(sys.argv) > 1 else 20):
