@@ -107,3 +107,90 @@ test "odd rules and missing UIDs are warned about" {
   expect outcome([daily.replace("COUNT=3", "COUNT=x")])
     == "error: `COUNT=X` makes no sense in an RRULE"
 }
+
+test "whatever an event loses gets a warning" {
+  (event, expected): (Text, Text) = each(
+    ("UID:a DTSTART:20270101 STATUS:DRAFT", "01-01 00:00 | STATUS:DRAFT is left out"),
+    (
+      "UID:a DTSTART:20270101 RDATE:20270105T090000",
+      "01-01 00:00, 01-05 00:00 | the time of day in an all-day event's RDATE is left out",
+    ),
+    ("UID:a DTSTART:20270101 RDATE:20270105T000000Z", "01-01 00:00, 01-05 00:00"),
+    (
+      "UID:a DTSTART:20270101T090000 RRULE:FREQ=DAILY;UNTIL=20270102T090000Z",
+      "01-01 09:00, 01-02 09:00 | UNTIL is in UTC and the start has no zone, so UNTIL is read as local time",
+    ),
+    (
+      "UID:a DTSTART:20270101 RRULE:FREQ=DAILY;COUNT=2;UNTIL=20270105",
+      " | the session `a` is left out: a rule can't have both COUNT and UNTIL",
+    ),
+    (
+      "UID:a DTSTART:20270101 RRULE:FREQ=WEEKLY;BYMONTHDAY=1",
+      " | the session `a` is left out: a weekly rule can't have days of the month",
+    ),
+    (
+      "UID:a DTSTART:20270101T090000 RRULE:FREQ=DAILY;BYSECOND=30",
+      " | the session `a` is left out: BYSECOND isn't supported in a rule",
+    ),
+    (
+      "UID:a DTSTART:20270101T090000 RDATE:20270105T090000Z",
+      " | the session `a` is left out: this time can't be compared with a start that has no zone",
+    ),
+  )
+
+  expect outcome([event]) == expected
+}
+
+test "a change can't be about two occurrences" {
+  expect outcome(["{daily} RDATE:20270328T120000Z", "UID:a RECURRENCE-ID:20270328"])
+    == " | the session `a` is left out: this RECURRENCE-ID names several occurrences"
+}
+
+test "a damaged value stops the reading" {
+  needs_time = "needs a real date like 20270326, or a time like 20270326T090000"
+  (lines, message): (Text, Text) = each(
+    ("EXDATE:20270101,20270230", "EXDATE {needs_time}"),
+    ("RDATE:20270101T2500", "RDATE {needs_time}"),
+    ("DTEND:tomorrow", "DTEND {needs_time}"),
+    ("DURATION:PT1H30", "DURATION needs a length like PT45M"),
+    ("SEQUENCE:-1", "SEQUENCE needs a whole number"),
+  )
+
+  expect outcome(["{daily} {lines}"]) == "error: {message}"
+}
+
+test "a damaged part of a rule stops the reading" {
+  part =
+    each("INTERVAL=0", "UNTIL=2027", "WKST=X", "BYMONTH=13", "BYMONTHDAY=32", "BYSETPOS=0", "COUNT")
+  expect outcome(["UID:a DTSTART:20270101 RRULE:FREQ=MONTHLY;{part}"])
+    == "error: `{part}` makes no sense in an RRULE"
+}
+
+// Returns the mistake in a calendar with these lines, or its warnings.
+fn complaint(lines: Str) -> Text {
+  var warnings = Warnings()
+  _ = parse(
+    "BEGIN:VCALENDAR\n{lines.replace(" ", "\n")}\nEND:VCALENDAR",
+    edit warnings,
+  ) catch problem {
+    return "error: {problem.message}"
+  }
+
+  warnings.list().map(warning => warning.message).join(" | ")
+}
+
+test complaint {
+  "VERSION:1.0"                          => "error: this isn't iCalendar, whose VERSION is 2.0"
+  "NAME:a X-WR-CALNAME:b"                => "a second name for the calendar is left out"
+  "NAME:a X-WR-CALNAME:a"                => ""
+  "BEGIN:VTIMEZONE END:VTIMEZONE"        => "error: this VTIMEZONE has no TZID"
+  "BEGIN:VTIMEZONE TZID: END:VTIMEZONE"  => "error: TZID needs a name, on one line"
+  "BEGIN:VTIMEZONE TZID:Z END:VTIMEZONE" => "the zone `Z` is left out: it has no STANDARD or DAYLIGHT"
+}
+
+test "an id that's made up never joins two sessions" {
+  var warnings = Warnings()
+  events = ["", "UID:line-2\n"].map(id => "BEGIN:VEVENT\n{id}DTSTART:20270101\nEND:VEVENT\n")
+  conference = parse("BEGIN:VCALENDAR\n{events.join("")}END:VCALENDAR", edit warnings)
+  expect conference.sessions.map(session => session.id) == ["line-2+", "line-2"]
+}

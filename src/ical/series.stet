@@ -152,8 +152,12 @@ fn read_master(id: Str, event: Component, known: Zones, edit warnings: Warnings)
   start = events.read_time(first, known, edit warnings)
   rule = read_rule(event, start, known, edit warnings)
   extra = event.all("RDATE").flat_map(property => {
-    events.read_times(property, known, edit warnings)
-      .map(time => aligned(time, start, property.line))
+    times = events.read_times(property, known, edit warnings)
+    if start.basis is :all_day and times.any(time => dates.time_of_day(time.wall) != 0) {
+      warnings.add(property.line, "the time of day in an all-day event's RDATE is left out")
+    }
+
+    times.map(time => aligned(time, start, property.line))
   })
 
   Session { id, details: events.read_details(event, start, known, edit warnings), rule, extra }

@@ -58,3 +58,29 @@ test "a component inside an observance is warned about" {
   )
   expect warnings.list().map(warning => warning.message) == ["X-NOTE is left out"]
 }
+
+test "whatever makes a zone's times uncertain leaves it out, with a warning" {
+  (written, replacement, reason) = each(
+    ("RDATE:", "EXDATE:", "EXDATE isn't supported in a zone"),
+    ("YEARLY;BYMONTH=3", "MONTHLY;BYMONTH=3", "its rule isn't yearly"),
+    ("20070311T020000", "20070311T070000Z", "its changes have to be given in local time"),
+  )
+
+  var warnings = Warnings()
+  expect zones_in(new_york.replace(written, replacement), edit warnings).is_empty()
+  expect warnings.list().map(warning => warning.message)
+    == ["the zone `New York, NY` is left out: {reason}"]
+}
+
+test "the first of two definitions is kept" {
+  var warnings = Warnings()
+  known = zones_in("{new_york}\n{new_york.replace("-0400", "-0300")}", edit warnings)
+  expect known["New York, NY"].offset_at(wall("2007-07-01 12:00")) == -4 * 3600
+  expect warnings.list().map(warning => warning.message)
+    == ["a second definition of the zone `New York, NY` is left out"]
+}
+
+test "a damaged offset stops the reading" {
+  var warnings = Warnings()
+  expect zones_in(new_york.replace("-0400", each("0400", "-04", "-2400")), edit warnings) fails
+}

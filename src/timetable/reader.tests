@@ -74,3 +74,41 @@ test in_session {
 }
 
 expect in_session("repeat: weekly; on mon") == "3: warning: {problems.start_not_in_rule}"
+
+test "a value that can't be followed is a mistake" {
+  (lines, message) = each(
+    ("duration: 90", "expected a duration like 45m, 1h30m or 2d"),
+    ("duration: 1h\n  | 30m", "`duration` has to be on one line"),
+    ("status: canceled", "expected confirmed, tentative or cancelled"),
+    ("revision: two", "expected a whole number"),
+    ("repeat: monthly; on the 2th", "`on the 2th` isn't understood in a rule"),
+  )
+
+  expect in_session(lines) == "3: {message}"
+}
+
+test "a time of another kind than the start is a mistake" {
+  (start, key, time) = each(
+    ("2027-03-26", "also", "2027-03-27 09:00 UTC"),
+    ("2027-03-26", "end", "2027-03-27 09:00 UTC"),
+    ("2027-03-26 09:00 floating", "also", "2027-03-27 09:00 UTC"),
+    ("2027-03-26 09:00 floating", "skip", "2027-03-26 09:00 UTC"),
+    ("2027-03-26 09:00 floating", "end", "10:00 UTC"),
+  )
+
+  expect complaint("session: a\n start: {start}\n {key}: {time}")
+    == "3: `{key}` has to be the same kind as the start: a date, a floating time or a time in a zone"
+}
+
+const zone = "zone: Z\n standard:\n  start: 2027-01-01 00:00\n  from: +01:00\n  to: +01:00\n"
+
+test "a zone or a session that's unclear is a mistake" {
+  expect complaint(zone) == ""
+  expect complaint(zone + zone) == "6: there's already a zone named `Z`"
+  expect complaint(zone.replace("Z", "")) == "1: a zone needs a name, on one line"
+  expect complaint(zone.replace("00:00", "00:00 UTC"))
+    == "3: expected a local time like `2027-03-28 02:00`"
+  expect complaint(zone.replace("+", "")) == "4: expected an offset like +01:00"
+  expect complaint("session:\n start: 2027-03-26")
+    == "1: a session needs an id, such as keynote@example.org"
+}
