@@ -39,7 +39,6 @@ pub fn date_of(day: Day) -> Date {
   days_in_400_years = 146_097  // The calendar repeats after that.
   date = time.Date.from_day_number(day.floor_mod(days_in_400_years))
   proof calendar.agrees_with_std(date, day.floor_div(days_in_400_years))
-  proof time.date_round_trip_from_day(day.floor_mod(days_in_400_years))
   Date {
     year: date.year + day.floor_div(days_in_400_years) * 400,
     month: date.month,
@@ -76,7 +75,6 @@ pub fn parse_day(text: Str) -> Day? {
   claim every day in first_day..last_day + 1 {
     if text.bytes == day_bytes(day) { result == day }
   } by {
-    time.date_round_trip_from_day(day)
     time.date_text_round_trip(time.date_of_epoch_day(day), [])
   }
 
@@ -97,7 +95,6 @@ pub fn day_text(day: Day) -> Text {
   claim if first_day <= day <= last_day { result == day_bytes(day) }
 
   date = date_of(day)
-  proof time.date_round_trip_from_day(day)
   proof calendar.agrees_with_std(time.date_of_epoch_day(day), 0)
   "{date.year.zero_pad(4)}-{date.month.zero_pad(2)}-{date.day.zero_pad(2)}"
 }
@@ -118,6 +115,7 @@ pub spec fn day_bytes(day: Int) -> [u8] {
 pub fn clock_text(seconds: Int) -> Text {
   claim if 0 <= seconds < day_seconds { result == clock_bytes(seconds) }
 
+  // Each of the three numbers takes two digits.
   proof if 0 <= seconds < day_seconds {
     digits.padded_to_two(seconds / 3600)
     digits.padded_to_two(seconds / 60 % 60)

@@ -113,8 +113,6 @@ fn session_starts(session: Session, period: Period, zones: Zones) -> Map<Instant
     if is_kept_in(period, session, original, zones) { planned.has(original) }
   }
 
-  prove every original, _ in planned { session.plan().has(original, zones) }
-
   for original, _ in planned {
     invariant every key, _ in starts { is_due_in(period, session, key, zones) }
 
@@ -124,8 +122,6 @@ fn session_starts(session: Session, period: Period, zones: Zones) -> Map<Instant
 
   // Every change is looked at, since one can move an occurrence here from any other time.
   for original, exception in session.exceptions {
-    invariant every key, _ in starts { is_due_in(period, session, key, zones) }
-
     :change(change) = exception.effect else continue
     if change.status is :cancelled { continue }
     start = change.start.instant(zones)

@@ -35,9 +35,6 @@ pub fn find_all(session: Session, references: [Time], zones: Zones) -> List<List
   var found = List<List<Time>?>()
   for at, reference in references {
     invariant found.size == at
-    invariant every done in 0..at {
-      is_answer(session.plan(), references[done], found[done], zones)
-    }
 
     found.push(index.find(reference, zones, proof_only(session.plan())))
   }
@@ -79,14 +76,11 @@ fn Index.new(session: Session, references: [Time], zones: Zones) -> Index {
   rule_days = rule_days_near(session, references)
   first = session.details.start
   times = session.planned_times(rule_days)
-  index = Index {
+  Index {
     first,
     by_instant: session.starts(rule_days, zones),
     by_day: group_by_day(times, first, zones),
   }
-
-  proof index_is_right(index, session, references, rule_days, times, zones)
-  index
 }
 
 fn group_by_day(times: [Time], first: Time, zones: Zones) -> Map<Day, Set<Instant>> {

@@ -107,10 +107,10 @@ pub fn Rule.days(self, start: Day, from: Day, to: Day) -> List<Day> {
     proof chosen_days(self, start, rule, origin + step * @interval, picked)
     proof picked_in_step(self, start, step, picked)
     for at, day in picked {
+      // The series is right as far as `latest`, and the rule picks nothing between that and `day`.
       invariant is_counted(self, start, days, from, counted, latest) and latest <= last
       invariant is_next(self, start, from, latest, next_after(self, start, step, picked, at))
 
-      prove picks_none(self, start, day + 1, next_after(self, start, step, picked, at + 1))
       if day <= latest { continue }
       if day > last or @limit == :count(counted) {
         proof series_ends(self, start, days, from, to, latest, day)
@@ -124,7 +124,6 @@ pub fn Rule.days(self, start: Day, from: Day, to: Day) -> List<Day> {
     }
   }
 
-  proof series_ends(self, start, days, from, to, latest, last + 1)
   days
 }
 

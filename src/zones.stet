@@ -37,11 +37,7 @@ pub fn Zone.from_observances(take observances: List<Observance>) -> Zone? {
   claim if result is some(zone) { zone.observances == old observances }
 
   var transitions = List<Transition>()
-  for at, each in observances {
-    invariant clocks.lists_changes(transitions, observances[..at])
-
-    transitions.extend(each.transitions())
-  }
+  for each in observances { transitions.extend(each.transitions()) }
 
   if transitions.is_empty() { return none }
   transitions.sort_by_int(transition => transition.at)
@@ -100,16 +96,12 @@ pub fn Zone.instant_of(self, wall: Wall) -> Instant {
     // Of changes at the same instant, only the last one ever shows on the clock.
     if at + 1 < @transitions.size and @transitions[at + 1].at == transition.at { continue }
     prove clocks.offset_at(self, transition.at) == transition.to
-    if wall < transition.at + max(offset, transition.to) {
-      proof is_reached(self, wall, min(wall - offset, transition.at))
-      return wall - offset
-    }
+    if wall < transition.at + max(offset, transition.to) { return wall - offset }
 
     offset = transition.to
     spec since = transition.at
   }
 
-  proof is_reached(self, wall, wall - offset)
   wall - offset
 }
 
@@ -120,12 +112,6 @@ spec fn is_waiting(zone: Zone, wall: Int, next: Int, since: Int, offset: Int) ->
     and since + offset <= wall
     and (every instant in wall - day_seconds..since { clocks.shown_at(zone, instant) < wall })
     and every instant in since..end { clocks.offset_at(zone, instant) == offset }
-}
-
-proof fn is_reached(zone: Zone, wall: Int, instant: Int) {
-  require clocks.shown_at(zone, instant) >= wall
-  require every earlier in wall - day_seconds..instant { clocks.shown_at(zone, earlier) < wall }
-  claim clocks.first_reaching(zone, wall, wall - day_seconds) == instant
 }
 
 // Writes +01:00, with the seconds only if there are any.

@@ -150,8 +150,6 @@ fn parse_weekdays(list: Str) -> List<NthWeekday>? {
 fn parse_number(text: Str) -> Int? {
   claim every number: Int {
     if text.bytes == signed_decimal(number) { result == number }
-  } by {
-    int_reads_back(number, 0)
   }
 
   text.to_int()
@@ -160,8 +158,6 @@ fn parse_number(text: Str) -> Int? {
 fn parse_positive(text: Str) -> Positive? {
   claim every number: Positive {
     if text.bytes == decimal(number) { result == number }
-  } by {
-    number_reads_back(number, 0)
   }
 
   Positive.of(try text.parse_digits(10))
@@ -309,12 +305,7 @@ fn frequency_part(parsed: Parsed) -> Text {
   claim spells_parts(result.parts(';'), parsed, 1)
 
   name = parsed.rule.frequency.name.upper_ascii()
-  prove name == frequency_bytes(parsed.rule.frequency) and not name.has(';') by {
-    cases parsed.rule.frequency
-  }
 
-  proof parts_one("FREQ" + ['='] + name, ';')
-  proof cut_join("FREQ", '=', name)
   "FREQ={name}"
 }
 

@@ -80,17 +80,7 @@ fn read_skips(event: Component, known: Zones, edit warnings: Warnings) -> List<R
   }
 
   var skips = List<Reference>()
-  for at, property in event.properties {
-    invariant every skip in skips {
-      skip.change is none and is_exdate_of(event, skip.time, known)
-    }
-
-    invariant every time: Time {
-      if any done in event.properties[..at] { lists_exdate(done, time, known) } {
-        any skip in skips { skip.time == time }
-      }
-    }
-
+  for property in event.properties {
     if property.name != "EXDATE" { continue }
     times = events.read_times(property, known, edit warnings)
     skips.append(times.map(time => Reference { line: property.line, time, change: none }))
@@ -113,15 +103,7 @@ fn read_changes(group: [Component], known: Zones, edit warnings: Warnings) -> Li
   }
 
   var changes = List<Reference>()
-  for at, event in group {
-    invariant every change in changes {
-      any each in group { is_change_of(each, change, known) }
-    }
-
-    invariant every each in group[..at] {
-      is_master(each) or any change in changes { is_change_of(each, change, known) }
-    }
-
+  for event in group {
     if read_change(event, known, edit warnings) is some(change) { changes.push(change) }
   }
 

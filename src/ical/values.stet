@@ -16,19 +16,6 @@ pub fn parse_time(value: Str) -> Time? {
   }
 
   (date, rest) = value.bytes.cut('T')
-  prove every written: Time {
-    if written.is_exact() and value.bytes == time_bytes(written) {
-      date == date_bytes(written.day()) and match rest {
-        none => written.basis is :all_day
-        some(clock) => written.basis is not :all_day
-          and clock
-            == clock_bytes(dates.time_of_day(written.wall))
-              + if written.basis is :utc { ['Z'] } else { [] }
-      }
-    }
-  } by {
-    cut_join(date_bytes(written.day()), 'T', value.bytes[min(9, value.size)..])
-  }
 
   midnight = dates.midnight(try parse_date(date))
   clock = rest else return Time { wall: midnight, basis: :all_day }
@@ -126,9 +113,6 @@ pub fn parse_offset(value: Str) -> Offset? {
 
   if value.size is not 5 | 7 or value[0] is not '+' | '-' { return none }
   clock = concat([value[1..], if value.size == 5 { "00" } else { "" }])
-  prove every offset: Offset {
-    if value.bytes == offset_bytes(offset) { clock == clock_bytes(offset.abs()) }
-  }
 
   seconds = try parse_clock(clock)
   Offset.of(if value[0] == '-' { -seconds } else { seconds })

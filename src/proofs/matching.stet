@@ -66,31 +66,3 @@ spec fn Index.covers(self, plan: Plan, reference: Time, zones: Zones) -> Bool {
     }
   }
 }
-
-proof fn index_is_right(
-  index: Index,
-  session: Session,
-  references: [Time],
-  rule_days: [Day],
-  times: [Time],
-  zones: Zones,
-) {
-  spec plan = session.plan()
-
-  require index.first == plan.start and lists_days_near(rule_days, plan, references)
-  require is_grouping(index.by_day, times, plan.start, zones)
-  require every time in times {
-    plan.has_time(time) and index.by_instant.has(clocks.instant(time, zones))
-  }
-
-  require every time: Time {
-    if session.is_planned_on(rule_days, time) { times.has(time) }
-  }
-
-  require every instant, time in index.by_instant {
-    plan.has_time(time) and instant == clocks.instant(time, zones)
-  }
-
-  claim index.is_sound(plan, zones)
-  claim every reference in references { index.covers(plan, reference, zones) }
-}

@@ -70,7 +70,6 @@ proof fn place_of(rule: Rule, start: Int, full: Rule, from: Int, to: Int, day: I
 
   completion_fits(rule, start, full, day)
   allowed_are_counted(rule, start, full, from, day + 1)
-  allowed_are_counted(rule, start, full, day, to)
 }
 
 spec fn is_at_position(positions: [Position], size: Int, at: Int) -> Bool {
@@ -93,13 +92,6 @@ spec fn is_rising(days: [Int]) -> Bool {
   every j in 0..days.size {
     every i in 0..j { days[i] < days[j] }
   }
-}
-
-proof fn rising_throughout(days: [Int]) {
-  require every i in 1..days.size { days[i - 1] < days[i] }
-  claim is_rising(days)
-
-  if days.size > 0 { rising_throughout(days[..days.size - 1]) }
 }
 
 proof fn kept_days(days: [Int], positions: [Position], end: Int) {
@@ -140,7 +132,6 @@ proof fn chosen_days(rule: Rule, start: Int, full: Rule, period: Int, days: [Int
   spec first = period_start(rule, period)
   spec end = period_start(rule, period + 1)
   spec all = allowed_days(full, first, end)
-  rising_throughout(all)
   kept_days(all, rule.positions, all.size)
   allowed_are_counted(rule, start, full, first, end)
   prove every at in 0..all.size {
@@ -149,7 +140,6 @@ proof fn chosen_days(rule: Rule, start: Int, full: Rule, period: Int, days: [Int
   } by {
     series.period_is_known(rule, all[at], period)
     place_of(rule, start, full, first, end, all[at])
-    prove series.count_fitting(rule, start, first, all[at] + 1) == at + 1
   }
 
   prove every day in first..end {
@@ -171,11 +161,6 @@ spec fn step_start(rule: Rule, start: Int, step: Int) -> Int {
 // The next day that could be picked, once `at` of a period's days have been looked at.
 spec fn next_after(rule: Rule, start: Int, step: Int, picked: [Int], at: Int) -> Int {
   if 0 <= at < picked.size { picked[at] } else { step_start(rule, start, step + 1) }
-}
-
-proof fn multiples(distance: Int, interval: Int, step: Int) {
-  require interval >= 1, step * interval <= distance < (step + 1) * interval
-  claim (distance.floor_mod(interval) == 0) == (distance == step * interval)
 }
 
 proof fn picked_in_step(rule: Rule, start: Int, step: Int, picked: [Int]) {
@@ -203,7 +188,6 @@ proof fn picked_in_step(rule: Rule, start: Int, step: Int, picked: [Int]) {
   } by {
     series.period_is_known(rule, day, period)
     series.period_is_known(rule, day, origin + (step + 1) * rule.interval)
-    multiples(series.period_of(rule, day) - origin, rule.interval, step)
   }
 }
 

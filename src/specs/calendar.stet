@@ -66,8 +66,6 @@ pub proof fn months_are_in_order(earlier: Int, later: Int) {
 pub proof fn month_is_known(day: Int, month: Int) {
   claim (month_of(day) >= month) == (day >= month_start(month))
   claim (month_of(day) <= month) == (day < month_start(month + 1))
-
-  months_are_in_order(month, month_of(day))
 }
 
 // std has the same calendar, which repeats every 400 years.

@@ -88,9 +88,6 @@ pub proof fn local_time_is_kept(zone: Zone, wall: Int) {
   claim skips(zone, wall) or every earlier: Int {
     if earlier < instant_of(zone, wall) { shown_at(zone, earlier) != wall }
   }
-
-  spec reached = first_reaching(zone, wall, wall - day_seconds)
-  prove shown_at(zone, wall + day_seconds) >= wall and shown_at(zone, reached - 1) < wall
 }
 
 // When a clock of any kind shows this time. Only a zone's clock differs from UTC.

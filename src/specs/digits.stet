@@ -17,12 +17,12 @@ pub spec fn four(number: Int) -> [u8] { two(number.floor_div(100)) + two(number.
 
 pub proof fn padded_to_two(number: Int) {
   require 0 <= number < 100
-  claim zero_padded(number, 2) == two(number) by { unfold decimal(number) 2 }
+  claim zero_padded(number, 2) == two(number)
 }
 
 pub proof fn padded_to_four(number: Int) {
   require 0 <= number < 10_000
-  claim zero_padded(number, 4) == four(number) by { unfold decimal(number) 4 }
+  claim zero_padded(number, 4) == four(number)
 }
 
 pub proof fn two_more(text: [u8], number: Int) {

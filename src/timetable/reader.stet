@@ -196,8 +196,6 @@ fn read_new_start(
   moved = change.get("start") else return original
   day = matching.planned_day(original, session.details.start, known)
   start = read_time(moved, Defaults { ..defaults, day }, known)
-  prove gives_time_on(moved, start, day, defaults, known)
-    and day == session.plan().day_of(original, known)
   start
 }
 

@@ -61,7 +61,6 @@ fn split_clauses(text: Str) -> List<Text> {
   }
 
   lower = text.lower_ascii()
-  prove if is_plain(text) { lower == text }
   lower.split(';').map(piece => tidy(piece))
 }
 
@@ -78,8 +77,6 @@ fn parse_frequency(clause: Str) -> Rule? {
     }
   } by {
     frequency_words(wanted)
-    number_reads_back(wanted.interval, 0)
-    cases wanted.frequency
   }
 
   (interval, unit) = match clause.words().list() {
@@ -130,8 +127,6 @@ fn apply_clause(edit rule: Rule, clause: Str) -> Clause? {
 fn parse_limit(clause: Str) -> Limit? {
   claim every wanted: Limit {
     if spells_limit(clause, wanted) { result == wanted }
-  } by {
-    if wanted is :count(count) { number_reads_back(count, 0) }
   }
 
   if clause.strip_prefix("until ") is some(date) {
@@ -177,8 +172,6 @@ fn parse_weekdays(list: Str) -> List<NthWeekday>? {
 fn parse_month(name: Str) -> time.Month? {
   claim every month: time.Month {
     if name.bytes == month_bytes(month) { result == month }
-  } by {
-    cases month
   }
 
   time.Month.of((try month_names.find(name)) + 1)
@@ -195,12 +188,6 @@ fn parse_name(name: Str) -> Weekday? {
 fn parse_weekday(item: Str) -> NthWeekday? {
   claim every wanted: NthWeekday {
     if item.bytes == weekday_bytes(wanted) { result == wanted }
-  } by {
-    prove not wanted.weekday.name.has(' ') by { cases wanted.weekday }
-    if wanted.nth is some(nth) {
-      ordinal_is_item(nth)
-      cut_join(ordinal_bytes(nth), ' ', wanted.weekday.name)
-    }
   }
 
   (ordinal, some(name)) = item.cut(' ')
@@ -234,7 +221,7 @@ fn parse_ordinal(word: Str) -> Int? {
 }
 
 fn ordinal_text(number: Int) -> Text {
-  claim result == ordinal_bytes(number) and is_item(result) by { ordinal_is_item(number) }
+  claim result == ordinal_bytes(number) and is_item(result)
 
   if number == -1 { return "last" }
   if number < 0 { return "{ordinal_text(-number)}-last" }
@@ -249,16 +236,13 @@ fn ordinal_text(number: Int) -> Text {
 }
 
 fn weekday_text(day: NthWeekday) -> Text {
-  claim result == weekday_bytes(day) and is_item(result) by {
-    prove is_item(day.weekday.name) by { cases day.weekday }
-    if day.nth is some(nth) { spacing.tidy_pair(ordinal_bytes(nth), day.weekday.name) }
-  }
+  claim result == weekday_bytes(day) and is_item(result)
 
   if day.nth is some(nth) { "{ordinal_text(nth)} {day.weekday.name}" } else { day.weekday.name }
 }
 
 fn month_text(month: time.Month) -> Text {
-  claim result == month_bytes(month) and is_item(result) by { cases month }
+  claim result == month_bytes(month) and is_item(result)
 
   month_names[month - 1]
 }
@@ -277,11 +261,7 @@ pub fn format(rule: Rule) -> Text {
 }
 
 fn frequency_text(rule: Rule) -> Text {
-  claim spells_start(result, rule, 0) by {
-    prove result == frequency_bytes(rule)
-    frequency_words(rule)
-    parts_one(result, ';')
-  }
+  claim spells_start(result, rule, 0) by { parts_one(result, ';') }
 
   if rule.interval == 1 {
     rule.frequency.name
@@ -330,10 +310,8 @@ fn list_text(opening: Str, items: [Text]) -> Text {
 
   if items.is_empty() { return "" }
   list = items.join(", ")
-  prove list == items.map(item => item.bytes).join(", ")
   proof parsing.list_reads_back(items.map(item => item.bytes), ", ")
   proof spacing.tidy_list(items.map(item => item.bytes))
-  proof spacing.tidy_pair(opening, list)
   "{opening} {list}"
 }
 
@@ -342,8 +320,6 @@ fn week_start_text(weekday: Weekday) -> Text {
     result.is_empty()
   } else {
     is_tidy(result) and result == "weeks start on " + weekday.name
-  } by {
-    cases weekday
   }
 
   if weekday == :mon { "" } else { "weeks start on {weekday.name}" }

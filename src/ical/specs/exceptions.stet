@@ -92,15 +92,7 @@ proof fn changes_are_kept(
     is_master(event) or any change in references { is_change_of(event, change, known) }
   }
 
-  claim every event in group { keeps_change(session, event, known) } by {
-    has_one_recurrence_id(event, known)
-  }
-}
-
-proof fn has_one_recurrence_id(event: Component, known: Zones) {
-  claim every a: Time, b: Time {
-    if is_recurrence_id_of(event, a, known) and is_recurrence_id_of(event, b, known) { a == b }
-  }
+  claim every event in group { keeps_change(session, event, known) }
 }
 
 proof fn exdates_are_kept(

@@ -73,12 +73,9 @@ proof fn date_digits(day: Int) {
     == zero_padded(date.year, 4) + zero_padded(date.month, 2) + zero_padded(date.day, 2)
   claim value_of_digits(date_bytes(day), 10) == date.year * 10_000 + date.month * 100 + date.day
 
-  time.date_round_trip_from_day(day)
   calendar.agrees_with_std(date, 0)
-  prove date_bytes(day) == four(date.year) + two(date.month) + two(date.day)
   digits.padded_to_four(date.year)
   digits.padded_to_two(date.month)
-  digits.padded_to_two(date.day)
   digits.two_more([], date.year / 100)
   digits.two_more(two(date.year / 100), date.year % 100)
   digits.two_more(four(date.year), date.month)
@@ -95,10 +92,6 @@ proof fn clock_digits(seconds: Int) {
     == zero_padded(hour, 2) + zero_padded(minute, 2) + zero_padded(second, 2)
   claim value_of_digits(clock_bytes(seconds), 10) == hour * 10_000 + minute * 100 + second
 
-  digits.padded_to_two(hour)
   digits.padded_to_two(minute)
-  digits.padded_to_two(second)
-  digits.two_more([], hour)
-  digits.two_more(two(hour), minute)
   digits.two_more(two(hour) + two(minute), second)
 }

@@ -39,6 +39,7 @@ proof fn doubling_is_undone(text: [u8]) {
   claim doubled(text).replace(['"', '"'], ['"']) == text
   claim not doubled(text).replace(['"', '"'], []).has('"')
 
+  // Each of the three replacements deals with the first character, and then with the rest.
   if text.size > 0 {
     doubling_is_undone(text[1..])
     replace_step(text, ['"'], ['"', '"'])

@@ -153,7 +153,6 @@ proof fn piece_is_tidied(piece: [u8]) {
 
   spacing.tidy_text_is_kept(clause_in(piece))
   spacing.space_is_dropped(clause_in(piece))
-  prove piece == clause_in(piece) or piece == [' '] + clause_in(piece)
 }
 
 proof fn frequency_words(rule: Rule) {
@@ -167,22 +166,8 @@ proof fn frequency_words(rule: Rule) {
   claim is_tidy(frequency_bytes(rule))
 
   spec unit = rule.frequency.unit + ['s']
-  prove spacing.is_word(unit)
-      and is_tidy(unit)
-      and spacing.is_word(rule.frequency.name)
-      and is_tidy(rule.frequency.name) by {
-    cases rule.frequency
-  }
 
-  number_reads_back(rule.interval, 0)
   spacing.first_word(rule.frequency.name, [])
   spacing.first_word(unit, [])
   spacing.first_word(decimal(rule.interval), unit)
-  spacing.first_word("every", decimal(rule.interval) + [' '] + unit)
-  spacing.tidy_pair(decimal(rule.interval), unit)
-  spacing.tidy_pair("every", decimal(rule.interval) + [' '] + unit)
-}
-
-proof fn ordinal_is_item(number: Int) {
-  claim is_item(ordinal_bytes(number)) and not ordinal_bytes(number).has(' ')
 }

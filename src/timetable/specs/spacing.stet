@@ -17,18 +17,9 @@ pub proof fn first_word(word: [u8], rest: [u8]) {
   require is_word(word)
   claim word.word_list() == [word]
   claim (word + [' '] + rest).word_list() == [word] + rest.word_list()
-
-  space_is_dropped(rest)
 }
 
 pub proof fn space_is_dropped(text: [u8]) { claim ([' '] + text).word_list() == text.word_list() }
-
-pub proof fn join_from_front(items: [[u8]], separator: [u8]) {
-  require items.size > 1
-  claim items.join(separator) == items[0] + separator + items[1..].join(separator)
-
-  if items.size > 2 { join_from_front(items[..items.size - 1], separator) }
-}
 
 pub proof fn tidy_text_is_kept(text: [u8]) {
   require is_tidy(text)
@@ -38,10 +29,6 @@ pub proof fn tidy_text_is_kept(text: [u8]) {
   if text.find(' ') is some(at) {
     tidy_text_is_kept(text[at + 1..])
     first_word(text[..at], text[at + 1..])
-    prove text == text[..at] + [' '] + text[at + 1..]
-    join_from_front(text.word_list(), " ")
-  } else {
-    first_word(text, [])
   }
 }
 
@@ -54,8 +41,5 @@ pub proof fn tidy_list(items: [[u8]]) {
   require items.size > 0, every item in items { is_tidy(item) }
   claim is_tidy(items.join(", ")) and items.join(", ").starts_with(items[0])
 
-  if items.size > 1 {
-    tidy_list(items[..items.size - 1])
-    tidy_pair(items[..items.size - 1].join(", "), items[items.size - 1])
-  }
+  if items.size > 1 { tidy_list(items[..items.size - 1]) }
 }

@@ -78,8 +78,6 @@ proof fn amount_is_read(amount: Int, letter: u8, rest: [u8]) {
   claim first_amount(text, letter).0 == amount and first_amount(text, letter).1 == rest
   claim every other: u8 {
     if other != letter and lacks(rest, other) { lacks(text, other) }
-  } by {
-    amount_reads_back(amount, letter, rest, other)
   }
 
   amount_reads_back(amount, letter, rest, letter)
@@ -91,10 +89,7 @@ proof fn length_sums(length: Length) {
   claim days.0 == length.days and seconds.0 == length.seconds and seconds.1.size == 0
   claim length_bytes(length).size > 0
 
-  prove every letter: u8 { lacks([], letter) }
   if length.days == 0 and length.seconds == 0 {
-    amount_reads_back(0, 'm', [], 'd')
-    amount_reads_back(0, 'm', [], 'h')
     amount_reads_back(0, 'm', [], 'm')
   } else {
     spec second_part = amount_bytes(length.seconds % 60, 's')
