@@ -28,6 +28,11 @@
 - A skip or a change that names no occurrence is a mistake in a timetable. In iCalendar it's left out,
   with a warning.
 - A change whose `start` is only a date makes that occurrence all-day.
+- A change whose `start` is only a time of day stays on the day for which the session's own clock had
+  it planned. One with no `start` keeps the zone in which that occurrence was written.
+- An all-day event's RDATE loses any time of day, with a warning.
+- UNTIL is exported in local time, and not in UTC, if a rule ends on a day that its zone skips whole.
+  In UTC it would take in the next day too.
 - Cancelling a session cancels its changed occurrences too.
 - A changed occurrence in iCalendar takes nothing from its series, so one with no SUMMARY has no title.
 - Of two events with the same UID and RECURRENCE-ID, the higher SEQUENCE wins, and then the later one.
@@ -38,7 +43,8 @@
 - Several calendars in one file are read as one, and the first definition of a zone wins.
 - TZID=UTC and TZID=Etc/UTC need no definition. In a timetable, a zone that's itself named UTC or
   floating is used by putting its name in quotes.
-- Before a zone's first change, its offset is that change's `from`.
+- Before a zone's first change, its offset is that change's `from`. Of two changes at the same instant,
+  the later in the file counts.
 - Dates and floating times are sorted among the others as if they were in UTC.
 - A control character is a mistake in a timetable. In iCalendar it becomes a space, with a warning.
 - Text that isn't UTF-8, a bad date, an end before its start or a file that's cut short stops the

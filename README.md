@@ -118,22 +118,26 @@ and layout don't survive a round trip.
 
 ## What's proved, and what's tested
 
-Proved, for every input:
-- In the list of occurrences worked out for a schedule, nothing skipped or cancelled appears, nothing
-  appears twice, and the list is in order. A moved occurrence is never at any time but its new one,
-  and appears exactly once if that's in the period. Working out which occurrence an exception names,
-  converting times between zones, deciding which day a time is on and printing the list are only tested.
-- A line that's folded anywhere, even inside a character, is rejoined byte for byte, and the folding
-  that `export` does is undone in the same way. Unescaping undoes escaping. That the reader and the
-  writer put all text through these is only tested.
-- A rule always gives its start, and gives no day twice, before its start or, apart from the start,
-  after its `until`. That it picks the right days, and stops after the right number, is only tested.
+The proofs hold for every input. They're about calls that finish, so they don't rule out a panic:
+indexes and arithmetic that aren't proved safe are checked at run time. What the claims mean by a
+calendar, a rule, a clock and a planned occurrence is defined in src/specs/, which never runs.
+
+| Proved | Where the proof stops, and tests take over |
+|-|-|
+| **The list of occurrences.** Each one that's planned for the period appears exactly once, unless it's skipped, cancelled or changed. A moved one appears exactly once, at its new time, if that's in the period. Nothing else appears, and the list is in order | It starts from a schedule that's been read, and ends before the list is printed |
+| **Rules.** A rule gives just the days that RFC 5545 does, by its interval, months, days and positions. It stops at its count or its last day, and no sooner | |
+| **Zones.** A zone has just the changes that its definition gives. A local time is the first moment at which the clock shows it, or if the clocks skip it, it's read with the offset from before | Which of two changes at the same instant counts |
+| **Exceptions.** In a session that's accepted, every occurrence that a `skip` or an EXDATE names is skipped, on whichever clock it's written. Every one that a `change` or a RECURRENCE-ID names is changed, or else skipped. No other is, and a change starts when it says | Sorting a file's lines into sessions, reading a session's own start, rule and extra starts from them, and a change's other details. Which of several versions of an event wins. That a valid session is accepted. The claims take an exception's time as the reader parses it |
+| **Values read back,** in both formats: dates, times, offsets, lengths, an end that's written in place of a length, rules, and the day on which a session's rule ends. So does a line of a timetable's text, and a description under its speakers | Each value is proved by itself, as this program spells it. That a whole schedule comes back is only tested, as are other spellings, a zone's name in iCalendar, the end of a zone's rule, and a timetable's text that runs over several lines |
+| **Folding and escaping.** A line that's folded anywhere, even inside a character, is rejoined byte for byte, and so is one that `export` folded. Unescaping undoes escaping | That the reader and the writer put all text through these |
+| **Damaged input.** No output is written unless a reader has accepted the input | That the readers notice all damage, and warn about all that they leave out |
 
 Tested:
-- Rules, zones, exclusions and moves, against the RFC's examples, and on random calendars against
-  Python's dateutil and the time zone database.
+- All seven columns of `expand`, on random schedules, against the plain model in test/model.py. Each
+  schedule is written as a timetable and as iCalendar by the test itself, and then converted both ways.
+  The model needs only Python. Where dateutil or the time zone database is installed, it's compared
+  with them too.
+- Rules against the RFC's examples, and zones that skip a whole day or change twice within an hour.
 - That generated schedules and zones come back the same from both formats, across both clock changes.
 - The warnings, damaged input, and that `-o` holds the old file or the new one whatever fails.
 - Size: 20,000 sessions take under a second, and a daily session over all 10,000 years takes three.
-
-Indexes and arithmetic that aren't proved safe are checked at run time.
