@@ -35,5 +35,27 @@ expect_text err 'expected BEGIN:VCALENDAR'
 expect_exit 2 "$PROGRAM" expand missing $march
 expect_text err 'no such file or folder'
 
+# However the input and --out name one file, no command replaces it.
+for command in export import "expand $march"; do
+  original=$example
+  [ "$command" != import ] || original=${example%.txt}.ics
+  cp "$original" input
+  ln -sf input soft
+  ln -f input hard
+  for file in input soft hard /dev/stdin -; do
+    for output in input soft hard; do
+      expect_exit 2 "$PROGRAM" $command $file -o $output < input
+      expect_text err 'would overwrite the input'
+      cmp "$original" input
+    done
+  done
+
+  # Another file is still written, whether or not it exists.
+  rm -f other
+  expect_exit 0 "$PROGRAM" $command - -o other < input
+  expect_exit 0 "$PROGRAM" $command - -o other < input
+  [ -s other ]
+done
+
 expect_exit 0 "$PROGRAM" --help
 expect_text out usage
