@@ -49,4 +49,5 @@
 - A control character is a mistake in a timetable. In iCalendar it becomes a space, with a warning.
 - Text that isn't UTF-8, a bad date, an end before its start or a file that's cut short stops the
   command, and nothing is written.
-- `export` refuses a timetable with no sessions or zones, and `-o` can't name the input.
+- `export` refuses a timetable with no sessions or zones, and `-o` can't name the input, even if
+  that's read by `- < FILE`.

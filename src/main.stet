@@ -123,12 +123,20 @@ fn name_of(file: cli.FileOrDash) -> Text {
 }
 
 fn read_input(file: cli.FileOrDash, out: cli.File?) -> List<u8> {
-  if file.path() is some(input) and out is some(output) and io.is_same_file(input, output.path()) {
-    fail Failure { trouble: :bad_usage, message: "--out would overwrite the input" }
+  if file.path() is none and io.open_stdin() is some(redirected) {
+    check_apart(redirected.stat(), out)
+    return redirected.read_all()
   }
 
+  if file.path() is some(path) and io.stat(path) is some(input) { check_apart(input, out) }
   reader = io.reader_or_stdin(file.path())
   reader.read_all()
+}
+
+fn check_apart(input: io.Stat, out: cli.File?) {
+  if out is some(file) and io.stat(file.path()) is some(output) and output.is_same_file(input) {
+    fail Failure { trouble: :bad_usage, message: "--out would overwrite the input" }
+  }
 }
 
 // Prints the message on standard error, with any control characters escaped, and returns the code.
