@@ -203,3 +203,12 @@ test "a calendar in Outlook's manner is read" with scenarios {
       == CommandResult { stdout: listed, stderr: warned }
   })
 }
+
+test "an empty download doesn't replace a good listing" with scenarios {
+  with_tool(() => {
+    write_file("list", "old")
+    expect run_command("expand - {march} -o list")
+      == CommandResult { exit_code: 1, stderr: "confcal: standard input is empty\n" }
+    expect read_file("list") == "old"
+  })
+}
