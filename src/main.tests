@@ -212,3 +212,16 @@ test "an empty download doesn't replace a good listing" with scenarios {
     expect read_file("list") == "old"
   })
 }
+
+test "no command takes a calendar that's cut short, wherever the cut is" with scenarios {
+  whole = concat([each("", "\u{feff}", "\r\n"), example_ics.trim_end()])
+  command = each("import -", "export -", "expand - {march}")
+  with_tool(() => {
+    write_file("out", "old")
+    for size in 0..whole.size {
+      expect run_command("{command} -o out", input: whole[..size]).exit_code == 1
+    }
+
+    expect read_file("out") == "old"
+  })
+}
