@@ -47,7 +47,9 @@
   the later in the file counts.
 - Dates and floating times are sorted among the others as if they were in UTC.
 - A control character is a mistake in a timetable. In iCalendar it becomes a space, with a warning.
-- Text that isn't UTF-8, a bad date, an end before its start or a file that's cut short stops the
-  command, and nothing is written.
+- Text that isn't UTF-8, a bad date, an end before its start, an empty file or a calendar that's cut
+  short stops the command, and nothing is written. A timetable has no mark at its end, so one that's
+  cut short is read as far as it goes, if that much makes sense.
+- A calendar with nothing in it is imported as a bare `conference:` line.
 - `export` refuses a timetable with no sessions or zones, and `-o` can't name the input, even if
   that's read by `- < FILE`.

@@ -92,6 +92,12 @@ fn load(file: cli.FileOrDash, expected: Format?, out: cli.File?) -> Schedule {
   }
 
   name = name_of(file)
+
+  // This could be either format, and is what a failed download or a failed command leaves.
+  if expected is none and (input.strip_prefix("\u{feff}") else input).trim().is_empty() {
+    fail Failure { trouble: :bad_input, message: "{name} is empty" }
+  }
+
   is_icalendar = content.is_icalendar(input)
   if is_icalendar and expected == :timetable {
     fail Failure {

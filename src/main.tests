@@ -225,3 +225,10 @@ test "no command takes a calendar that's cut short, wherever the cut is" with sc
     expect read_file("out") == "old"
   })
 }
+
+test "a calendar with no events can still be imported and listed" with scenarios {
+  with_tool(() => {
+    timetable = run_command("import -", input: "BEGIN:VCALENDAR\nEND:VCALENDAR").stdout
+    expect run_command("expand - {march}", input: timetable) == CommandResult {}
+  })
+}

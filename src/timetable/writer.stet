@@ -22,7 +22,9 @@ pub fn format(conference: Schedule) -> Text {
   }
 
   for name, zone in conference.zones { blocks.push(zone_text(name, zone)) }
-  blocks.join("\n")
+
+  // An empty file would look like one that was cut short.
+  if blocks.is_empty() { format_value(0, "conference", "") } else { blocks.join("\n") }
 }
 
 fn zone_text(name: Str, zone: Zone) -> Text {
