@@ -232,3 +232,24 @@ test "a calendar with no events can still be imported and listed" with scenarios
     expect run_command("expand - {march}", input: timetable) == CommandResult {}
   })
 }
+
+test "changing an extra occurrence's room or end leaves it on the session's clock" with scenarios {
+  session = """
+    session: late
+      start: 2027-04-01 01:30
+      also: 2027-04-05 23:30 UTC
+      change: 2027-04-06
+        room: Roof
+        end: 02:15
+    """
+
+  with_tool(() => {
+    expect run_command("expand - --from 2027-04-06 --to 2027-04-06", input: concat([
+      example,
+      session,
+    ]))
+      == CommandResult {
+        stdout: "2027-04-06 01:30 +02:00\t2027-04-06 02:15 +02:00\t\tRoof\t\tlate\tchanged\n",
+      }
+  })
+}

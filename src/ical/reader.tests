@@ -32,6 +32,13 @@ test "an exception can be written on any clock" {
     == "03-27 08:00, 03-29 07:00, 04-01 12:00"
 }
 
+test "a change with no DTSTART leaves its occurrence where it was" {
+  time =
+    each(";TZID=B:20270328T090000", ":20270328T070000Z", ":20270328T090000", ";VALUE=DATE:20270328")
+  expect outcome([daily, "UID:a RECURRENCE-ID{time} LOCATION:Roof"])
+    == "03-27 08:00, 03-28 07:00, 03-29 07:00"
+}
+
 test "the first occurrence and an extra one can be excluded" {
   expect outcome([
     "{daily} RDATE:20270501T100000Z,20270502T100000Z EXDATE:20270327T080000Z,20270501T100000Z",
