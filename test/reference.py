@@ -167,7 +167,7 @@ def random_series(rng, clock):
     return [datetime.combine(day, start.time()) for day in days], rule.icalendar() + ical, rule.words() + words
 
 
-def random_change(rng, session, wall, written_on):
+def random_change(rng, session, wall):
     """Returns what becomes of the occurrence that's planned for `wall`, and the lines that say so."""
     kind = rng.randrange(4)
     clock = random_clock(rng) if kind == 0 else session.clock
@@ -179,8 +179,7 @@ def random_change(rng, session, wall, written_on):
     for key in rng.sample(["title", "room", "speakers", "status"], 2):
         setattr(change, key, getattr(drawn, key))
     start = f"{moved:%H:%M}" if kind == 2 and clock is not ALL_DAY else timetable_time(clock, moved, None)
-    # Left where it was, an extra start would keep the clock that it's written on.
-    lines = ([] if kind == 1 and written_on is clock else [f"start: {start}"]) + timetable_details(change, session)
+    lines = ([] if kind == 1 else [f"start: {start}"]) + timetable_details(change, session)
     if rng.random() < 0.3:
         change.days, change.minutes = drawn.days, drawn.minutes
         lines.append(f"duration: {change.days}d{change.minutes}m")
@@ -202,14 +201,11 @@ def random_session(rng, uid, default):
     # One extra start is new, at a time that no zone skips. The other is one that the rule gives.
     extra = random_wall(rng, clock)
     extra = extra if clock is ALL_DAY else extra.replace(hour=rng.choice([0, 12, 22]), minute=7)
-    written_on = {}
     for wall in rng.sample([extra, rng.choice(walls)], rng.randrange(3)):
-        written = on_either_clock(wall)
         series.append(ical_time("RDATE", *on_either_clock(wall)))
-        lines.append(f"also: {timetable_time(*written, clock)}")
+        lines.append(f"also: {timetable_time(*on_either_clock(wall), clock)}")
         if wall not in walls:
             walls.append(wall)
-            written_on[wall] = written[0]
 
     events, rows = [series], []
     for wall in walls:
@@ -222,8 +218,11 @@ def random_session(rng, uid, default):
                 series.append(ical_time("EXDATE", *named))
                 lines.append(f"skip: {timetable_time(*named, clock)}")
                 continue
-            details, changed = random_change(rng, session, wall, written_on.get(wall, clock))
-            events.append(ical_details(rng, uid, details) + [ical_time("RECURRENCE-ID", *named)])
+            details, changed = random_change(rng, session, wall)
+            event = ical_details(rng, uid, details) + [ical_time("RECURRENCE-ID", *named)]
+            if details.clock is clock and details.wall == wall and rng.random() < 0.5:
+                event = [line for line in event if not line.startswith("DTSTART")]
+            events.append(event)
             lines += [f"change: {timetable_time(*named, clock)}"] + indented(changed)
             notes = ["changed" if details.start() == original else f"moved from {listed_time(clock, original)}"]
         if "cancelled" not in (session.status, details.status):

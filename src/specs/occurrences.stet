@@ -1,5 +1,5 @@
 // When a session is planned to start, before anything is skipped or moved.
-import /src/dates { day_seconds }
+import /src/dates { day_seconds, first_day, last_day }
 import /src/recurrence { Rule }
 import /src/times { Time }
 import /src/zones { Zones }
@@ -33,6 +33,15 @@ pub spec fn Plan.day_of(self, time: Time, zones: Zones) -> Int { planned_day(tim
 pub spec fn planned_day(time: Time, start: Time, zones: Zones) -> Int {
   if time.basis == start.basis { return time.wall.floor_div(day_seconds) }
   clocks.day_on(start.basis, clocks.instant(time, zones), zones)
+}
+
+// True if this start leaves the occurrence that's planned for `original` where it was: at the same
+// instant, and on the session's clock unless no time on that clock means that instant.
+pub spec fn Plan.leaves_in_place(self, start: Time, original: Int, zones: Zones) -> Bool {
+  shown = clocks.shown_on(@start.basis, original, zones)
+  can_be_written = first_day <= shown.floor_div(day_seconds) <= last_day
+    and clocks.instant_on(@start.basis, shown, zones) == original
+  clocks.instant(start, zones) == original and (start.basis == @start.basis or not can_be_written)
 }
 
 // A floating session can't be placed against a real time, and an all-day one only knows UTC's

@@ -22,6 +22,20 @@ spec fn is_start_of(event: Component, time: Time, known: Zones) -> Bool {
   }
 }
 
+// A change with no DTSTART stays where it was.
+spec fn is_new_start(
+  event: Component,
+  plan: Plan,
+  original: Int,
+  start: Time,
+  known: Zones,
+) -> Bool {
+  match event.get("DTSTART") {
+    some(property) => events.gives_time(property, start, known)
+    none => plan.leaves_in_place(start, original, known)
+  }
+}
+
 spec fn keeps_exdates(session: Session, event: Component, known: Zones) -> Bool {
   every time: Time, original: Instant {
     if is_exdate_of(event, time, known) and session.plan().names(time, original, known) {
@@ -48,8 +62,8 @@ spec fn asks_for(
   any time: Time {
     plan.names(time, original, known) and match effect {
       :skip => is_master(event) and is_exdate_of(event, time, known)
-      :change(details) =>
-        is_recurrence_id_of(event, time, known) and is_start_of(event, details.start, known)
+      :change(details) => is_recurrence_id_of(event, time, known)
+        and is_new_start(event, plan, original, details.start, known)
     }
   }
 }

@@ -56,7 +56,7 @@ spec fn is_new_start(
 ) -> Bool {
   opaque
 
-  moved = line.get("start") else return clocks.instant(start, known) == original
+  moved = line.get("start") else return plan.leaves_in_place(start, original, known)
   any planned: Time {
     clocks.instant(planned, known) == original
       and plan.has_time(planned)
