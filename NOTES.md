@@ -29,7 +29,10 @@
   with a warning.
 - A change whose `start` is only a date makes that occurrence all-day.
 - A change whose `start` is only a time of day stays on the day for which the session's own clock had
-  it planned. One with no `start` keeps the zone in which that occurrence was written.
+  it planned.
+- A change with no `start` or DTSTART stays where it was, on the session's clock. The exception is an
+  extra start that's written in another zone and falls in the second pass of a repeated hour. The
+  session's clock can't name that, so it keeps the zone in which it was written.
 - An all-day event's RDATE loses any time of day, with a warning.
 - UNTIL is exported in local time, and not in UTC, if a rule ends on a day that its zone skips whole.
   In UTC it would take in the next day too.

@@ -94,6 +94,16 @@ pub fn Session.starts(self, rule_days: [Day], zones: Zones) -> Map<Instant, Time
   starts
 }
 
+// Returns the start of a change that doesn't give one. An extra start may be written on another
+// clock, but it's listed on the session's, and a change of room mustn't take it to another day.
+pub fn Session.unmoved_start(self, original: Time, zones: Zones) -> Time {
+  claim @plan().leaves_in_place(result, clocks.instant(original, zones), zones)
+
+  own = @details.start.basis
+  if original.basis == own { return original }
+  own.time_at(original.instant(zones), zones) else original
+}
+
 // A skip replaces any change to the same occurrence.
 pub fn Session.skip(edit self, originals: [Time], zones: Zones) {
   claim @plan() == (old self).plan()

@@ -42,6 +42,13 @@ pub fn Basis.wall_at(self, instant: Instant, zones: Zones) -> Wall {
   instant + @offset_at(instant, zones)
 }
 
+// Returns none if no time that a file can hold means this instant, as in the second pass of a
+// repeated hour.
+pub fn Basis.time_at(self, instant: Instant, zones: Zones) -> Time? {
+  time = Time { wall: @wall_at(instant, zones), basis: self }
+  if dates.is_writable(time.wall) and time.instant(zones) == instant { time } else { none }
+}
+
 pub fn Time.instant(self, zones: Zones) -> Instant {
   claim result == clocks.instant(self, zones)
 
@@ -69,13 +76,10 @@ pub fn Length.end(self, start: Instant, basis: Basis, zones: Zones) -> Instant {
   Time { wall: basis.wall_at(start, zones) + @days * day_seconds, basis }.instant(zones) + @seconds
 }
 
-// Returns when a session ends, if a time on its own clock says exactly that. One in the second pass
-// of a repeated hour can't, and a length in days would be lost.
+// Returns when a session ends, if a time on its own clock says exactly that. A length in days would
+// be lost.
 pub fn Length.end_time(self, start: Time, zones: Zones) -> Time? {
-  if @days > 0 { return none }
-  instant = start.instant(zones) + @seconds
-  end = Time { wall: start.basis.wall_at(instant, zones), basis: start.basis }
-  if dates.is_writable(end.wall) and end.instant(zones) == instant { end } else { none }
+  if @days > 0 { none } else { start.basis.time_at(start.instant(zones) + @seconds, zones) }
 }
 
 // Returns none if the end is before the start. For dates, the end is the first day that's free.

@@ -15,8 +15,8 @@ import ./omissions { LeftOut }
 import ./properties
 import ./rules
 
-// An EXDATE, or with details an event that has a RECURRENCE-ID.
-data Reference { line: Int, time: Time, change: Details? }
+// An EXDATE, or the RECURRENCE-ID of the event in `change`.
+data Reference { line: Int, time: Time, change: Component? }
 
 pub fn read_session(id: Str, group: [Component], known: Zones, edit warnings: Warnings) -> Session {
   // Every occurrence that one of the series' EXDATEs names is skipped.
@@ -45,7 +45,7 @@ pub fn read_session(id: Str, group: [Component], known: Zones, edit warnings: Wa
   masters = newest_first.filter(event => event.get("RECURRENCE-ID") is none)
   changes = read_changes(newest_first, known, edit warnings)
   master = masters.first() else {
-    var session = stand_in(id, changes)
+    var session = stand_in(id, changes, known)
     add_exceptions(edit session, changes, known, edit warnings)
     proof changes_are_kept(session, changes, group, known)
     return session
@@ -173,20 +173,34 @@ fn read_change(event: Component, known: Zones, edit warnings: Warnings) -> Refer
     fail LeftOut { line: property.line, reason: "RANGE={range} isn't supported" }
   }
 
-  time = events.read_time(property, known, edit warnings)
-  start = event.get("DTSTART").map(moved => events.read_time(moved, known, edit warnings)) else time
   Reference {
     line: property.line,
-    time,
-    change: events.read_details(event, start, known, edit warnings),
+    time: events.read_time(property, known, edit warnings),
+    change: event,
   }
+}
+
+// Reads the details of a changed occurrence, which starts at `unmoved` if it has no DTSTART.
+fn read_changed(event: Component, unmoved: Time, known: Zones, edit warnings: Warnings) -> Details {
+  claim if succeeds {
+    match event.get("DTSTART") {
+      some(property) => events.gives_time(property, result.start, known)
+      none => result.start == unmoved
+    }
+  }
+
+  start =
+    event.get("DTSTART").map(moved => events.read_time(moved, known, edit warnings)) else unmoved
+  events.read_details(event, start, known, edit warnings)
 }
 
 // A file can hold changed occurrences without their series. They then make up a series of their
 // own.
-fn stand_in(id: Str, changes: [Reference]) -> Session {
+fn stand_in(id: Str, changes: [Reference], known: Zones) -> Session {
   first = changes[0]
-  change = first.change else panic("these are all changes")
+  event = first.change else panic("these are all changes")
+  var repeated = Warnings()  // They're given when the change itself is added.
+  change = read_changed(event, first.time, known, edit repeated)
   Session {
     id,
     details: Details { ..change.moved_to(first.time), status: :confirmed },
@@ -212,19 +226,20 @@ fn add_exceptions(
 
     line = reference.line
     originals = found[at] else fail incomparable(line)
-    if originals.is_empty() {
-      what = if reference.change is none {
-        "an EXDATE that"
-      } else {
-        "an event whose RECURRENCE-ID"
+    event = reference.change else {
+      if originals.is_empty() {
+        warnings.add(line, "an EXDATE that names no occurrence is left out")
       }
 
-      warnings.add(line, "{what} names no occurrence is left out")
+      session.skip(originals, known)
       continue
     }
 
-    change = reference.change else {
-      session.skip(originals, known)
+    // It's read even if it names nothing, so that any damage in it is noticed.
+    unmoved = session.unmoved_start(originals.first() else reference.time, known)
+    change = read_changed(event, unmoved, known, edit warnings)
+    if originals.is_empty() {
+      warnings.add(line, "an event whose RECURRENCE-ID names no occurrence is left out")
       continue
     }
 

@@ -193,7 +193,7 @@ fn read_new_start(
     is_new_start(change, session.plan(), clocks.instant(original, known), result, defaults, known)
   }
 
-  moved = change.get("start") else return original
+  moved = change.get("start") else return session.unmoved_start(original, known)
   day = matching.planned_day(original, session.details.start, known)
   start = read_time(moved, Defaults { ..defaults, day }, known)
   start

@@ -39,6 +39,21 @@ test "a change's time of day is on the day that the session's own clock gives" {
   expect session.details_of(wall("2027-03-29 23:30")).start.wall == wall("2027-03-30 17:30")
 }
 
+test "a change in the second pass of a repeated hour isn't moved to the first" {
+  lines = """
+    session: a
+      start: 2027-10-26 09:00
+      also: 2027-10-31 01:30 UTC
+      change: 2027-10-31
+        room: Roof
+    """
+
+  var warnings = Warnings()
+  session = parse(concat([example, lines]), edit warnings).sessions[2]
+  start = Time { wall: wall("2027-10-31 01:30"), basis: :utc }
+  expect session.details_of(start.wall) == Details { start, length: Length {}, room: "Roof" }
+}
+
 // Returns the first mistake or warning.
 fn complaint(input: Str) -> Text {
   var warnings = Warnings()

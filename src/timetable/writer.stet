@@ -58,7 +58,7 @@ fn session_text(session: Session, file_defaults: Defaults, known: Zones) -> Text
       )
     )
     :change(change) = exception.effect else continue
-    moved = if change.start == exception.original {
+    moved = if change.start == session.unmoved_start(exception.original, known) {
       none
     } else {
       some(time_text(change.start, defaults))

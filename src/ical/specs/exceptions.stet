@@ -15,13 +15,6 @@ spec fn is_recurrence_id_of(event: Component, time: Time, known: Zones) -> Bool 
   event.get("RECURRENCE-ID") is some(property) and events.gives_time(property, time, known)
 }
 
-spec fn is_start_of(event: Component, time: Time, known: Zones) -> Bool {
-  match event.get("DTSTART") {
-    some(property) => events.gives_time(property, time, known)
-    none => is_recurrence_id_of(event, time, known)
-  }
-}
-
 // A change with no DTSTART stays where it was.
 spec fn is_new_start(
   event: Component,
@@ -69,9 +62,7 @@ spec fn asks_for(
 }
 
 spec fn is_change_of(event: Component, reference: Reference, known: Zones) -> Bool {
-  is_recurrence_id_of(event, reference.time, known)
-    and reference.change is some(details)
-    and is_start_of(event, details.start, known)
+  is_recurrence_id_of(event, reference.time, known) and reference.change == event
 }
 
 // True if the session's exceptions are just those that the references ask for.
@@ -89,7 +80,8 @@ spec fn applies(session: Session, references: [Reference], known: Zones) -> Bool
       any reference in references {
         plan.names(reference.time, original, known) and match exception.effect {
           :skip => reference.change is none
-          :change(details) => reference.change == details
+          :change(details) => reference.change is some(event)
+            and is_new_start(event, plan, original, details.start, known)
         }
       }
     }
