@@ -127,3 +127,14 @@ test "a zone or a session that's unclear is a mistake" {
   expect complaint("session:\n start: 2027-03-26")
     == "1: a session needs an id, such as keynote@example.org"
 }
+
+test "a change can't land outside the years that a file can hold" {
+  (start, also, from) = each(
+    ("9999-12-30 09:00 Z", "9999-12-31 23:30 UTC", "+01:00"),
+    ("0000-01-02 09:00 Z", "0000-01-01 00:30 UTC", "-01:00"),
+  )
+
+  session = "session: a\n start: {start}\n also: {also}\n change: {also}\n  start: 17:30"
+  expect complaint(zone.replace("+01:00", from) + session)
+    == "10: this would be outside the years 0000 to 9999"
+}
