@@ -17,6 +17,8 @@ pub fn Defaults.inside(self, start: Time) -> Defaults {
 
 // Reads "2027-03-26", or "2027-03-26 09:00 ZONE" with any part but the time of day left out.
 pub fn read_time(entry: Entry, defaults: Defaults, zones: Zones) -> Time {
+  // Whatever is read is in a year that both formats can write.
+  claim if succeeds { dates.is_writable(result.wall) }
   claim every time: Time {
     if entry.values.size == 1
         and spells_time(entry.values[0], time, defaults)
