@@ -35,9 +35,15 @@ pub fn read_time(entry: Entry, defaults: Defaults, zones: Zones) -> Time {
   (some(day), some(seconds)) = (written_day else defaults.day, dates.parse_clock(clock))
     else fail entry.problem("expected a real date and time like `2027-03-26 09:00`, or just a date")
 
+  // The day of an extra start in another zone can be beyond the calendar on the session's clock.
+  wall = dates.midnight(day) + seconds
+  if not dates.is_writable(wall) {
+    fail entry.problem("this would be outside the years 0000 to 9999")
+  }
+
   basis = if zone.is_empty() { defaults.basis } else { read_basis(entry, zone, zones) }
   Time {
-    wall: dates.midnight(day) + seconds,
+    wall,
     basis: basis else fail entry.problem(
       "this time needs a zone after it, or a `timezone` for the whole file"
     ),
