@@ -62,6 +62,11 @@ test "the latest version of an event wins" {
     == "01-01 00:00 | another event with this UID replaces this one"
 }
 
+test "an old version in an undefined zone doesn't take the current one with it" {
+  expect outcome([daily.replace("=B", "=Mars"), "{daily} SEQUENCE:1"])
+    == "03-27 08:00, 03-28 07:00, 03-29 07:00 | another event with this UID replaces this one"
+}
+
 test "changes without their series still appear" {
   cancelled = "UID:a RECURRENCE-ID:20270330T070000Z STATUS:CANCELLED"
   expect outcome([moved, "UID:a RECURRENCE-ID:20270329T070000Z", cancelled])
