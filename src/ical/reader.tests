@@ -67,6 +67,35 @@ test "an old version in an undefined zone doesn't take the current one with it" 
     == "03-27 08:00, 03-28 07:00, 03-29 07:00 | another event with this UID replaces this one"
 }
 
+test "a version that's been replaced makes no difference, whatever it holds" {
+  (current, other, name, key) = each(
+    (daily, moved, "UID:a", "UID"),
+    (moved, daily, "UID:a RECURRENCE-ID;TZID=B:20270328T090000", "RECURRENCE-ID"),
+  )
+
+  start =
+    each("", " DTSTART:20270105", " DTSTART:20270105T090000", " DTSTART;TZID=Mars:20270105T090000")
+  rest = each(
+    "",
+    " STATUS:CANCELLED",
+    " DTEND;TZID=Venus:20270106T090000",
+    " EXDATE:20270327",
+    " RRULE:FREQ=HOURLY",
+    " RDATE:20270501T100000Z/PT1H",
+    " X-NOTE:a",
+  )
+
+  replaced = "{name}{start}{rest}"
+  events: List<Text> = each(
+    [replaced, other, current],
+    [replaced, "{current} SEQUENCE:1", other],
+    [other, "{current} SEQUENCE:10", "{replaced} SEQUENCE:9"],
+  )
+
+  expect outcome(events.map(event => event[..]))
+    == "03-27 08:00, 03-29 07:00, 04-01 12:00 | another event with this {key} replaces this one"
+}
+
 test "changes without their series still appear" {
   cancelled = "UID:a RECURRENCE-ID:20270330T070000Z STATUS:CANCELLED"
   expect outcome([moved, "UID:a RECURRENCE-ID:20270329T070000Z", cancelled])
