@@ -39,6 +39,7 @@
 - Cancelling a session cancels its changed occurrences too.
 - A changed occurrence in iCalendar takes nothing from its series, so one with no SUMMARY has no title.
 - Of two events with the same UID and RECURRENCE-ID, the higher SEQUENCE wins, and then the later one.
+  The other isn't read, unless its RECURRENCE-ID is written another way.
 - Changed occurrences whose series isn't in the file make up a session of their own.
 - An event with no UID gets an id from its line number.
 - A session with no end takes no time, or one day if it's all-day.

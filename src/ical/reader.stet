@@ -5,6 +5,7 @@ import ./content { Component }
 import ./omissions { LeftOut, Understood }
 import ./series
 import ./timezones
+import ./versions
 
 // Several calendars in one file are read as one.
 pub fn parse(input: [u8], edit warnings: Warnings) -> Schedule {
@@ -36,7 +37,8 @@ pub fn parse(input: [u8], edit warnings: Warnings) -> Schedule {
   known = timezones.read_zones(zones, edit warnings)
   var sessions = List<Session>()
   for id, group in group_by_id(events, edit warnings) {
-    session = series.read_session(id, group, known, edit warnings) catch LeftOut(left_out) {
+    current = versions.current(group, edit warnings)
+    session = series.read_session(id, current, known, edit warnings) catch LeftOut(left_out) {
       warnings.add(left_out.line, "the session `{id}` is left out: {left_out.reason}")
       continue
     }

@@ -14,10 +14,13 @@ import ./events
 import ./omissions { LeftOut }
 import ./properties
 import ./rules
+import ./versions
 
 // An EXDATE, or the RECURRENCE-ID of the event in `change`.
 data Reference { line: Int, time: Time, change: Component? }
 
+// The events come newest first, since two RECURRENCE-IDs that are written differently can still be
+// versions of one change.
 pub fn read_session(id: Str, group: [Component], known: Zones, edit warnings: Warnings) -> Session {
   // Every occurrence that one of the series' EXDATEs names is skipped.
   claim if succeeds and any event in group { is_master(event) } {
@@ -39,20 +42,12 @@ pub fn read_session(id: Str, group: [Component], known: Zones, edit warnings: Wa
   }
 
   check_zones(group, known)
-
-  // The highest SEQUENCE is the current version. Among equals it's the last in the file.
-  newest_first = group.sorted_by(event => (-events.read_revision(event), -event.line))
-  masters = newest_first.filter(event => event.get("RECURRENCE-ID") is none)
-  changes = read_changes(newest_first, known, edit warnings)
-  master = masters.first() else {
+  changes = read_changes(group, known, edit warnings)
+  master = group.first_where(event => event.get("RECURRENCE-ID") is none) else {
     var session = stand_in(id, changes, known)
     add_exceptions(edit session, changes, known, edit warnings)
     proof changes_are_kept(session, changes, group, known)
     return session
-  }
-
-  for older in masters[1..] {
-    warnings.add(older.line, "another event with this UID replaces this one")
   }
 
   references = read_skips(master, known, edit warnings) + changes
@@ -248,7 +243,7 @@ fn add_exceptions(
     match session.change(original, change, known) {
       :changed => {}
       :was_skipped => warnings.add(line, problems.skipped_and_changed)
-      :was_changed => warnings.add(line, "another event with this RECURRENCE-ID replaces this one")
+      :was_changed => warnings.add(line, versions.replaced_change)
     }
   }
 }
