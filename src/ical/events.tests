@@ -48,3 +48,10 @@ test "speakers are read from contacts and chairs, and the audience isn't" {
   expect messages(warnings)
     == ["a speaker's address is left out", "an ATTENDEE who isn't a speaker is left out"]
 }
+
+test "two speakers can have the same name" {
+  var warnings = Warnings()
+  speaker = "ATTENDEE;CN=Wei Zhang:invalid:nomail"
+  expect details_of("DTSTART:20270328\n{speaker}\n{speaker}", edit warnings).speakers
+    == ["Wei Zhang", "Wei Zhang"]
+}
