@@ -55,3 +55,30 @@ test "two speakers can have the same name" {
   expect details_of("DTSTART:20270328\n{speaker}\n{speaker}", edit warnings).speakers
     == ["Wei Zhang", "Wei Zhang"]
 }
+
+table Name | text: Str {
+  wei      | "Wei"
+  zoe      | "Zoë"
+}
+
+// How the attendees name one speaker. Only an address can show that two attendees are one person.
+type Mention = absent | attendee | chair | chair_twice
+
+test "each speaker is listed once" (people: List<(Name, Mention)>, are_all_contacts: Bool) {
+  var lines = "DTSTART:20270328"
+  for at, (name, mention) in people {
+    chair = "\nATTENDEE;ROLE=CHAIR;CN={name.text}:mailto:{at}@example.org"
+    lines.add(match mention {
+      :absent => ""
+      :attendee => "\nATTENDEE;CN={name.text}:invalid:nomail"
+      :chair => chair
+      :chair_twice => chair + chair
+    })
+
+    if are_all_contacts { lines.add("\nCONTACT:{name.text}") }
+  }
+
+  named = people.filter(((_, mention)) => are_all_contacts or mention is not :absent)
+  var warnings = Warnings()
+  expect details_of(lines, edit warnings).speakers == named.map(((name, _)) => "{name.text}")
+}
