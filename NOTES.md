@@ -41,6 +41,8 @@
 - Of two events with the same UID and RECURRENCE-ID, the higher SEQUENCE wins, and then the later one.
   The other isn't read, unless its RECURRENCE-ID is written another way.
 - Changed occurrences whose series isn't in the file make up a session of their own.
+- Two ATTENDEEs with one name are two speakers, unless they have the same real address. One who's
+  also a CONTACT is listed once.
 - An event with no UID gets an id from its line number.
 - A session with no end takes no time, or one day if it's all-day.
 - An end is kept as a length, so one that was given in another zone comes back in the start's zone.

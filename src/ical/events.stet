@@ -126,6 +126,7 @@ fn read_duration(property: Property, start: Time) -> Length {
 
 fn read_speakers(event: Component, edit warnings: Warnings) -> List<Text> {
   var names = event.all("CONTACT").map(contact => contact.text())
+  var contacts = copy names, addressed = Set<(Text, Text)>()
   for attendee in event.all("ATTENDEE") {
     // Conference tools write a speaker as an attendee with this address. Other attendees are the
     // audience, whose names don't belong in a timetable.
@@ -134,9 +135,11 @@ fn read_speakers(event: Component, edit warnings: Warnings) -> List<Text> {
     if is_speaker and attendee.parameter("CN") is some(name) {
       if has_address {
         warnings.add(attendee.line, "a speaker's address is left out")
+        if not addressed.add((copy name, attendee.keyword())) { continue }
       }
 
-      if not names.has(name) { names.push(name) }
+      // A speaker may be a CONTACT too, but two speakers can also have the same name.
+      if contacts.find(name) is some(at) { _ = contacts.remove(at) } else { names.push(name) }
     } else {
       warnings.add(attendee.line, "an ATTENDEE who isn't a speaker is left out")
     }
