@@ -115,6 +115,10 @@ test "a session whose dates can't be worked out is left out, and the others aren
       ["UID:a DTSTART:20270328T070000Z EXDATE;TZID=Mars:20270328T080000"],
       "it mixes zones, and `Mars` isn't defined in this file",
     ),
+    (
+      ["UID:a DTSTART:20270101 RRULE:FREQ=YEARLY;BYMONTH=5L;RSCALE=HEBREW"],
+      "RSCALE isn't supported in a rule",
+    ),
     (["{daily} EXRULE:FREQ=WEEKLY"], "EXRULE isn't supported"),
     (["{daily} RRULE:FREQ=WEEKLY"], "a second RRULE isn't supported"),
     (
