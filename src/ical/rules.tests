@@ -37,6 +37,21 @@ test "a damaged rule is told apart from one that isn't supported" {
   ) fails :unsupported(_)
 }
 
+test "a rule that isn't supported is never called damaged, whatever the order of its parts" {
+  var parts: List<Text> = each(
+    "FREQ=YEARLY;RSCALE=HEBREW;BYMONTH=5L;BYMONTHDAY=8;SKIP=FORWARD",
+    "FREQ=MONTHLY;RSCALE=ETHIOPIC;BYMONTH=13",
+    "FREQ=YEARLY;BYWEEKNO=20;BYDAY=MO",
+    "FREQ=YEARLY;BYYEARDAY=1,100;BYSETPOS=1",
+    "FREQ=MINUTELY;INTERVAL=20;BYHOUR=9,10",
+  )
+    .split(';')
+    .map(part => "{part}")
+
+  for at in 0..parts.size { parts.swap(at, each(at..parts.size)) }
+  expect read_rule(parts.join(";")) fails :unsupported(_)
+}
+
 test "a rule reads back" (drawn: Rule) {
   rule = samples.valid_rule(drawn, dates.day_of(start()))
   expect read_rule(written(rule)) == rule
