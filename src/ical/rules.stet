@@ -25,6 +25,10 @@ pub fn parse(value: Str, start: Wall) -> Parsed {
   parts = split_parts(value)
   name = parts.get("FREQ") else fail BadRule.damaged(value)
   frequency = parse_frequency(name) else fail BadRule.unsupported("FREQ={name} isn't supported")
+
+  // Another calendar has other months, so the rest of its rule could look damaged.
+  if parts.has("RSCALE") { fail BadRule.unsupported("RSCALE isn't supported in a rule") }
+
   var parsed = Parsed { rule: Rule { frequency }, until: none }
   for key, argument in parts {
     invariant every wanted: Parsed {
