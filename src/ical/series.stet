@@ -176,7 +176,12 @@ fn read_change(event: Component, known: Zones, edit warnings: Warnings) -> Refer
 }
 
 // Reads the details of a changed occurrence, which starts at `unmoved` if it has no DTSTART.
-fn read_changed(event: Component, unmoved: Time, known: Zones, edit warnings: Warnings) -> Details {
+fn read_new_details(
+  event: Component,
+  unmoved: Time,
+  known: Zones,
+  edit warnings: Warnings,
+) -> Details {
   claim if succeeds {
     match event.get("DTSTART") {
       some(property) => events.gives_time(property, result.start, known)
@@ -194,8 +199,8 @@ fn read_changed(event: Component, unmoved: Time, known: Zones, edit warnings: Wa
 fn stand_in(id: Str, changes: [Reference], known: Zones) -> Session {
   first = changes[0]
   event = first.change else panic("these are all changes")
-  var repeated = Warnings()  // They're given when the change itself is added.
-  change = read_changed(event, first.time, known, edit repeated)
+  var repeated = Warnings()  // The same warnings are given when the change itself is added.
+  change = read_new_details(event, first.time, known, edit repeated)
   Session {
     id,
     details: Details { ..change.moved_to(first.time), status: :confirmed },
@@ -232,7 +237,7 @@ fn add_exceptions(
 
     // It's read even if it names nothing, so that any damage in it is noticed.
     unmoved = session.unmoved_start(originals.first() else reference.time, known)
-    change = read_changed(event, unmoved, known, edit warnings)
+    change = read_new_details(event, unmoved, known, edit warnings)
     if originals.is_empty() {
       warnings.add(line, "an event whose RECURRENCE-ID names no occurrence is left out")
       continue
