@@ -7,6 +7,20 @@
 - Does a session belong to a period if it only overlaps it? For now it belongs to the day on which it
   starts, so that two periods side by side never list it twice.
 - What if one occurrence is both excluded and moved? For now it's excluded, with a warning.
+- Should a change whose `start` is only a date keep the session's time of day, as an `also` does? For
+  now it makes that occurrence all-day, with no warning.
+- Should `export` mark a cancelled session's changes as cancelled, even one with a `status` of its own?
+  For now that one keeps its status, so that it comes back, but a calendar app may still show it.
+- What if joined calendars define one zone name differently? For now the first definition is used for
+  all of them, with a warning, so the others' times can be wrong. Each could keep its own, renamed.
+- What if a rule has an UNTIL in UTC, and its zone isn't defined? For now it's read as local time, with
+  a warning, which can drop the last occurrence or add one. The whole session could be left out.
+- Should a zone get a warning if its `start` isn't on a day that its rule picks? For now the clocks just
+  change on that day too, since Outlook writes all its zones that way, starting in 1601.
+- Should a change that gives the same start in another zone be listed on the session's clock? For now
+  it's listed on the one that it gives, which can be on another day.
+- Does input from strangers need a limit? For now there's none. A zone that changes its clocks every
+  day takes about 70 MB, so a few kilobytes of them take gigabytes.
 
 ## Rules that must always hold
 1. A moved session appears exactly once, at its new time.
@@ -18,7 +32,7 @@
 6. Nothing that's left out goes without a warning, and damaged input never replaces a good file.
 
 ## Other rules that a user would notice
-- The start is always the first occurrence, and counts toward a rule's count, even if the rule wouldn't
+- A session's start is always the first occurrence, and counts toward a rule's count, even if the rule wouldn't
   pick that day. That gets a warning.
 - An excluded occurrence still counts toward a rule's count.
 - An occurrence at a time that the clocks skip is kept and put off, as erratum 4271 to RFC 5545 says,
@@ -27,7 +41,9 @@
   one that was moved there.
 - A skip or a change that names no occurrence is a mistake in a timetable. In iCalendar it's left out,
   with a warning.
-- A change whose `start` is only a date makes that occurrence all-day.
+- In a session that has a time of day, an `also` or an RDATE that's only a date takes that time. In one
+  that has a zone, a floating time is read in that zone, unless it's a change's new start.
+- If a change's `start` has a zone of its own, its `end` is in that zone too.
 - A change whose `start` is only a time of day stays on the day for which the session's own clock had
   it planned.
 - A change with no `start` or DTSTART stays where it was, on the session's clock. The exception is an
@@ -46,7 +62,7 @@
 - An event with no UID gets an id from its line number.
 - A session with no end takes no time, or one day if it's all-day.
 - An end is kept as a length, so one that was given in another zone comes back in the start's zone.
-- Several calendars in one file are read as one, and the first definition of a zone wins.
+- Several calendars in one file are read as one.
 - TZID=UTC and TZID=Etc/UTC need no definition. In a timetable, a zone that's itself named UTC or
   floating is used by putting its name in quotes.
 - Before a zone's first change, its offset is that change's `from`. Of two changes at the same instant,

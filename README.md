@@ -67,7 +67,7 @@ domain in it.
 | `repeat` | A rule, as below |
 | `also` | One more start |
 | `skip` | An occurrence to exclude, by its original date, or date and time |
-| `change` | An occurrence to move or alter, named the same way. Under it go any of the keys from `start` to `revision`, and the rest stay as in the session. A key with no text clears it |
+| `change` | An occurrence to move or alter, named the same way. Under it go any of the keys from `start` to `revision`, and the rest stay as in the session. A key that takes text is cleared if it has none |
 
 **Times** are in the file's `timezone`, or inside a session in the zone of its start. To use another,
 put it after the time: a `zone` that the file defines, `UTC`, or `floating` for whatever the reader's
@@ -110,7 +110,8 @@ Each of these gets a warning, with its line.
   and an exception that can't be placed on the session's clock.
 - **Zones that the file doesn't define** aren't looked up anywhere, and a zone whose rule isn't yearly
   counts as undefined. Their times are read as floating, or if the session also uses another zone,
-  it's left out.
+  it's left out. A DTEND in UTC is left out by itself, and an UNTIL in UTC is read as local time, which
+  can end the series one occurrence early or late.
 
 Only a file's own bookkeeping is dropped silently: PRODID, DTSTAMP, CREATED, LAST-MODIFIED, TZURL,
 X-LIC-LOCATION, and a CALSCALE, METHOD, CLASS or TRANSP that says the usual thing. A timetable's comments
@@ -125,12 +126,12 @@ calendar, a rule, a clock and a planned occurrence is defined in src/specs/, whi
 | Proved | Where the proof stops, and tests take over |
 |-|-|
 | **The list of occurrences.** Each one that's planned for the period appears exactly once, unless it's skipped, cancelled or changed. A moved one appears exactly once, at its new time, if that's in the period. Nothing else appears, and the list is in order | It starts from a schedule that's been read, and ends before the list is printed |
-| **Rules.** A rule gives just the days that RFC 5545 does, by its interval, months, days and positions. It stops at its count or its last day, and no sooner | |
-| **Zones.** A zone has just the changes that its definition gives. A local time is the first moment at which the clock shows it, or if the clocks skip it, it's read with the offset from before | Which of two changes at the same instant counts |
-| **Exceptions.** In a session that's accepted, every occurrence that a `skip` or an EXDATE names is skipped, on whichever clock it's written. Every one that a `change` or a RECURRENCE-ID names is changed, or else skipped. No other is, and a change starts when it says | Sorting a file's lines into sessions, reading a session's own start, rule and extra starts from them, and a change's other details. Which of several versions of an event wins. That a valid session is accepted. The claims take an exception's time as the reader parses it |
+| **Rules.** A rule gives just the days that RFC 5545 does, by its interval, months, days and positions. It stops at its count or its last day, and no sooner | It starts from a rule that's been read |
+| **Zones.** A zone has just the changes that its definition gives. A local time is the first moment at which the clock shows it, or if the clocks skip it, it's read with the offset from before | Reading the definition from a file, and which of two changes at the same instant counts |
+| **Exceptions.** In a session that's accepted, every occurrence that a `skip` or an EXDATE names is skipped, on whichever clock it's written. Every one that a `change` or a RECURRENCE-ID names is changed, or else skipped. No other is. A change starts when it says, or if it doesn't say, stays at its time | Sorting a file's lines into sessions, reading a session's own start, rule and extra starts from them, and a change's other details. Which of several versions of an event wins. That a valid session is accepted. The claims take an exception's time as the reader parses it |
 | **Values read back,** in both formats: dates, times, offsets, lengths, an end that's written in place of a length, rules, and the day on which a session's rule ends. So does a line of a timetable's text, and a description under its speakers | Each value is proved by itself, as this program spells it. That a whole schedule comes back is only tested, as are other spellings, a zone's name in iCalendar, the end of a zone's rule, and a timetable's text that runs over several lines |
-| **Folding and escaping.** A line that's folded anywhere, even inside a character, is rejoined byte for byte, and so is one that `export` folded. Unescaping undoes escaping | That the reader and the writer put all text through these |
-| **Damaged input.** No output is written unless a reader has accepted the input | That the readers notice all damage, and warn about all that they leave out |
+| **Folding and escaping.** A line that's folded anywhere, even inside a character, is rejoined byte for byte, and so is one that `export` folded. Unescaping undoes escaping | That the reader and the writer put all text through these, that folds are at 75 bytes, and the escapes in tags and parameters |
+| **Damaged input.** No output is written unless a reader has accepted the input | That the readers notice all damage and warn about all that they leave out, and that `-o` isn't the input |
 
 Tested:
 - All seven columns of `expand`, on random schedules, against the plain model in test/model.py. Each
@@ -139,5 +140,5 @@ Tested:
   with them too.
 - Rules against the RFC's examples, and zones that skip a whole day or change twice within an hour.
 - That generated schedules and zones come back the same from both formats, across both clock changes.
-- The warnings, damaged input, and that `-o` holds the old file or the new one whatever fails.
+- The warnings, damaged input, a calendar that's cut at any byte, and that `-o` holds the old file or the new one whatever fails.
 - Size: 20,000 sessions take under a second, and a daily session over all 10,000 years takes three.
