@@ -253,3 +253,32 @@ test "changing an extra occurrence's room or end leaves it on the session's cloc
       }
   })
 }
+
+test "a cancelled session's changes are exported as cancelled, and still come back" with scenarios {
+  timetable = """
+    timezone: UTC
+
+    session: lab
+      title: Lab
+      start: 2027-05-03 09:00
+      end: 10:00
+      status: cancelled
+      repeat: daily; 3 times
+      change: 2027-05-04 09:00
+        start: 2027-05-04 14:00
+        status: tentative
+      change: 2027-05-05 09:00
+        start: 2027-05-05 15:00
+        status: confirmed
+
+    """
+
+  with_tool(() => {
+    write_file("lab.txt", timetable)
+    expect run_command("export lab.txt -o lab.ics") == CommandResult {}
+    exported = read_file("lab.ics") else ""
+    expect exported.count("BEGIN:VEVENT") == 3
+    expect exported.count("\r\nSTATUS:CANCELLED\r\n") == 3
+    expect run_command("import lab.ics") == CommandResult { stdout: timetable }
+  })
+}
