@@ -61,6 +61,11 @@ fn observance_component(observance: Observance) -> Component {
 
 // Returns an event for the series, and one for each occurrence that's changed.
 fn events(session: Session, known: Zones, now: Instant) -> List<Component> {
+  // An app reads each event by itself, so none may show a cancelled session as going ahead.
+  claim if session.details.status is :cancelled {
+    every each in result { says_cancelled(each) }
+  }
+
   var series = event(session.id, session.details, known, now), changes = List<Component>()
   if session.rule is some(rule) {
     series.add(
@@ -82,6 +87,13 @@ fn events(session: Session, known: Zones, now: Instant) -> List<Component> {
   }
 
   [series] + changes
+}
+
+spec fn says_cancelled(component: Component) -> Bool {
+  (any property in component.properties { property.name == "STATUS" })
+    and every property in component.properties {
+      property.name != "STATUS" or property.value == "CANCELLED"
+    }
 }
 
 fn event(id: Str, details: Details, known: Zones, now: Instant) -> Component {
