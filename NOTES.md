@@ -9,8 +9,6 @@
 - What if one occurrence is both excluded and moved? For now it's excluded, with a warning.
 - Should a change whose `start` is only a date keep the session's time of day, as an `also` does? For
   now it makes that occurrence all-day, with no warning.
-- Should `export` mark a cancelled session's changes as cancelled, even one with a `status` of its own?
-  For now that one keeps its status, so that it comes back, but a calendar app may still show it.
 - What if joined calendars define one zone name differently? For now the first definition is used for
   all of them, with a warning, so the others' times can be wrong. Each could keep its own, renamed.
 - What if a rule has an UNTIL in UTC, and its zone isn't defined? For now it's read as local time, with
@@ -30,6 +28,7 @@
 4. Names and other text come through intact, wherever a line was folded.
 5. Exporting a timetable and importing it again gives the same schedule.
 6. Nothing that's left out goes without a warning, and damaged input never replaces a good file.
+7. No occurrence of a cancelled session is published as going ahead.
 
 ## Other rules that a user would notice
 - A session's start is always the first occurrence, and counts toward a rule's count, even if the rule wouldn't
@@ -53,6 +52,8 @@
 - UNTIL is exported in local time, and not in UTC, if a rule ends on a day that its zone skips whole.
   In UTC it would take in the next day too.
 - Cancelling a session cancels its changed occurrences too.
+- X-CONFCAL-STATUS is only read if both the change and its series have STATUS:CANCELLED. Anywhere else
+  it's left out, with a warning, so it can't bring back an occurrence that's cancelled.
 - A changed occurrence in iCalendar takes nothing from its series, so one with no SUMMARY has no title.
 - Of two events with the same UID and RECURRENCE-ID, the higher SEQUENCE wins, and then the later one.
   The other isn't read, unless its RECURRENCE-ID is written another way.

@@ -97,12 +97,15 @@ Speakers are exported as CONTACT, and also head the description, where apps show
 takes that heading off again. It also reads an ATTENDEE as a speaker if they're the chair, or have the
 address `invalid:nomail`, as conference tools write.
 
+Every event of a cancelled session is exported with STATUS:CANCELLED. A change that has another `status`
+keeps it in X-CONFCAL-STATUS, which apps pass over and an import reads back.
+
 ## What's left out
 
 Each of these gets a warning, with its line.
 
 - **Just that part is left out:** to-dos, journals, free/busy times, alarms, organizers, other
-  attendees, attachments, `X-` properties, and any other component, property or parameter that the
+  attendees, attachments, other programs' `X-` properties, and any other component, property or parameter that the
   timetable has no place for.
 - **The whole session is left out,** since its dates would be wrong: rules more frequent than daily,
   BYYEARDAY, BYWEEKNO, RSCALE, a BYHOUR, BYMINUTE or BYSECOND that differs from the start, a rule that
@@ -129,6 +132,7 @@ calendar, a rule, a clock and a planned occurrence is defined in src/specs/, whi
 | **Rules.** A rule gives just the days that RFC 5545 does, by its interval, months, days and positions. It stops at its count or its last day, and no sooner | It starts from a rule that's been read |
 | **Zones.** A zone has just the changes that its definition gives. A local time is the first moment at which the clock shows it, or if the clocks skip it, it's read with the offset from before | Reading the definition from a file, and which of two changes at the same instant counts |
 | **Exceptions.** In a session that's accepted, every occurrence that a `skip` or an EXDATE names is skipped, on whichever clock it's written. Every one that a `change` or a RECURRENCE-ID names is changed, or else skipped. No other is. A change starts when it says, or if it doesn't say, stays at its time | Sorting a file's lines into sessions, reading a session's own start, rule and extra starts from them, and a change's other details. Which of several versions of an event wins. That a valid session is accepted. The claims take an exception's time as the reader parses it |
+| **Cancelled sessions.** Every event that's made for one has STATUS:CANCELLED, and no other STATUS | Printing those events, and that a change's own status comes back |
 | **Values read back,** in both formats: dates, times, offsets, lengths, an end that's written in place of a length, rules, and the day on which a session's rule ends. So does a line of a timetable's text, and a description under its speakers | Each value is proved by itself, as this program spells it. That a whole schedule comes back is only tested, as are other spellings, a zone's name in iCalendar, the end of a zone's rule, and a timetable's text that runs over several lines |
 | **Folding and escaping.** A line that's folded anywhere, even inside a character, is rejoined byte for byte, and so is one that `export` folded. Unescaping undoes escaping | That the reader and the writer put all text through these, that folds are at 75 bytes, and the escapes in tags and parameters |
 | **Damaged input.** No output is written unless a reader has accepted the input | That the readers notice all damage and warn about all that they leave out, and that `-o` isn't the input |

@@ -152,6 +152,8 @@ pub fn Component.add(edit self, name: Str, value: Str) {
 
 // Adds nothing if the text is empty.
 pub fn Component.add_text(edit self, name: Str, text: Str) {
+  claim every each in @properties { each.name == name or (old @properties).has(each) }
+
   if not text.is_empty() { @add(name, escaping.escape(text)) }
 }
 

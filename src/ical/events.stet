@@ -66,16 +66,18 @@ pub fn is_undefined(zone: Str, known: Zones) -> Bool {
   not known.has(zone) and zone is not "UTC" | "Etc/UTC"
 }
 
+// `series` is the status of the session, if the event is a change to one.
 pub fn read_details(
   event: Component,
   start: Time,
+  series: Status?,
   known: Zones,
   edit warnings: Warnings,
 ) -> Details {
   claim if succeeds { result.start == start }
 
   names = read_speakers(event, edit warnings)
-  details = Details {
+  var details = Details {
     start,
     length: read_length(event, start, known, edit warnings) else start.basis.default_length(),
     title: event.text("SUMMARY"),
@@ -86,11 +88,19 @@ pub fn read_details(
     tags: event.all("CATEGORIES")
       .flat_map(each => escaping.unescape_list(each.value))
       .filter(tag => not tag.is_empty()),
-    status: read_status(event, edit warnings),
+    status: read_status(event, "STATUS", edit warnings) else :confirmed,
     revision: read_revision(event),
   }
 
-  once = "UID DTSTART DTEND DURATION SUMMARY LOCATION DESCRIPTION URL STATUS SEQUENCE RECURRENCE-ID"
+  var once =
+    "UID DTSTART DTEND DURATION SUMMARY LOCATION DESCRIPTION URL STATUS SEQUENCE RECURRENCE-ID"
+
+  // If the series isn't cancelled, a change's own status would bring back one that STATUS cancels.
+  if series == :cancelled and details.status is :cancelled {
+    details.status = read_status(event, properties.own_status, edit warnings) else :cancelled
+    once.add(" {properties.own_status}")
+  }
+
   lists = "CONTACT ATTENDEE CATEGORIES"
   repeatable = if event.get("RECURRENCE-ID") is none { "{lists} RRULE RDATE EXDATE" } else { lists }
   omissions.warn_about_rest(event, Understood { once, repeatable }, edit warnings)
@@ -148,11 +158,11 @@ fn read_speakers(event: Component, edit warnings: Warnings) -> List<Text> {
   names.filter(name => not name.is_empty())
 }
 
-fn read_status(event: Component, edit warnings: Warnings) -> Status {
-  property = event.get("STATUS") else return :confirmed
+fn read_status(event: Component, name: Str, edit warnings: Warnings) -> Status? {
+  property = try event.get(name)
   Status.from_name(property.keyword().lower_ascii()) else {
-    warnings.add(property.line, "STATUS:{property.keyword()} is left out")
-    return :confirmed
+    warnings.add(property.line, "{name}:{property.keyword()} is left out")
+    return none
   }
 }
 

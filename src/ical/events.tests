@@ -7,7 +7,7 @@ fn details_of(lines: Str, edit warnings: Warnings) -> Details {
   )
   event = calendars[0].children[0]
   start = read_time(properties.required(event, "DTSTART"), with_berlin(), edit warnings)
-  read_details(event, start, with_berlin(), edit warnings)
+  read_details(event, start, none, with_berlin(), edit warnings)
 }
 
 fn messages(warnings: Warnings) -> List<Text> { warnings.list().map(warning => warning.message) }

@@ -8,6 +8,9 @@ import ./omissions { LeftOut }
 import ./rules { Parsed }
 import ./values
 
+// In a cancelled session every event has STATUS:CANCELLED, and this keeps a change's own status.
+pub const own_status = "X-CONFCAL-STATUS"
+
 pub fn required(component: Component, name: Str) -> read Property {
   component.get(name)
     else fail Problem { line: component.line, message: "this {component.name} has no {name}" }

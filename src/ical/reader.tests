@@ -52,6 +52,26 @@ test "an exclusion beats a move" {
   expect outcome(["{daily} STATUS:CANCELLED", moved]) == ""
 }
 
+test "a change's own status never brings back an occurrence that's cancelled" {
+  own = "X-CONFCAL-STATUS:{each("CONFIRMED", "TENTATIVE")}"
+  change = "{moved} STATUS:CANCELLED {own}"
+  expect outcome(["{daily} STATUS:CANCELLED", change]) == ""
+
+  // Another program has since restored the series, or dropped it, or copied the property to it.
+  left_out = "X-CONFCAL-STATUS in VEVENT is left out"
+  expect outcome([daily, change]) == "03-27 08:00, 03-29 07:00 | {left_out}"
+  expect outcome([change]) == " | {left_out}"
+  expect outcome(["{daily} STATUS:CANCELLED {own}"]) == " | {left_out}"
+}
+
+test "a change's own status gets a warning if it's stale or unknown" {
+  cancelled = "{daily} STATUS:CANCELLED"
+  expect outcome([cancelled, "{moved} STATUS:TENTATIVE X-CONFCAL-STATUS:CONFIRMED"])
+    == " | X-CONFCAL-STATUS in VEVENT is left out"
+  expect outcome([cancelled, "{moved} STATUS:CANCELLED X-CONFCAL-STATUS:DRAFT"])
+    == " | X-CONFCAL-STATUS:DRAFT is left out"
+}
+
 test "the latest version of an event wins" {
   again = "UID:a RECURRENCE-ID:20270328T070000Z DTSTART:20270402T120000Z"
   replaced = "another event with this RECURRENCE-ID replaces this one"

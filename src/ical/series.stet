@@ -5,7 +5,7 @@ import /src/dates { Instant }
 import /src/matching
 import /src/problems { Warnings }
 import /src/recurrence { Rule }
-import /src/schedule { Details, Effect, Session }
+import /src/schedule { Details, Effect, Session, Status }
 import /src/specs/occurrences { Plan }
 import /src/times { Time }
 import /src/zones { Zones }
@@ -137,7 +137,12 @@ fn read_master(id: Str, event: Component, known: Zones, edit warnings: Warnings)
     times.map(time => aligned(time, start, property.line))
   })
 
-  Session { id, details: events.read_details(event, start, known, edit warnings), rule, extra }
+  Session {
+    id,
+    details: events.read_details(event, start, none, known, edit warnings),
+    rule,
+    extra,
+  }
 }
 
 fn read_rule(event: Component, start: Time, known: Zones, edit warnings: Warnings) -> Rule? {
@@ -179,6 +184,7 @@ fn read_change(event: Component, known: Zones, edit warnings: Warnings) -> Refer
 fn read_new_details(
   event: Component,
   unmoved: Time,
+  series: Status?,
   known: Zones,
   edit warnings: Warnings,
 ) -> Details {
@@ -191,7 +197,7 @@ fn read_new_details(
 
   start =
     event.get("DTSTART").map(moved => events.read_time(moved, known, edit warnings)) else unmoved
-  events.read_details(event, start, known, edit warnings)
+  events.read_details(event, start, series, known, edit warnings)
 }
 
 // A file can hold changed occurrences without their series. They then make up a series of their
@@ -200,7 +206,7 @@ fn stand_in(id: Str, changes: [Reference], known: Zones) -> Session {
   first = changes[0]
   event = first.change else panic("these are all changes")
   var repeated = Warnings()  // The same warnings are given when the change itself is added.
-  change = read_new_details(event, first.time, known, edit repeated)
+  change = read_new_details(event, first.time, none, known, edit repeated)
   Session {
     id,
     details: Details { ..change.moved_to(first.time), status: :confirmed },
@@ -237,7 +243,7 @@ fn add_exceptions(
 
     // It's read even if it names nothing, so that any damage in it is noticed.
     unmoved = session.unmoved_start(originals.first() else reference.time, known)
-    change = read_new_details(event, unmoved, known, edit warnings)
+    change = read_new_details(event, unmoved, session.details.status, known, edit warnings)
     if originals.is_empty() {
       warnings.add(line, "an event whose RECURRENCE-ID names no occurrence is left out")
       continue

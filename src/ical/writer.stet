@@ -1,9 +1,10 @@
 // Writes a schedule as iCalendar.
 import /src/dates { Instant, Wall }
-import /src/schedule { Details, Schedule, Session }
+import /src/schedule { Details, Schedule, Session, Status }
 import /src/times { Length, Time }
 import /src/zones { Observance, Zone, Zones }
 import ./content { Component, Parameter, Property }
+import ./properties
 import ./rules
 import ./speakers
 import ./values
@@ -79,7 +80,17 @@ fn events(session: Session, known: Zones, now: Instant) -> List<Component> {
     match exception.effect {
       :skip => series.properties.push(time_property("EXDATE", exception.original))
       :change(details) => {
-        var change = event(session.id, details, known, now)
+        status = if session.details.status is :cancelled {
+          Status.cancelled
+        } else {
+          details.status
+        }
+
+        var change = event(session.id, Details { ..details, status }, known, now)
+        if status != details.status {
+          change.add(properties.own_status, details.status.name.upper_ascii())
+        }
+
         change.properties.push(time_property("RECURRENCE-ID", exception.original))
         changes.push(change)
       }
@@ -97,6 +108,8 @@ spec fn says_cancelled(component: Component) -> Bool {
 }
 
 fn event(id: Str, details: Details, known: Zones, now: Instant) -> Component {
+  claim if details.status is :cancelled { says_cancelled(result) }
+
   var component = Component { name: "VEVENT" }
   component.add_text("UID", id)
   component.properties.push(time_property("DTSTAMP", Time { wall: now, basis: :utc }))
@@ -114,6 +127,7 @@ fn event(id: Str, details: Details, known: Zones, now: Instant) -> Component {
   component.add_text("DESCRIPTION", speakers.with_heading(details.description, details.speakers))
   if not details.url.is_empty() { component.add("URL", details.url) }  // A URL has no escapes.
   for tag in details.tags { component.add_text("CATEGORIES", tag) }
+  prove every property in component.properties { property.name != "STATUS" }
   if details.status != :confirmed { component.add("STATUS", details.status.name.upper_ascii()) }
   if details.revision > 0 { component.add("SEQUENCE", "{details.revision}") }
   component
