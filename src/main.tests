@@ -3,6 +3,7 @@ import server/scenarios { CommandResult, read_file, run_command, start_command, 
 
 const example: [u8] = embed "../examples/conference.txt"
 const march = "--from 2027-03-01 --to 2027-03-31"
+const year = "--from 2027-01-01 --to 2027-12-31"
 
 fn with_tool(scene: fn()) {
   scenarios.run(main, autostart: false, () => {
@@ -280,5 +281,107 @@ test "a cancelled session's changes are exported as cancelled, and still come ba
     expect exported.count("BEGIN:VEVENT") == 3
     expect exported.count("\r\nSTATUS:CANCELLED\r\n") == 3
     expect run_command("import lab.ics") == CommandResult { stdout: timetable }
+  })
+}
+
+test "an occurrence that's moved to another day keeps its time, unless it's all-day"
+    with scenarios {
+  timetable = """
+    timezone: Europe/Berlin
+
+    session: yoga
+      title: Yoga
+      start: 2027-03-25 08:00
+      duration: 45m
+      repeat: daily; 3 times
+      also: 2027-03-24 18:00
+      change: 2027-03-24
+        start: 2027-03-31
+        end: 19:30
+      change: 2027-03-26
+        start: 2027-03-29
+      change: 2027-03-27
+        start: 2027-03-30 all-day
+
+    zone: Europe/Berlin
+      daylight: CEST
+        start: 1981-03-29 02:00
+        from: +01:00
+        to: +02:00
+        repeat: yearly; in mar; on last sun
+      standard: CET
+        start: 1996-10-27 03:00
+        from: +02:00
+        to: +01:00
+        repeat: yearly; in oct; on last sun
+    """
+
+  listed = """
+    2027-03-25 08:00 +01:00\t2027-03-25 08:45 +01:00\tYoga\t\t\tyoga\t
+    2027-03-29 08:00 +02:00\t2027-03-29 08:45 +02:00\tYoga\t\t\tyoga\tmoved from 2027-03-26 08:00 +01:00
+    2027-03-30\t2027-03-30\tYoga\t\t\tyoga\tmoved from 2027-03-27 08:00 +01:00
+    2027-03-31 18:00 +02:00\t2027-03-31 19:30 +02:00\tYoga\t\t\tyoga\tmoved from 2027-03-24 18:00 +01:00
+
+    """
+
+  with_tool(() => {
+    expect run_command("expand - {year}", input: timetable) == CommandResult { stdout: listed }
+  })
+}
+
+test "a change that keeps its time of day can't end on a bare date" with scenarios {
+  timetable = """
+    timezone: UTC
+
+    session: lab
+      title: Lab
+      start: 2027-05-03 09:00
+      end: 10:00
+      repeat: daily; 2 times
+      change: 2027-05-04
+        start: 2027-05-07
+        end: 2027-05-08
+    """
+
+  with_tool(() => {
+    expect run_command("expand - {year}", input: timetable) == CommandResult {
+      exit_code: 1,
+      stderr: "confcal: standard input:10: `end` has to be the same kind as the start: a date, a floating time or a time in a zone\n",
+    }
+  })
+}
+
+test "import only writes all-day for a change in a session that has a time of day" with scenarios {
+  events = [
+    "UID:lab SUMMARY:Lab DTSTART:20270503T090000Z DURATION:PT1H RRULE:FREQ=DAILY;COUNT=2",
+    "UID:lab SUMMARY:Lab RECURRENCE-ID:20270504T090000Z DTSTART;VALUE=DATE:20270507",
+    "UID:fair SUMMARY:Fair DTSTART;VALUE=DATE:20270510 RRULE:FREQ=DAILY;COUNT=2",
+    "UID:fair SUMMARY:Fair RECURRENCE-ID;VALUE=DATE:20270511 DTSTART;VALUE=DATE:20270514",
+  ]
+
+  body = events.map(event => "BEGIN:VEVENT {event} END:VEVENT").join(" ")
+  calendar = "BEGIN:VCALENDAR VERSION:2.0 {body} END:VCALENDAR ".replace(" ", "\r\n")
+  timetable = """
+    timezone: UTC
+
+    session: lab
+      title: Lab
+      start: 2027-05-03 09:00
+      end: 10:00
+      repeat: daily; 2 times
+      change: 2027-05-04 09:00
+        start: 2027-05-07 all-day
+
+    session: fair
+      title: Fair
+      start: 2027-05-10
+      repeat: daily; 2 times
+      change: 2027-05-11
+        start: 2027-05-14
+
+    """
+
+  with_tool(() => {
+    expect run_command("import -", input: calendar) == CommandResult { stdout: timetable }
   })
 }

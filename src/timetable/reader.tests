@@ -54,6 +54,33 @@ test "a change in the second pass of a repeated hour isn't moved to the first" {
   expect session.details_of(start.wall) == Details { start, length: Length {}, room: "Roof" }
 }
 
+test "a change that gives only a date keeps the time of day that was planned" {
+  (start, original, expected) = each(
+    ("08:00", "2027-03-26 08:00", "08:00"),
+    ("08:00:05 UTC", "2027-03-27 08:00:05", "08:00:05 UTC"),
+    ("08:00 floating", "2027-03-27 08:00", "08:00 floating"),
+    // The clocks put these off to 03:30.
+    ("02:30", "2027-03-28 02:30", "02:30"),
+    ("02:30", "2027-03-28 03:30", "02:30"),
+    ("02:30", "2027-03-28 01:30 UTC", "02:30"),
+    // Extra starts count by the session's clock, even in the second pass of a repeated hour.
+    ("08:00", "2027-02-01 18:00", "18:00"),
+    ("08:00", "2027-02-02 23:30 UTC", "00:30"),
+    ("08:00", "2027-10-31 01:30 UTC", "02:30"),
+  )
+
+  date = each("2027-03-28", "2027-04-05")
+  length = each("", "\n  end: 19:00", "\n  duration: 2d")
+  plan = "start: 2027-03-26 {start}\n duration: 45m\n repeat: daily; 3 times"
+  change = "session: a\n {plan}\n also: {original}\n change: {original}\n  start: {date}"
+  expect last_session(change + length) == last_session("{change} {expected}{length}")
+}
+
+fn last_session(lines: Str) -> Session {
+  var warnings = Warnings()
+  parse(concat([example, lines]), edit warnings).sessions[2]
+}
+
 // Returns the first mistake or warning.
 fn complaint(input: Str) -> Text {
   var warnings = Warnings()
