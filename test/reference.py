@@ -169,9 +169,11 @@ def random_series(rng, clock):
 
 def random_change(rng, session, wall):
     """Returns what becomes of the occurrence that's planned for `wall`, and the lines that say so."""
-    kind = rng.randrange(4)
+    kind = rng.randrange(5)
     clock = random_clock(rng) if kind == 0 else session.clock
     moved = wall if kind == 1 else random_wall(rng, clock, wall.date() if kind == 2 else None)
+    if kind == 4:
+        moved = datetime.combine(moved.date(), wall.time())
     drawn = random_details(rng, clock, moved)
     change = replace(session, clock=clock, wall=moved)
     if (clock is ALL_DAY) != (session.clock is ALL_DAY):
@@ -179,6 +181,10 @@ def random_change(rng, session, wall):
     for key in rng.sample(["title", "room", "speakers", "status"], 2):
         setattr(change, key, getattr(drawn, key))
     start = f"{moved:%H:%M}" if kind == 2 and clock is not ALL_DAY else timetable_time(clock, moved, None)
+    if kind == 4:
+        start = f"{moved:%Y-%m-%d}"
+    if clock is ALL_DAY and (session.clock is not ALL_DAY or rng.random() < 0.5):
+        start += " all-day"
     lines = ([] if kind == 1 else [f"start: {start}"]) + timetable_details(change, session)
     if rng.random() < 0.3:
         change.days, change.minutes = drawn.days, drawn.minutes

@@ -44,6 +44,18 @@ pub spec fn Plan.leaves_in_place(self, start: Time, original: Int, zones: Zones)
   clocks.instant(start, zones) == original and (start.basis == @start.basis or not can_be_written)
 }
 
+// True if this start is on the session's clock, at the time of day for which that clock had the
+// occurrence planned, even if the clocks then put it off.
+pub spec fn Plan.keeps_time_of_day(self, start: Time, planned: Time, zones: Zones) -> Bool {
+  start.basis == @start.basis
+    and (start.wall - planned_wall(planned, @start, zones)).floor_mod(day_seconds) == 0
+}
+
+pub spec fn planned_wall(time: Time, start: Time, zones: Zones) -> Int {
+  if time.basis == start.basis { return time.wall }
+  clocks.shown_on(start.basis, clocks.instant(time, zones), zones)
+}
+
 // A floating session can't be placed against a real time, and an all-day one only knows UTC's
 // midnight as a way to write a date.
 pub spec fn Plan.can_place(self, reference: Time) -> Bool {

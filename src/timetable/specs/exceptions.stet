@@ -45,7 +45,8 @@ spec fn asks_for(
   }
 }
 
-// A change with no `start` stays where it was, and one with only a time of day stays on its day.
+// A change with no `start` stays where it was. One with only a time of day stays on its day, and
+// one with only a date keeps its time of day.
 spec fn is_new_start(
   line: Entry,
   plan: Plan,
@@ -57,10 +58,15 @@ spec fn is_new_start(
   opaque
 
   moved = line.get("start") else return plan.leaves_in_place(start, original, known)
-  any planned: Time {
+  any planned: Time, written: Time {
     clocks.instant(planned, known) == original
       and plan.has_time(planned)
-      and gives_time_on(moved, start, plan.day_of(planned, known), defaults, known)
+      and gives_time_on(moved, written, plan.day_of(planned, known), defaults, known)
+      and if written.basis is :all_day {
+        start.day() == written.day() and plan.keeps_time_of_day(start, planned, known)
+      } else {
+        start == written
+      }
   }
 }
 
