@@ -7,8 +7,6 @@
 - Does a session belong to a period if it only overlaps it? For now it belongs to the day on which it
   starts, so that two periods side by side never list it twice.
 - What if one occurrence is both excluded and moved? For now it's excluded, with a warning.
-- Should a change whose `start` is only a date keep the session's time of day, as an `also` does? For
-  now it makes that occurrence all-day, with no warning.
 - What if joined calendars define one zone name differently? For now the first definition is used for
   all of them, with a warning, so the others' times can be wrong. Each could keep its own, renamed.
 - What if a rule has an UNTIL in UTC, and its zone isn't defined? For now it's read as local time, with
@@ -45,6 +43,9 @@
 - If a change's `start` has a zone of its own, its `end` is in that zone too.
 - A change whose `start` is only a time of day stays on the day for which the session's own clock had
   it planned.
+- A change whose `start` is only a date keeps the time of day that the session's own clock had planned,
+  even for an extra start in another zone. If the clocks put 02:30 off to 03:30, it keeps 02:30.
+- `import` writes `all-day` for an all-day change in a session that has a time of day, and nowhere else.
 - A change with no `start` or DTSTART stays where it was, on the session's clock. The exception is an
   extra start that's written in another zone and falls in the second pass of a repeated hour. The
   session's clock can't name that, so it keeps the zone in which it was written.

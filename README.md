@@ -69,6 +69,13 @@ domain in it.
 | `skip` | An occurrence to exclude, by its original date, or date and time |
 | `change` | An occurrence to move or alter, named the same way. Under it go any of the keys from `start` to `revision`, and the rest stay as in the session. A key that takes text is cleared if it has none |
 
+**A change's `start`** can be just a time of day, which keeps the occurrence's day, or just a date, which
+keeps the time of day for which it was planned. To make the occurrence all-day, write
+`start: 2027-03-29 all-day`. No other line takes that word.
+
+A bare date there used to mean all-day, and **existing timetables take the new meaning.** So in a session
+that has a time of day, add `all-day` to any change that should stay that way.
+
 **Times** are in the file's `timezone`, or inside a session in the zone of its start. To use another,
 put it after the time: a `zone` that the file defines, `UTC`, or `floating` for whatever the reader's
 local time is. A time that the clocks skip is put off by the size of the jump, and one that they
@@ -131,7 +138,7 @@ calendar, a rule, a clock and a planned occurrence is defined in src/specs/, whi
 | **The list of occurrences.** Each one that's planned for the period appears exactly once, unless it's skipped, cancelled or changed. A moved one appears exactly once, at its new time, if that's in the period. Nothing else appears, and the list is in order | It starts from a schedule that's been read, and ends before the list is printed |
 | **Rules.** A rule gives just the days that RFC 5545 does, by its interval, months, days and positions. It stops at its count or its last day, and no sooner | It starts from a rule that's been read |
 | **Zones.** A zone has just the changes that its definition gives. A local time is the first moment at which the clock shows it, or if the clocks skip it, it's read with the offset from before | Reading the definition from a file, and which of two changes at the same instant counts |
-| **Exceptions.** In a session that's accepted, every occurrence that a `skip` or an EXDATE names is skipped, on whichever clock it's written. Every one that a `change` or a RECURRENCE-ID names is changed, or else skipped. No other is. A change starts when it says, or if it doesn't say, stays at its time | Sorting a file's lines into sessions, reading a session's own start, rule and extra starts from them, and a change's other details. Which of several versions of an event wins. That a valid session is accepted. The claims take an exception's time as the reader parses it |
+| **Exceptions.** In a session that's accepted, every occurrence that a `skip` or an EXDATE names is skipped, on whichever clock it's written. Every one that a `change` or a RECURRENCE-ID names is changed, or else skipped. No other is. A change starts when it says, or if it doesn't say, stays at its time. In a timetable, one that gives only a date keeps its planned time of day | Sorting a file's lines into sessions, reading a session's own start, rule and extra starts from them, and a change's other details. Which of several versions of an event wins. That a valid session is accepted. The claims take an exception's time as the reader parses it |
 | **Cancelled sessions.** Every event that's made for one has STATUS:CANCELLED, and no other STATUS | Printing those events, and that a change's own status comes back |
 | **Values read back,** in both formats: dates, times, offsets, lengths, an end that's written in place of a length, rules, and the day on which a session's rule ends. So does a line of a timetable's text, and a description under its speakers | Each value is proved by itself, as this program spells it. That a whole schedule comes back is only tested, as are other spellings, a zone's name in iCalendar, the end of a zone's rule, and a timetable's text that runs over several lines |
 | **Folding and escaping.** A line that's folded anywhere, even inside a character, is rejoined byte for byte, and so is one that `export` folded. Unescaping undoes escaping | That the reader and the writer put all text through these, that folds are at 75 bytes, and the escapes in tags and parameters |

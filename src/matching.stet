@@ -57,12 +57,12 @@ pub spec fn is_answer(plan: Plan, reference: Time, answer: List<Time>?, zones: Z
     }
 }
 
-// Returns the day for which one of a session's starts is planned, on the clock of its first.
-pub fn planned_day(time: Time, first: Time, zones: Zones) -> Day {
-  claim result == occurrences.planned_day(time, first, zones)
+// Returns the time for which one of a session's starts is planned, on the clock of its first.
+pub fn planned_time(time: Time, first: Time, zones: Zones) -> Time {
+  claim result.basis == first.basis and result.wall == occurrences.planned_wall(time, first, zones)
 
-  if time.basis == first.basis { return time.day() }
-  dates.day_of(first.basis.wall_at(time.instant(zones), zones))
+  if time.basis == first.basis { return time }
+  Time { wall: first.basis.wall_at(time.instant(zones), zones), basis: first.basis }
 }
 
 // A session's occurrences around the times that its exceptions name.
@@ -90,7 +90,7 @@ fn group_by_day(times: [Time], first: Time, zones: Zones) -> Map<Day, Set<Instan
   for at, time in times {
     invariant is_grouping(by_day, times[..at], first, zones)
 
-    by_day.get_or_insert(planned_day(time, first, zones), Set()).add(time.instant(zones))
+    by_day.get_or_insert(planned_time(time, first, zones).day(), Set()).add(time.instant(zones))
   }
 
   by_day

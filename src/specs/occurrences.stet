@@ -31,8 +31,12 @@ pub spec fn Plan.has(self, instant: Int, zones: Zones) -> Bool {
 pub spec fn Plan.day_of(self, time: Time, zones: Zones) -> Int { planned_day(time, @start, zones) }
 
 pub spec fn planned_day(time: Time, start: Time, zones: Zones) -> Int {
-  if time.basis == start.basis { return time.wall.floor_div(day_seconds) }
-  clocks.day_on(start.basis, clocks.instant(time, zones), zones)
+  planned_wall(time, start, zones).floor_div(day_seconds)
+}
+
+pub spec fn planned_wall(time: Time, start: Time, zones: Zones) -> Int {
+  if time.basis == start.basis { return time.wall }
+  clocks.shown_on(start.basis, clocks.instant(time, zones), zones)
 }
 
 // True if this start leaves the occurrence that's planned for `original` where it was: at the same
@@ -49,11 +53,6 @@ pub spec fn Plan.leaves_in_place(self, start: Time, original: Int, zones: Zones)
 pub spec fn Plan.keeps_time_of_day(self, start: Time, planned: Time, zones: Zones) -> Bool {
   start.basis == @start.basis
     and (start.wall - planned_wall(planned, @start, zones)).floor_mod(day_seconds) == 0
-}
-
-pub spec fn planned_wall(time: Time, start: Time, zones: Zones) -> Int {
-  if time.basis == start.basis { return time.wall }
-  clocks.shown_on(start.basis, clocks.instant(time, zones), zones)
 }
 
 // A floating session can't be placed against a real time, and an all-day one only knows UTC's

@@ -194,9 +194,10 @@ fn read_new_start(
   }
 
   moved = change.get("start") else return session.unmoved_start(original, known)
-  day = matching.planned_day(original, session.details.start, known)
-  start = read_time(moved, Defaults { ..defaults, day }, known)
-  start
+  if values.parse_all_day(moved.value()) is some(date) { return date }
+  planned = matching.planned_time(original, session.details.start, known)
+  written = read_time(moved, Defaults { ..defaults, day: planned.day() }, known)
+  if written.basis is :all_day { planned.on_day(written.day()) } else { written }
 }
 
 // Replaces those details that the entry gives, apart from the start.

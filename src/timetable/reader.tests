@@ -1,4 +1,5 @@
 import /src/samples { wall }
+import /src/times { Days }
 
 const example: [u8] = embed "../../examples/conference.txt"
 
@@ -76,6 +77,22 @@ test "a change that gives only a date keeps the time of day that was planned" {
   expect last_session(change + length) == last_session("{change} {expected}{length}")
 }
 
+test "in an all-day session, it makes no difference whether a change says all-day" {
+  change = "session: a\n start: 2027-03-26\n duration: 2d\n change: 2027-03-26\n  start: 2027-04-05"
+  length = each("", "\n  end: 2027-04-09")
+  expect last_session("{change}{each(" ", " \t ")}all-day{length}") == last_session(change + length)
+}
+
+test "a change that's all-day lasts one day, or until its last" {
+  (length, days): (Text, Days) = each(("", 1), ("\n  end: 2027-04-07", 3), ("\n  duration: 2d", 2))
+  session = "session: a\n start: 2027-03-26 09:00\n duration: 45m\n change: 2027-03-26"
+  changed = last_session("{session}\n  start: 2027-04-05 all-day{length}")
+  expect changed.details_of(wall("2027-03-26 08:00")) == Details {
+    start: Time { wall: wall("2027-04-05 00:00"), basis: :all_day },
+    length: Length { days },
+  }
+}
+
 fn last_session(lines: Str) -> Session {
   var warnings = Warnings()
   parse(concat([example, lines]), edit warnings).sessions[2]
@@ -127,6 +144,23 @@ test "a value that can't be followed is a mistake" {
   )
 
   expect in_session(lines) == "3: {message}"
+}
+
+test "only a change's start can say all-day, and only after a date" {
+  expected = "expected a real date and time like `2027-03-26 09:00`, or just a date"
+  expect complaint("session: a\n start: 2027-03-26 all-day") == "2: {expected}"
+  expect in_session("{each("end", "also", "skip", "change")}: 2027-03-26 all-day")
+    == "3: {expected}"
+  line = each(
+    "end: 2027-03-27 all-day\n  start: 2027-03-27 all-day",
+    "start: all-day",
+    "start: 2027-02-30 all-day",
+    "start: 2027-03-27 all-day UTC",
+  )
+
+  expect in_session("change: 2027-03-26\n  {line}") == "4: {expected}"
+  expect in_session("change: 2027-03-26\n  start: 2027-03-27 09:00 all-day")
+    == "4: there's no `zone: all-day` in this file. Define it, or use UTC or floating"
 }
 
 test "a time of another kind than the start is a mistake" {

@@ -128,6 +128,30 @@ pub proof fn time_reads_back(time: Time, entry: Entry, defaults: Defaults, zones
   }
 }
 
+// Reads "2027-03-26 all-day", which only a change's start can be.
+pub fn parse_all_day(text: Str) -> Time? {
+  claim if result is some(date) { date.basis is :all_day and date.is_exact() }
+  claim result is none or text.ends_with("all-day")
+  claim every date: Time {
+    if spells_all_day(text, date) { result == date }
+  }
+
+  (day, word) = next_word(text)
+  if word != "all-day" { return none }
+  Time { wall: dates.midnight(try dates.parse_day(day)), basis: :all_day }
+}
+
+pub fn all_day_text(date: Time) -> Text {
+  claim if date.basis is :all_day and date.is_exact() { spells_all_day(result, date) }
+
+  "{dates.day_text(date.day())} all-day"
+}
+
+pub proof fn all_day_reads_back(date: Time) {
+  require date.basis is :all_day, date.is_exact()
+  claim parse_all_day(all_day_text(date)) == date
+}
+
 // Reads "45m", "1h 30m" or "2d".
 pub fn parse_length(text: Str) -> Length? {
   claim every length: Length {

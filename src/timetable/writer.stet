@@ -60,6 +60,8 @@ fn session_text(session: Session, file_defaults: Defaults, known: Zones) -> Text
     :change(change) = exception.effect else continue
     moved = if change.start == session.unmoved_start(exception.original, known) {
       none
+    } else if change.start.basis is :all_day and start.basis is not :all_day {
+      some(values.all_day_text(change.start))
     } else {
       some(time_text(change.start, defaults))
     }

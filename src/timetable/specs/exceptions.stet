@@ -46,7 +46,7 @@ spec fn asks_for(
 }
 
 // A change with no `start` stays where it was. One with only a time of day stays on its day, and
-// one with only a date keeps its time of day.
+// one with only a date keeps its time of day. A date that says `all-day` is that whole day.
 spec fn is_new_start(
   line: Entry,
   plan: Plan,
@@ -58,6 +58,10 @@ spec fn is_new_start(
   opaque
 
   moved = line.get("start") else return plan.leaves_in_place(start, original, known)
+  if moved.values.size == 1 and values.parse_all_day(moved.values[0]) is some(date) {
+    return start == date
+  }
+
   any planned: Time, written: Time {
     clocks.instant(planned, known) == original
       and plan.has_time(planned)

@@ -43,6 +43,15 @@ spec fn spells_clock(text: [u8], time: Time, defaults: Defaults) -> Bool {
     and spells_basis(text[clock.size + 1..], time.basis)
 }
 
+spec fn spells_all_day(text: [u8], date: Time) -> Bool {
+  date.basis is :all_day
+    and date.is_exact()
+    and text.size > 11
+    and text[..10] == dates.day_bytes(dates.day_of(date.wall))
+    and text[10] == ' '
+    and text[11..] == "all-day"
+}
+
 spec fn are_parts_of(day: Day?, clock: [u8], zone: [u8], time: Time, defaults: Defaults) -> Bool {
   if time.basis is :all_day { return day == dates.day_of(time.wall) and clock.size == 0 }
   (day else defaults.day) == dates.day_of(time.wall)
