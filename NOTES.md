@@ -7,8 +7,6 @@
 - Does a session belong to a period if it only overlaps it? For now it belongs to the day on which it
   starts, so that two periods side by side never list it twice.
 - What if one occurrence is both excluded and moved? For now it's excluded, with a warning.
-- What if joined calendars define one zone name differently? For now the first definition is used for
-  all of them, with a warning, so the others' times can be wrong. Each could keep its own, renamed.
 - What if a rule has an UNTIL in UTC, and its zone isn't defined? For now it's read as local time, with
   a warning, which can drop the last occurrence or add one. The whole session could be left out.
 - Should a zone get a warning if its `start` isn't on a day that its rule picks? For now the clocks just
@@ -27,6 +25,7 @@
 5. Exporting a timetable and importing it again gives the same schedule.
 6. Nothing that's left out goes without a warning, and damaged input never replaces a good file.
 7. No occurrence of a cancelled session is published as going ahead.
+8. If calendars define their own zones and share no UID, joining them moves no occurrence.
 
 ## Other rules that a user would notice
 - A session's start is always the first occurrence, and counts toward a rule's count, even if the rule wouldn't
@@ -64,7 +63,12 @@
 - An event with no UID gets an id from its line number.
 - A session with no end takes no time, or one day if it's all-day.
 - An end is kept as a length, so one that was given in another zone comes back in the start's zone.
-- Several calendars in one file are read as one.
+- Definitions of one zone name that would be imported as the same lines are one zone, with no warning.
+- A zone's new name passes over any that the file defines or uses, even in a part that's left out.
+- Within one calendar, a second, different definition of a zone is left out, with a warning.
+- A calendar whose own definition of a zone is left out doesn't get another calendar's, by rule 8. For
+  it the zone is undefined, and if another calendar does define it, warnings call it `NAME (left out)`.
+  UTC and Etc/UTC are the exception, since they need no definition.
 - TZID=UTC and TZID=Etc/UTC need no definition. In a timetable, a zone that's itself named UTC or
   floating is used by putting its name in quotes.
 - Before a zone's first change, its offset is that change's `from`. Of two changes at the same instant,

@@ -107,6 +107,13 @@ address `invalid:nomail`, as conference tools write.
 Every event of a cancelled session is exported with STATUS:CANCELLED. A change that has another `status`
 keeps it in X-CONFCAL-STATUS, which apps pass over and an import reads back.
 
+## Joined calendars
+
+Several calendars in one file are read as one, and events with one UID are one session, whichever
+calendars they're in. Each calendar's times are read by its own definition of a zone, or if it has none,
+by the file's first. If calendars define one name differently, the first keeps it, and the others are
+named `NAME (2)`, `NAME (3)` and so on, each with a warning.
+
 ## What's left out
 
 Each of these gets a warning, with its line.
@@ -138,6 +145,7 @@ calendar, a rule, a clock and a planned occurrence is defined in src/specs/, whi
 | **The list of occurrences.** Each one that's planned for the period appears exactly once, unless it's skipped, cancelled or changed. A moved one appears exactly once, at its new time, if that's in the period. Nothing else appears, and the list is in order | It starts from a schedule that's been read, and ends before the list is printed |
 | **Rules.** A rule gives just the days that RFC 5545 does, by its interval, months, days and positions. It stops at its count or its last day, and no sooner | It starts from a rule that's been read |
 | **Zones.** A zone has just the changes that its definition gives. A local time is the first moment at which the clock shows it, or if the clocks skip it, it's read with the offset from before | Reading the definition from a file, and which of two changes at the same instant counts |
+| **Joined zones.** The name that a calendar's zone is given means that definition, and giving it changes no earlier zone | Which name that is, and changing the calendar's times to use it |
 | **Exceptions.** In a session that's accepted, every occurrence that a `skip` or an EXDATE names is skipped, on whichever clock it's written. Every one that a `change` or a RECURRENCE-ID names is changed, or else skipped. No other is. A change starts when it says, or if it doesn't say, stays at its time. In a timetable, one that gives only a date keeps its planned time of day | Sorting a file's lines into sessions, reading a session's own start, rule and extra starts from them, and a change's other details. Which of several versions of an event wins. That a valid session is accepted. The claims take an exception's time as the reader parses it |
 | **Cancelled sessions.** Every event that's made for one has STATUS:CANCELLED, and no other STATUS | Printing those events, and that a change's own status comes back |
 | **Values read back,** in both formats: dates, times, offsets, lengths, an end that's written in place of a length, rules, and the day on which a session's rule ends. So does a line of a timetable's text, and a description under its speakers | Each value is proved by itself, as this program spells it. That a whole schedule comes back is only tested, as are other spellings, a zone's name in iCalendar, the end of a zone's rule, and a timetable's text that runs over several lines |
@@ -151,5 +159,6 @@ Tested:
   with them too.
 - Rules against the RFC's examples, and zones that skip a whole day or change twice within an hour.
 - That generated schedules and zones come back the same from both formats, across both clock changes.
+- That generated calendars with clashing zones list the same, alone or joined.
 - The warnings, damaged input, a calendar that's cut at any byte, and that `-o` holds the old file or the new one whatever fails.
 - Size: 20,000 sessions take under a second, and a daily session over all 10,000 years takes three.

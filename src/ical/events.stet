@@ -61,10 +61,10 @@ fn in_its_zone(time: Time, property: Property, known: Zones, edit warnings: Warn
   time
 }
 
-// UTC needs no definition.
-pub fn is_undefined(zone: Str, known: Zones) -> Bool {
-  not known.has(zone) and zone is not "UTC" | "Etc/UTC"
-}
+pub fn is_undefined(zone: Str, known: Zones) -> Bool { not known.has(zone) and not is_utc(zone) }
+
+// These names need no definition.
+pub fn is_utc(zone: Str) -> Bool { zone is "UTC" | "Etc/UTC" }
 
 // `series` is the status of the session, if the event is a change to one.
 pub fn read_details(

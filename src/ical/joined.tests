@@ -1,7 +1,6 @@
 // Calendars that define their own zones and share no UID list the same, alone or joined.
 import /src/expansion { Period }
 import /src/listing
-import /src/problems { Warnings }
 import /src/samples { day }
 import /src/schedule { Schedule }
 import /src/timetable/reader as timetable_reader
@@ -13,21 +12,21 @@ import ./writer
 const names: List<Text> = ["Z", "Z (2)"]
 
 // What follows an observance's start. The last can't be followed, so its zone is left out.
-table Definition | lines: Str {
-  east           | "TZOFFSETFROM:+0900\nTZOFFSETTO:+0900"
-  west           | "TZOFFSETFROM:-0500\nTZOFFSETTO:-0500"
-  shifting       | "TZOFFSETFROM:+0100\nTZOFFSETTO:+0200"
-  monthly        | "TZOFFSETFROM:+0300\nTZOFFSETTO:+0300\nRRULE:FREQ=MONTHLY"
+table Kind | lines: Str {
+  east     | "TZOFFSETFROM:+0900\nTZOFFSETTO:+0900"
+  west     | "TZOFFSETFROM:-0500\nTZOFFSETTO:-0500"
+  shifting | "TZOFFSETFROM:+0100\nTZOFFSETTO:+0200"
+  monthly  | "TZOFFSETFROM:+0300\nTZOFFSETTO:+0300\nRRULE:FREQ=MONTHLY"
 }
 
 type Clock = first | second | utc
 type Few<T> = List<T> where it.size <= 4
 
 // The clocks of a session's start, end, extra start and exclusion, and of a change and its start.
-data DrawnCalendar { zones: [Definition; 2], again: Definition?, sessions: Few<[Clock; 6]> }
+data DrawnCalendar { zones: [Kind; 2], again: Kind?, sessions: Few<[Clock; 6]> }
 
-fn zone_text(name: Str, definition: Definition) -> Text {
-  observance = "BEGIN:STANDARD\nDTSTART:20270504T030000\n{definition.lines}\nEND:STANDARD"
+fn zone_text(name: Str, kind: Kind) -> Text {
+  observance = "BEGIN:STANDARD\nDTSTART:20270504T030000\n{kind.lines}\nEND:STANDARD"
   "BEGIN:VTIMEZONE\nTZID:{name}\n{observance}\nEND:VTIMEZONE\n"
 }
 
@@ -50,8 +49,8 @@ fn session_text(id: Str, clocks: [Clock; 6]) -> Text {
 fn calendar_text(number: Int, drawn: DrawnCalendar) -> Text {
   var text = "BEGIN:VCALENDAR\n"
   for at, clocks in drawn.sessions { text.add(session_text("{number}.{at}", clocks)) }
-  for at, definition in drawn.zones { text.add(zone_text(names[at], definition)) }
-  if drawn.again is some(definition) { text.add(zone_text(names[0], definition)) }
+  for at, kind in drawn.zones { text.add(zone_text(names[at], kind)) }
+  if drawn.again is some(kind) { text.add(zone_text(names[0], kind)) }
   text + "END:VCALENDAR\n"
 }
 
@@ -81,4 +80,89 @@ test "joining calendars moves no occurrence" (first: DrawnCalendar, others: Few<
   var warnings = Warnings()
   expect timetable_reader.parse(timetable_writer.format(conference), edit warnings) == conference
   expect parse(writer.format(conference, 0)) == conference
+}
+
+fn calendar(parts: [Text]) -> Text { "BEGIN:VCALENDAR\n{parts.join("")}END:VCALENDAR\n" }
+fn z(kind: Kind) -> Text { zone_text("Z", kind) }
+
+// Lists each zone with its latest offset in hours, and then any warnings.
+fn naming(calendars: [Text]) -> List<Text> {
+  var warnings = Warnings()
+  known = reader.parse(calendars.join(""), edit warnings).zones
+  known.map((name, zone) => "{name}: {zone.observances[0].to / 3600}")
+    + warnings.list().map(warning => warning.message)
+}
+
+fn renamed(name: Str) -> Text {
+  "an earlier calendar defines the zone `Z` differently, so this one is named `{name}`"
+}
+
+test "each different definition gets the next name, and one warning" {
+  kinds = [Kind.west, :east, :west, :shifting, :east, :shifting]
+  expect naming(kinds.map(kind => calendar([z(kind)])))
+    == ["Z: -5", "Z (2): 9", "Z (3): 2", renamed("Z (2)"), renamed("Z (3)")]
+}
+
+test "definitions that are imported as the same lines are one zone" {
+  yearly = z(:monthly).replace("MONTHLY", "YEARLY;BYMONTH=5;UNTIL=20300504T000000Z")
+  (written, replacement) = each(
+    ("+0300", "+030000"),
+    ("FREQ=YEARLY;BYMONTH=5", "bymonth=05;interval=1;freq=yearly;wkst=mo"),
+    ("20300504T000000Z", "20300504"),
+    ("TZID:Z", "TZID:Z\nLAST-MODIFIED:20270101T000000Z"),
+  )
+
+  expect naming([calendar([yearly]), calendar([yearly.replace(written, replacement)])]) == ["Z: 3"]
+}
+
+test "a new name is never one that the file defines or uses, anywhere" {
+  start = time_line("DTSTART", :second, "03T0900")
+  other = each(
+    zone_text("Z (2)", :shifting),
+    zone_text("Z (2)", :monthly),
+    "BEGIN:VEVENT\nUID:a\n{start}END:VEVENT\n",
+    "BEGIN:VTODO\n{start}END:VTODO\n",
+  )
+
+  found = naming([calendar([z(:east)]), calendar([z(:west)]), calendar([other])])
+  expect found[..2] == ["Z: 9", "Z (3): -5"]
+  expect found.has(renamed("Z (3)"))
+}
+
+test "a calendar's second definition is left out, and takes no name" {
+  second = "a second definition of the zone `Z` is left out"
+  expect naming([calendar([z(:east), z(:west)]), calendar([z(:shifting)])])
+    == ["Z: 9", "Z (2): 2", second, renamed("Z (2)")]
+  expect naming([calendar([z(:east)]), calendar([z(:west), z(:west), z(:east)])])
+    == ["Z: 9", "Z (2): -5", renamed("Z (2)"), second]
+}
+
+const talk = "BEGIN:VEVENT\nUID:a\nDTSTART;TZID=Z:20270503T090000\nEND:VEVENT\n"
+
+test "a calendar that doesn't define a zone gets the file's first, even from further on" {
+  calendars = [
+    calendar([talk]),
+    calendar([z(:monthly)]),
+    calendar([z(:west)]),
+    calendar([z(:east)]),
+  ]
+  expect listed(parse(calendars.join("")))
+    == ["2027-05-03 09:00 -05:00\t2027-05-03 09:00 -05:00\t\t\t\ta\t\n"]
+}
+
+test "a calendar whose own zone is left out doesn't get another's" {
+  calendars = [calendar([z(:east)]), calendar([z(:monthly), talk])]
+  expect listed(parse(calendars.join(""))) == ["2027-05-03 09:00\t2027-05-03 09:00\t\t\t\ta\t\n"]
+  expect naming(calendars) == [
+    "Z: 9",
+    "the zone `Z` is left out: its rule isn't yearly",
+    "the zone `Z (left out)` isn't defined in this file, so its times are read as floating",
+  ]
+}
+
+test "UTC stays UTC, even where its definition is left out" {
+  defined = z(:east).replace("TZID:Z", "TZID:UTC").replace("+0900", "+0000")
+  empty = "BEGIN:VTIMEZONE\nTZID:UTC\nEND:VTIMEZONE\n"
+  expect listed(parse(calendar([defined]) + calendar([empty, talk.replace("=Z", "=UTC")])))
+    == ["2027-05-03 09:00 +00:00\t2027-05-03 09:00 +00:00\t\t\t\ta\t\n"]
 }

@@ -2,15 +2,15 @@
 import /src/problems { Warnings }
 import /src/schedule { Schedule, Session }
 import ./content { Component }
+import ./joined
 import ./omissions { LeftOut, Understood }
 import ./series
-import ./timezones
 import ./versions
 
-// Several calendars in one file are read as one.
+// Several calendars in one file are read as one, but each by its own zones.
 pub fn parse(input: [u8], edit warnings: Warnings) -> Schedule {
-  var name = "", zones = List<Component>(), events = List<Component>()
-  for calendar in take content.parse(input, edit warnings) {
+  var name = "", calendars = content.parse(input, edit warnings)
+  for calendar in calendars {
     if calendar.get("VERSION") is some(version) and version.keyword() != "2.0" {
       fail version.problem("this isn't iCalendar, whose VERSION is 2.0")
     }
@@ -24,17 +24,16 @@ pub fn parse(input: [u8], edit warnings: Warnings) -> Schedule {
         warnings.add(property.line, "a second name for the calendar is left out")
       }
     }
+  }
 
+  known = joined.merge_zones(edit calendars, edit warnings)
+  var events = List<Component>()
+  for calendar in take calendars {
     for child in take calendar.children {
-      if child.name == "VTIMEZONE" {
-        zones.push(child)
-      } else if child.name == "VEVENT" {
-        events.push(child)
-      }
+      if child.name == "VEVENT" { events.push(child) }
     }
   }
 
-  known = timezones.read_zones(zones, edit warnings)
   var sessions = List<Session>()
   for id, group in group_by_id(events, edit warnings) {
     current = versions.current(group, edit warnings)

@@ -3,16 +3,20 @@ import /src/dates { Wall }
 import /src/problems { Warnings }
 import /src/recurrence
 import /src/times { Time }
-import /src/zones { Observance, Offset, Season, Zone, Zones }
+import /src/zones { Observance, Offset, Season }
 import ./content { Component }
 import ./omissions { LeftOut, Understood }
 import ./properties { required }
 import ./rules
 import ./values
 
-pub fn read_zones(components: [Component], edit warnings: Warnings) -> Zones {
-  var known = Map<Text, Zone>()
-  for component in components {
+pub data Definition { line: Int, observances: List<Observance> } where not observances.is_empty()
+
+// Returns one calendar's zones, by their names.
+pub fn read_definitions(calendar: Component, edit warnings: Warnings) -> Map<Text, Definition> {
+  var definitions = Map<Text, Definition>()
+  for component in calendar.children {
+    if component.name != "VTIMEZONE" { continue }
     id = required(component, "TZID")
     name = id.text()
     if name.is_empty() or name.has('\n') { fail id.problem("TZID needs a name, on one line") }
@@ -21,20 +25,27 @@ pub fn read_zones(components: [Component], edit warnings: Warnings) -> Zones {
       continue
     }
 
-    // Calendars that were joined into one file can repeat a zone for every event. Working out a
-    // zone's transitions takes milliseconds, so that's only done for the first.
-    if known.get(name) is some(first) {
+    if definitions.get(name) is some(first) {
       if first.observances != observances {
         warnings.add(component.line, "a second definition of the zone `{name}` is left out")
       }
-    } else if Zone.from_observances(observances) is some(zone) {
-      known[name] = zone
-    } else {
+    } else if observances.is_empty() {
       warnings.add(component.line, "the zone `{name}` is left out: it has no STANDARD or DAYLIGHT")
+    } else {
+      definitions[name] = Definition { line: component.line, observances }
     }
   }
 
-  known
+  definitions
+}
+
+// This includes the names whose definitions are left out.
+pub fn defined_names(calendar: Component) -> List<Text> {
+  calendar.children.filter_map(child => if child.name == "VTIMEZONE" {
+    some(child.text("TZID"))
+  } else {
+    none
+  })
 }
 
 fn read_observances(component: Component, edit warnings: Warnings) -> List<Observance> {

@@ -1,8 +1,10 @@
 import /src/samples { wall }
+import /src/zones { Zones }
+import ./joined
 
 fn zones_in(text: Str, edit warnings: Warnings) -> Zones {
-  calendars = content.parse("BEGIN:VCALENDAR\n{text}\nEND:VCALENDAR", edit warnings)
-  read_zones(calendars[0].children, edit warnings)
+  var calendars = content.parse("BEGIN:VCALENDAR\n{text}\nEND:VCALENDAR", edit warnings)
+  joined.merge_zones(edit calendars, edit warnings)
 }
 
 // The United States moved its changes in 2007.
