@@ -40,6 +40,19 @@ awk '{ lines[NR] = $0 } END {
 "$PROGRAM" expand joined.ics --from 2027-01-01 --to 2027-12-31 -o joined
 expect_lines joined 10000
 
+# These 20,000 calendars each mean another zone by the same name.
+awk 'BEGIN {
+  for (i = 0; i < 20000; i++) {
+    offset = sprintf("+%02d%02d%02d", i / 3600, i / 60 % 60, i % 60)
+    printf "BEGIN:VCALENDAR\nBEGIN:VTIMEZONE\nTZID:Z\nBEGIN:STANDARD\nDTSTART:16010101T000000\n"
+    printf "TZOFFSETFROM:%s\nTZOFFSETTO:%s\nEND:STANDARD\nEND:VTIMEZONE\n", offset, offset
+    printf "BEGIN:VEVENT\nUID:%d\nDTSTART;TZID=Z:20270503T090000\nEND:VEVENT\nEND:VCALENDAR\n", i
+  }
+}' > clashing.ics
+"$PROGRAM" expand clashing.ics --from 2027-01-01 --to 2027-12-31 2> warnings | cut -f 1 | sort -u > starts
+expect_lines starts 20000
+expect_lines warnings 19999
+
 # Every day that the calendar has. The last occurrence ends in the year 10000.
 printf 'session: a\n  start: 0000-01-01 23:00 UTC\n  duration: 2h\n  repeat: daily\n' > forever.txt
 "$PROGRAM" expand forever.txt --from 0000-01-01 --to 9999-12-31 | cut -f 2 > ends

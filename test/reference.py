@@ -3,9 +3,11 @@
 
 It makes up schedules with extra starts, exclusions and moves, and writes each both as a timetable
 and as iCalendar that's folded at random bytes. It expands those, and what each converts to and back.
+It also deals the events out among joined calendars, which mean different zones by the same names.
 """
 import os
 import random
+import re
 import subprocess
 import sys
 from dataclasses import dataclass, replace
@@ -254,9 +256,27 @@ def fold_anywhere(rng, line):
     return data[:at] + rng.choice([b"", b"\r\n ", b"\r\n\t"]) + data[at:] + b"\r\n"
 
 
-def run(data, *arguments):
+def calendar_lines(zones, events):
+    lines = ["BEGIN:VCALENDAR", "VERSION:2.0"] + [line for ical, _ in zones for line in ical]
+    for event in events:
+        lines += ["BEGIN:VEVENT", *event, "END:VEVENT"]
+    return lines + ["END:VCALENDAR"]
+
+
+def joined_calendars(rng, zones, events):
+    """Returns three calendars, each with a third of the events and its own names for the zones."""
+    text = ""
+    for third in range(3):
+        names = dict(zip([zone.name for zone in ZONES], rng.sample(["A", "B", "A (2)", "C"], len(ZONES))))
+        lines = calendar_lines(zones, events[third::3])
+        text += re.sub("|".join(names), lambda found: names[found[0]], "\r\n".join(lines + [""]))
+    return text.encode()
+
+
+def run(data, *arguments, warning=None):
     done = subprocess.run([os.environ["PROGRAM"], *arguments, "-"], input=data, capture_output=True)
-    assert done.returncode == 0 and not done.stderr, done.stderr.decode()
+    unexpected = [line for line in done.stderr.splitlines() if not (warning and warning in line)]
+    assert done.returncode == 0 and not unexpected, done.stderr.decode()
     return done.stdout
 
 
@@ -267,10 +287,7 @@ def check(seed):
     events = [event for events, _, _ in sessions for event in events]
     rng.shuffle(events)
     zones = [zone_texts(zone) for zone in ZONES]
-    lines = ["BEGIN:VCALENDAR", "VERSION:2.0"] + [line for ical, _ in zones for line in ical]
-    for event in events:
-        lines += ["BEGIN:VEVENT", *event, "END:VEVENT"]
-    calendar = b"".join(fold_anywhere(rng, line) for line in lines + ["END:VCALENDAR"])
+    calendar = b"".join(fold_anywhere(rng, line) for line in calendar_lines(zones, events))
     blocks = [lines for _, lines, _ in sessions] + [lines for _, lines in zones] + [[f"timezone: {default.name}"]]
     rng.shuffle(blocks)
     timetable = "".join(f"{line}\n" for block in blocks for line in block).encode()
@@ -281,6 +298,8 @@ def check(seed):
     assert run(again, "import") == imported, f"seed {seed}: a second import differs"
     files["the timetable, exported"] = exported = run(timetable, "export")
     files["the timetable, exported and imported"] = run(exported, "import")
+    joined = joined_calendars(rng, zones, events)
+    files["the joined calendars, imported"] = run(joined, "import", warning=b"so this one is named")
 
     # The second period starts on the day into which Nuuk's skipped hour is put off.
     rows = [each for _, _, rows in sessions for each in rows]
