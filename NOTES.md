@@ -1,20 +1,7 @@
 # Notes
 
 ## Open questions
-- What should happen to a session whose dates depend on something that's left out, such as an hourly
-  rule? For now the whole session is left out, with a warning, since a wrong date seems worse than a
-  missing one.
-- Does a session belong to a period if it only overlaps it? For now it belongs to the day on which it
-  starts, so that two periods side by side never list it twice.
-- What if one occurrence is both excluded and moved? For now it's excluded, with a warning.
-- What if a rule has an UNTIL in UTC, and its zone isn't defined? For now it's read as local time, with
-  a warning, which can drop the last occurrence or add one. The whole session could be left out.
-- Should a zone get a warning if its `start` isn't on a day that its rule picks? For now the clocks just
-  change on that day too, since Outlook writes all its zones that way, starting in 1601.
-- Should a change that gives the same start in another zone be listed on the session's clock? For now
-  it's listed on the one that it gives, which can be on another day.
-- Does input from strangers need a limit? For now there's none. A zone that changes its clocks every
-  day takes about 70 MB, so a few kilobytes of them take gigabytes.
+None.
 
 ## Rules that must always hold
 1. A moved session appears exactly once, at its new time.
@@ -31,6 +18,7 @@
 - A session's start is always the first occurrence, and counts toward a rule's count, even if the rule wouldn't
   pick that day. That gets a warning.
 - An excluded occurrence still counts toward a rule's count.
+- An occurrence that's both excluded and moved is excluded, with a warning.
 - An occurrence at a time that the clocks skip is kept and put off, as erratum 4271 to RFC 5545 says,
   and isn't dropped.
 - A skip or an EXDATE that's only a date excludes every occurrence first planned for that day, and not
@@ -39,7 +27,8 @@
   with a warning.
 - In a session that has a time of day, an `also` or an RDATE that's only a date takes that time. In one
   that has a zone, a floating time is read in that zone, unless it's a change's new start.
-- If a change's `start` has a zone of its own, its `end` is in that zone too.
+- If a change's `start` has a zone of its own, its `end` is in that zone too, and it's listed on that
+  clock, which can put it on another day.
 - A change whose `start` is only a time of day stays on the day for which the session's own clock had
   it planned.
 - A change whose `start` is only a date keeps the time of day that the session's own clock had planned,
@@ -71,6 +60,8 @@
   UTC and Etc/UTC are the exception, since they need no definition.
 - TZID=UTC and TZID=Etc/UTC need no definition. In a timetable, a zone that's itself named UTC or
   floating is used by putting its name in quotes.
+- If a zone's `start` isn't on a day that its rule picks, the clocks change on that day too. There's no
+  warning, since Outlook writes all its zones that way.
 - Before a zone's first change, its offset is that change's `from`. Of two changes at the same instant,
   the later in the file counts.
 - Dates and floating times are sorted among the others as if they were in UTC.

@@ -17,6 +17,9 @@ to standard error. The exit code is 0 for success, even with warnings, 1 for a m
 both included, each by its own clock. The columns have tabs between them: start, end, title, room,
 speakers, id, and notes such as `moved from 2027-03-29 08:00 +02:00`.
 
+There's no limit on input, and odd zones can take gigabytes. One that changes its clocks every day takes
+about 70 MB. An ordinary one with daylight saving takes 0.4 MB, for each different definition in the file.
+
 ## The timetable
 
 It's UTF-8, with `key: value` lines that nest by indentation. A line that starts with `#` is a comment.
@@ -110,7 +113,7 @@ keeps it in X-CONFCAL-STATUS, which apps pass over and an import reads back.
 ## Joined calendars
 
 Several calendars in one file are read as one, and events with one UID are one session, whichever
-calendars they're in. Each calendar's times are read by its own definition of a zone, or if it has none,
+calendars they're in. Each calendar's times are read by its own definition of a zone, or if it gives none,
 by the file's first. If calendars define one name differently, the first keeps it, and the others are
 named `NAME (2)`, `NAME (3)` and so on, each with a warning.
 
@@ -128,7 +131,8 @@ Each of these gets a warning, with its line.
 - **Zones that the file doesn't define** aren't looked up anywhere, and a zone whose rule isn't yearly
   counts as undefined. Their times are read as floating, or if the session also uses another zone,
   it's left out. A DTEND in UTC is left out by itself, and an UNTIL in UTC is read as local time, which
-  can end the series one occurrence early or late.
+  can end the series one occurrence early or late. A calendar whose own definition can't be followed
+  doesn't get that of a calendar it's joined to.
 
 Only a file's own bookkeeping is dropped silently: PRODID, DTSTAMP, CREATED, LAST-MODIFIED, TZURL,
 X-LIC-LOCATION, and a CALSCALE, METHOD, CLASS or TRANSP that says the usual thing. A timetable's comments
