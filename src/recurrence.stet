@@ -100,6 +100,7 @@ pub fn Rule.days(self, start: Day, from: Day, to: Day) -> List<Day> {
   var counted = 1, latest = start
   proof steps_cover(self, start, max(from, start), last)
   for step in skipped / @interval..(@period_of(last) - origin) / @interval + 1 {
+    // The list and the count are right as far as `latest`.
     invariant is_counted(self, start, days, from, counted, latest) and latest <= last
     invariant is_next(self, start, from, latest, step_start(self, start, step))
 

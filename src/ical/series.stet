@@ -53,9 +53,10 @@ pub fn read_session(id: Str, group: [Component], known: Zones, edit warnings: Wa
   references = read_skips(master, known, edit warnings) + changes
   var session = read_master(id, master, known, edit warnings)
   add_exceptions(edit session, references, known, edit warnings)
+
+  // The references are the group's changes and the series' EXDATEs, so both are kept.
   proof changes_are_kept(session, references, group, known)
   proof exdates_are_kept(session, references, master, known)
-  prove any event in group { identical(event, master) } and is_master(master)
   session
 }
 

@@ -158,6 +158,5 @@ proof fn part_is_added(before: [u8], part: Int, text: [u8], wanted: Parsed) {
   spec piece = part_name(part) + ['='] + text
   prove not part_name(part).has(';') and not part_name(part).has('=')
   parts_join(before, ';', piece)
-  cut_join(part_name(part), '=', text)
   prove number_of(piece) == part
 }

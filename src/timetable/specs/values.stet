@@ -99,7 +99,7 @@ proof fn length_sums(length: Length) {
   claim length_bytes(length).size > 0
 
   if length.days == 0 and length.seconds == 0 {
-    amount_reads_back(0, 'm', [], 'm')
+    amount_reads_back(0, 'm', [], 'm')  // No length at all is written as 0m.
   } else {
     spec second_part = amount_bytes(length.seconds % 60, 's')
     amount_is_read(length.seconds % 60, 's', [])
