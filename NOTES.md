@@ -1,7 +1,12 @@
 # Notes
 
 ## Open questions
-None.
+- What if PUBLISHED has a cancelled session with a changed occurrence that isn't marked as cancelled, as
+  older exports had? For now it's read as `import` reads it, so the session counts as already cancelled
+  and keeps its revisions. Every event is written as cancelled, but apps may pass that over until its
+  `revision` is raised in the timetable.
+- Do events that `import` leaves out count toward a session's highest revision in PUBLISHED, such as a
+  change that names no occurrence? For now they do, by rule 9, since apps may have them.
 
 ## Rules that must always hold
 1. A moved session appears exactly once, at its new time.
@@ -13,6 +18,11 @@ None.
 6. Nothing that's left out goes without a warning, and damaged input never replaces a good file.
 7. No occurrence of a cancelled session is published as going ahead.
 8. If calendars define their own zones and share no UID, joining them moves no occurrence.
+9. No published revision ever goes down, and a session whose times or details differ from those
+   published gets a higher one.
+10. A republished calendar lists the same occurrences as the timetable, apart from the note `changed` on
+    those put back.
+11. Republishing the same timetable against the result changes nothing but DTSTAMP, and reports nothing.
 
 ## Other rules that a user would notice
 - A session's start is always the first occurrence, and counts toward a rule's count, even if the rule wouldn't
@@ -70,5 +80,18 @@ None.
   short stops the command, and nothing is written. A timetable has no mark at its end, so one that's
   cut short is read as far as it goes, if that much makes sense.
 - A calendar with nothing in it is imported as a bare `conference:` line.
-- `export` refuses a timetable with no sessions or zones, and `-o` can't name the input, even if
-  that's read by `- < FILE`.
+- `export` refuses a timetable with no sessions or zones, and `-o` can't name FILE, even if
+  that's read by `- < FILE`. It may name PUBLISHED, however that's read.
+- A published change is only put back if the timetable plans an occurrence at its original start. A date
+  never matches a time of day. A floating time is read on the session's clock, and a zone that the
+  timetable doesn't define is read by PUBLISHED's definition.
+- An occurrence that's put back is a change with no `start`. So an extra start in the second pass of a
+  repeated hour is then listed at the same instant, but in the zone in which it was written.
+- An occurrence that's put back keeps its event in later calendars, for as long as it's planned and not
+  skipped.
+- A withdrawn session's changes keep their own status in X-CONFCAL-STATUS, even if it's `confirmed`.
+- A deleted session's zone is never given a name that the timetable defines, or that PUBLISHED defines or
+  uses. Renaming it doesn't revise a session that's carried over.
+- `--since` won't raise a published revision past 2147483647, even to one that the timetable gives. One
+  that's past it already can stay as it is, and a new session's isn't checked.
+- The report comes after the calendar has been written, so there's none if writing fails.
