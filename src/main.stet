@@ -8,7 +8,8 @@ import ./ical/content
 import ./ical/reader as ical_reader
 import ./ical/writer as ical_writer
 import ./listing
-import ./problems { Warnings }
+import ./problems { Problem, Warnings }
+import ./republishing/editions { Edition, Notice }
 import ./schedule { Schedule }
 import ./timetable/reader as timetable_reader
 import ./timetable/writer as timetable_writer
@@ -20,9 +21,13 @@ data Options {
 }
 
 type Command =
-  | export(file: cli.FileOrDash)         // turn a timetable into iCalendar
+  | export(file: cli.FileOrDash, Since)  // turn a timetable into iCalendar
   | import(file: cli.FileOrDash)         // turn iCalendar into a timetable
   | expand(file: cli.FileOrDash, Dates)  // list the occurrences in a period, from either format
+
+data Since {
+  published: cli.FileOrDash?,  // the calendar that was last published, to bring up to date
+}
 
 data Dates {
   from: time.Date,  // the first day, as YYYY-MM-DD
@@ -30,6 +35,7 @@ data Dates {
 } where not to.is_before(from), "--to is before --from"
 
 Options is cli.Cli { out as "-o --out FILE", command as "COMMAND" }
+Since is cli.Cli { published as "--since PUBLISHED" }
 Dates is cli.Cli { from as "--from DATE", to as "--to DATE" }
 
 table Trouble  | exit_code: u8 {
@@ -43,28 +49,20 @@ type Format = timetable | icalendar
 data Failure { trouble: Trouble, message: Text }
 
 // Damaged input never replaces a good file: nothing is written until all of the input has been
-// read, and nothing at all if a reader has found a mistake in it.
+// read, and nothing at all if a reader has found a mistake in it or republishing is refused.
 claim before io.save_or_print(_, _) {
   (ical_reader.parse returned _ or timetable_reader.parse returned _)
     and not ical_reader.parse failed _
+    and not ical_reader.parse_contents failed _
     and not timetable_reader.parse failed _
+    and not editions.next failed _
 }
 
 claim never uses files except [files.read, io.save_or_print]
 
 fn run(options: Options) {
   match options.command {
-    :export(file) => {
-      conference = load(file, :timetable, options.out)
-      if conference.sessions.is_empty() and conference.zones.is_empty() {
-        fail Failure {
-          trouble: :bad_input,
-          message: "{name_of(file)} has no sessions, and iCalendar can't be empty",
-        }
-      }
-
-      write(options.out, add => add(ical_writer.format(conference, Clock.now().seconds())))
-    }
+    :export(file, since) => export(file, since.published, options.out)
     :import(file) => {
       conference = load(file, :icalendar, options.out)
       write(options.out, add => add(timetable_writer.format(conference)))
@@ -79,6 +77,50 @@ fn run(options: Options) {
   }
 }
 
+fn export(file: cli.FileOrDash, since: cli.FileOrDash?, out: cli.File?) {
+  if since is some(published) and published.path() is none and file.path() is none {
+    fail Failure { trouble: :bad_usage, message: "FILE and --since can't both be standard input" }
+  }
+
+  timetable = load(file, :timetable, out)
+  edition = match since {
+    some(published) => republish(timetable, published)
+    none => Edition { schedule: timetable }
+  }
+
+  if edition.schedule.sessions.is_empty() and edition.schedule.zones.is_empty() {
+    fail Failure {
+      trouble: :bad_input,
+      message: "{name_of(file)} has no sessions, and iCalendar can't be empty",
+    }
+  }
+
+  write(out, add => add(ical_writer.format(edition.schedule, Clock.now().seconds())))
+  for notice in edition.notices { announce(notice) }
+}
+
+fn republish(take timetable: Schedule, file: cli.FileOrDash) -> Edition {
+  input = read_input(file, none)  // --out may replace this one.
+  name = name_of(file)
+  var warnings = Warnings()
+  published = ical_reader.parse_contents(input, edit warnings) catch problem {
+    fail mistake(name, problem)
+  }
+
+  print_warnings(name, warnings)
+
+  editions.next(timetable, published) catch refusal {
+    reason = match refusal {
+      :left_out(id) => "without the session `{id}`, there's no telling what attendees have"
+      :nothing_in_common => "it has no session in common with the timetable. Is it the wrong file?"
+    }
+
+    fail Failure { trouble: :bad_input, message: "{name}: {reason}" }
+  }
+}
+
+fn announce(notice: Notice) { _ = report(0, "{notice.news.name} {notice.id}") }
+
 fn write(out: cli.File?, fill: fn(fn([u8]) fails io.Error) fails io.Error) {
   io.save_or_print(out?.path(), fill) catch e {
     fail Failure { trouble: :write_failed, message: e.unquoted() }
@@ -87,10 +129,7 @@ fn write(out: cli.File?, fill: fn(fn([u8]) fails io.Error) fails io.Error) {
 
 // Reads the input, in either format if none is expected, and prints its warnings.
 fn load(file: cli.FileOrDash, expected: Format?, out: cli.File?) -> Schedule {
-  input = read_input(file, out) catch io.Error(e) {
-    fail Failure { trouble: :bad_usage, message: e.unquoted() }
-  }
-
+  input = read_input(file, out)
   name = name_of(file)
 
   // This could be either format, and is what a failed download or a failed command leaves.
@@ -114,14 +153,21 @@ fn load(file: cli.FileOrDash, expected: Format?, out: cli.File?) -> Schedule {
       timetable_reader.parse(input, edit warnings)
     }
   } catch problem {
-    fail Failure { trouble: :bad_input, message: "{name}:{problem.line}: {problem.message}" }
+    fail mistake(name, problem)
   }
 
+  print_warnings(name, warnings)
+  conference
+}
+
+fn mistake(name: Str, problem: Problem) -> Failure {
+  Failure { trouble: :bad_input, message: "{name}:{problem.line}: {problem.message}" }
+}
+
+fn print_warnings(name: Str, warnings: Warnings) {
   for warning in warnings.list() {
     _ = report(0, "{name}:{warning.line}: warning: {warning.message}")
   }
-
-  conference
 }
 
 fn name_of(file: cli.FileOrDash) -> Text {
@@ -129,6 +175,12 @@ fn name_of(file: cli.FileOrDash) -> Text {
 }
 
 fn read_input(file: cli.FileOrDash, out: cli.File?) -> List<u8> {
+  read_apart(file, out) catch io.Error(e) {
+    fail Failure { trouble: :bad_usage, message: e.unquoted() }
+  }
+}
+
+fn read_apart(file: cli.FileOrDash, out: cli.File?) -> List<u8> {
   if file.path() is none and io.open_stdin() is some(redirected) {
     check_apart(redirected.stat(), out)
     return redirected.read_all()

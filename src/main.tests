@@ -496,3 +496,118 @@ test "a change in another calendar is read by that calendar's zone" with scenari
     expect ran.stdout == listed
   })
 }
+
+// A calendar with these events, each of which has spaces between its lines.
+fn calendar_of(events: [Text], head: Str = "") -> Text {
+  body = events.map(event => "BEGIN:VEVENT {event} END:VEVENT ").join("")
+  "BEGIN:VCALENDAR VERSION:2.0 {head}{body}END:VCALENDAR ".replace(" ", "\r\n")
+}
+
+const talk_timetable = """
+  timezone: UTC
+
+  session: talk
+    title: Talk
+    start: 2027-05-03 10:00
+    end: 11:00
+
+  """
+
+const talk_event = "UID:talk SUMMARY:Talk DTSTART:20270503T100000Z DURATION:PT1H"
+const in_place = "export program.txt --since site.ics -o site.ics"
+
+fn with_published(timetable: Str, calendar: Str, scene: fn()) {
+  with_tool(() => {
+    write_file("program.txt", timetable)
+    write_file("site.ics", calendar)
+    scene()
+  })
+}
+
+test "a new session is exported as it is without --since, and reported" with scenarios {
+  with_published(talk_timetable, calendar_of([]), () => {
+    expect run_command("export program.txt --since site.ics") == CommandResult {
+      stdout: run_command("export program.txt").stdout,
+      stderr: "confcal: added talk\n",
+    }
+
+    expect run_command("export program.txt --since site.ics -o nowhere/new.ics") == CommandResult {
+      exit_code: 3,
+      stderr: "confcal: nowhere/new.ics: no such file or folder\n",
+    }
+  })
+}
+
+test "either input may be standard input, and the calendar's warnings are given" with scenarios {
+  calendar = calendar_of(["{talk_event} PRIORITY:1"])
+  warning = "8: warning: PRIORITY in VEVENT is left out\n"
+  with_published(talk_timetable, calendar, () => {
+    stdout = run_command("export program.txt").stdout
+    expect run_command("export - --since site.ics", input: talk_timetable)
+      == CommandResult { stdout, stderr: "confcal: site.ics:{warning}" }
+    expect run_command("export program.txt --since -", input: calendar)
+      == CommandResult { stdout, stderr: "confcal: standard input:{warning}" }
+  })
+}
+
+test "a wrong command line with --since is exit 2" with scenarios {
+  (command, message) = each(
+    ("export - --since -", "FILE and --since can't both be standard input"),
+    ("export program.txt --since missing.ics", "missing.ics: no such file or folder"),
+    ("export program.txt --since site.ics -o program.txt", "--out would overwrite the input"),
+    ("import site.ics --since site.ics", "--since"),
+    ("expand site.ics {year} --since site.ics", "--since"),
+  )
+
+  with_published(talk_timetable, calendar_of([talk_event]), () => {
+    ran = run_command(command, input: talk_timetable)
+    expect ran.exit_code == 2 and ran.stdout == "" and ran.stderr.contains(message)
+    expect read_file("program.txt") == talk_timetable
+  })
+}
+
+test "a published calendar that can't be followed is kept, with no report" with scenarios {
+  shuttle = "UID:shuttle SUMMARY:Shuttle DTSTART:20270503T080000Z RRULE:FREQ=HOURLY;COUNT=8"
+  (calendar, message) = each(
+    ("", "site.ics:1: expected BEGIN:VCALENDAR"),
+    (talk_timetable, "site.ics:1: expected BEGIN:VCALENDAR"),
+    (
+      calendar_of([talk_event]).replace("END:VCALENDAR", ""),
+      "site.ics:1: the file ends before this VCALENDAR does",
+    ),
+    (
+      calendar_of(["UID:gala SUMMARY:Gala DTSTART:20260503T190000Z DURATION:PT1H"]),
+      "site.ics: it has no session in common with the timetable. Is it the wrong file?",
+    ),
+    (
+      calendar_of([talk_event, shuttle]),
+      "site.ics:13: warning: the session `shuttle` is left out: FREQ=HOURLY isn't supported\n"
+        + "confcal: site.ics: without the session `shuttle`, there's no telling what attendees have",
+    ),
+  )
+
+  with_published(talk_timetable + "session: new\n  start: 2027-05-04", calendar, () => {
+    expect run_command(each(in_place, "export program.txt --since site.ics"))
+      == CommandResult { exit_code: 1, stderr: "confcal: {message}\n" }
+    expect read_file("site.ics") == calendar
+  })
+}
+
+test "an empty timetable can't be republished" with scenarios {
+  (calendar, message) = each(
+    (calendar_of([talk_event]), "no session in common"),
+    (calendar_of([]), "program.txt has no sessions"),
+  )
+
+  with_published("", calendar, () => {
+    ran = run_command(in_place)
+    expect ran.exit_code == 1 and ran.stderr.contains(message)
+    expect read_file("site.ics") == calendar
+  })
+}
+
+test "whatever fails, the published calendar is replaced whole or not at all" with scenarios {
+  with_published(talk_timetable, calendar_of(["{talk_event} LOCATION:Hall"]), () => {
+    scenarios.check_all_or_nothing(in_place, reads: ["import site.ics"])
+  })
+}

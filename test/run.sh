@@ -57,5 +57,18 @@ for command in export import "expand $march"; do
   [ -s other ]
 done
 
+# --out may name the published calendar, however that's read, but still not the timetable.
+cp "$example" input
+for published in site.ics -; do
+  printf 'BEGIN:VCALENDAR\nEND:VCALENDAR\n' > site.ics
+  expect_exit 2 "$PROGRAM" export input --since $published -o soft < site.ics
+  cmp "$example" input
+  expect_exit 0 "$PROGRAM" export input --since $published -o site.ics < site.ics
+  expect_text err 'confcal: added yoga@spring.example'
+  expect_text site.ics 'UID:yoga@spring.example'
+done
+
+expect_exit 2 "$PROGRAM" export input --since .
+
 expect_exit 0 "$PROGRAM" --help
 expect_text out usage

@@ -7,8 +7,18 @@ import ./omissions { LeftOut, Understood }
 import ./series
 import ./versions
 
-// Several calendars in one file are read as one, but each by its own zones.
+// A file's schedule, and what republishing has to know about the parts that aren't in it.
+pub data Contents {
+  schedule: Schedule,
+  left_out: List<Text>,  // The ids of the sessions that are left out whole.
+}
+
 pub fn parse(input: [u8], edit warnings: Warnings) -> Schedule {
+  parse_contents(input, edit warnings).schedule
+}
+
+// Several calendars in one file are read as one, but each by its own zones.
+pub fn parse_contents(input: [u8], edit warnings: Warnings) -> Contents {
   var name = "", calendars = content.parse(input, edit warnings)
   for calendar in calendars {
     if calendar.get("VERSION") is some(version) and version.keyword() != "2.0" {
@@ -34,18 +44,19 @@ pub fn parse(input: [u8], edit warnings: Warnings) -> Schedule {
     }
   }
 
-  var sessions = List<Session>()
+  var sessions = List<Session>(), left_out = List<Text>()
   for id, group in group_by_id(events, edit warnings) {
     current = versions.current(group, edit warnings)
-    session = series.read_session(id, current, known, edit warnings) catch LeftOut(left_out) {
-      warnings.add(left_out.line, "the session `{id}` is left out: {left_out.reason}")
+    session = series.read_session(id, current, known, edit warnings) catch LeftOut(cause) {
+      warnings.add(cause.line, "the session `{id}` is left out: {cause.reason}")
+      left_out.push(id)
       continue
     }
 
     sessions.push(session)
   }
 
-  Schedule { name, zones: known, sessions }
+  Contents { schedule: Schedule { name, zones: known, sessions }, left_out }
 }
 
 fn group_by_id(
