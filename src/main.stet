@@ -10,6 +10,7 @@ import ./ical/writer as ical_writer
 import ./listing
 import ./problems { Problem, Warnings }
 import ./republishing/editions { Edition, Notice }
+import ./republishing/revisions
 import ./schedule { Schedule }
 import ./timetable/reader as timetable_reader
 import ./timetable/writer as timetable_writer
@@ -111,8 +112,12 @@ fn republish(take timetable: Schedule, file: cli.FileOrDash) -> Edition {
 
   editions.next(timetable, published) catch refusal {
     reason = match refusal {
-      :left_out(id) => "without the session `{id}`, there's no telling what attendees have"
-      :nothing_in_common => "it has no session in common with the timetable. Is it the wrong file?"
+      editions.Refusal(:left_out(id)) =>
+        "without the session `{id}`, there's no telling what attendees have"
+      editions.Refusal(:nothing_in_common) =>
+        "it has no session in common with the timetable. Is it the wrong file?"
+      revisions.TooHigh(session) =>
+        "the revision of `{session.id}` can't be raised past {revisions.limit}, iCalendar's limit"
     }
 
     fail Failure { trouble: :bad_input, message: "{name}: {reason}" }

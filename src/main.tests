@@ -611,3 +611,15 @@ test "whatever fails, the published calendar is replaced whole or not at all" wi
     scenarios.check_all_or_nothing(in_place, reads: ["import site.ics"])
   })
 }
+
+test "a revision that can't be raised stops republishing, with no report" with scenarios {
+  calendar = calendar_of(["{talk_event} LOCATION:Hall SEQUENCE:2147483647"])
+  with_published("session: new\n  start: 2027-05-04\n" + talk_timetable, calendar, () => {
+    expect run_command(in_place) == CommandResult {
+      exit_code: 1,
+      stderr: "confcal: site.ics: the revision of `talk` can't be raised past 2147483647, iCalendar's limit\n",
+    }
+
+    expect read_file("site.ics") == calendar
+  })
+}

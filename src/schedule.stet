@@ -148,3 +148,14 @@ pub fn Session.details_of(self, original: Instant) -> read Details {
 
   @details
 }
+
+// Lists the zones that any of its times are in.
+pub fn Session.zone_names(self) -> Set<Text> {
+  var times = [@details.start] + @extra
+  for _, exception in @exceptions {
+    times.push(exception.original)
+    if exception.effect is :change(details) { times.push(details.start) }
+  }
+
+  Set.of(times.filter_map(time => if time.basis is :zone(name) { some(name) } else { none }))
+}

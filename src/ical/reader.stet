@@ -1,6 +1,6 @@
 // Reads iCalendar. Damage stops it, and what it doesn't support is left out with a warning.
 import /src/problems { Warnings }
-import /src/schedule { Schedule, Session }
+import /src/schedule { Revision, Schedule, Session }
 import ./content { Component }
 import ./joined
 import ./omissions { LeftOut, Understood }
@@ -10,7 +10,8 @@ import ./versions
 // A file's schedule, and what republishing has to know about the parts that aren't in it.
 pub data Contents {
   schedule: Schedule,
-  left_out: List<Text>,  // The ids of the sessions that are left out whole.
+  left_out: List<Text>,                    // The ids of the sessions that are left out whole.
+  highest_revisions: Map<Text, Revision>,  // By id, counting events that are left out.
 }
 
 pub fn parse(input: [u8], edit warnings: Warnings) -> Schedule {
@@ -45,8 +46,10 @@ pub fn parse_contents(input: [u8], edit warnings: Warnings) -> Contents {
   }
 
   var sessions = List<Session>(), left_out = List<Text>()
+  var highest_revisions = Map<Text, Revision>()
   for id, group in group_by_id(events, edit warnings) {
     current = versions.current(group, edit warnings)
+    highest_revisions[id] = versions.highest_revision(current)
     session = series.read_session(id, current, known, edit warnings) catch LeftOut(cause) {
       warnings.add(cause.line, "the session `{id}` is left out: {cause.reason}")
       left_out.push(id)
@@ -56,7 +59,7 @@ pub fn parse_contents(input: [u8], edit warnings: Warnings) -> Contents {
     sessions.push(session)
   }
 
-  Contents { schedule: Schedule { name, zones: known, sessions }, left_out }
+  Contents { schedule: Schedule { name, zones: known, sessions }, left_out, highest_revisions }
 }
 
 fn group_by_id(

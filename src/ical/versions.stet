@@ -1,5 +1,6 @@
 // A file can hold several versions of one event, as when old and new exports are joined.
 import /src/problems { Warnings }
+import /src/schedule { Revision }
 import ./content { Component, Parameter }
 import ./events
 
@@ -28,4 +29,8 @@ pub fn current(take group: List<Component>, edit warnings: Warnings) -> List<Com
   }
 
   kept
+}
+
+pub fn highest_revision(group: [Component]) -> Revision {
+  group.map(event => events.read_revision(event)).max() else 0
 }

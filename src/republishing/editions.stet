@@ -1,8 +1,10 @@
 // Works out the calendar that follows a published one, so that apps take up every edit.
 import /src/ical/reader { Contents }
-import /src/schedule { Schedule }
+import /src/schedule { Revision, Schedule, Session }
+import /src/zones { Zones }
+import ./revisions
 
-pub type News = added
+pub type News = added | revised
 pub data Notice { news: News, id: Text }
 
 pub data Edition {
@@ -20,12 +22,37 @@ pub fn next(take timetable: Schedule, published: Contents) -> Edition {
     fail Refusal.nothing_in_common
   }
 
-  var notices = List<Notice>()
-  for session in timetable.sessions {
-    if not positions.has(session.id) { notices.push(Notice { news: :added, id: session.id }) }
+  var sessions = List<Session>(), notices = List<Notice>()
+  for session in take timetable.sessions {
+    (updated, news) = match positions.get(session.id) {
+      some(at) => update(session, timetable.zones, earlier.sessions[at], published)
+      none => (session, some(News.added))
+    }
+
+    if news is some(kind) { notices.push(Notice { news: kind, id: updated.id }) }
+    sessions.push(updated)
   }
 
-  Edition { schedule: timetable, notices }
+  Edition { schedule: Schedule { name: timetable.name, zones: timetable.zones, sessions }, notices }
+}
+
+// Returns what's exported for a session that was published as `earlier`.
+fn update(
+  take session: Session,
+  known: Zones,
+  earlier: Session,
+  published: Contents,
+) -> (Session, News?) {
+  if revisions.is_revised(session, known, earlier, published.schedule.zones) {
+    (revisions.raised(session, highest_published(earlier, published)), :revised)
+  } else {
+    (revisions.kept(session, earlier), none)
+  }
+}
+
+// An app may have an event that the reader left out.
+fn highest_published(session: Session, published: Contents) -> Revision {
+  max(revisions.highest(session), published.highest_revisions[session.id])
 }
 
 fn positions_by_id(conference: Schedule) -> Map<Text, Int> {

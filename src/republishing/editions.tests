@@ -1,0 +1,109 @@
+// Most of these publish one timetable, and then republish another against it.
+import /src/ical/reader as ical_reader
+import /src/ical/writer as ical_writer
+import /src/problems { Warnings }
+import /src/timetable/reader as timetable_reader
+
+fn read_timetable(text: Str) -> Schedule {
+  var warnings = Warnings()
+  timetable_reader.parse(text, edit warnings)
+}
+
+fn exported(timetable: Str) -> Text {
+  ical_writer.format(read_timetable(timetable), 0).utf8_lossy()
+}
+
+fn republished(timetable: Str, calendar: [u8]) -> Edition {
+  var warnings = Warnings()
+  next(read_timetable(timetable), ical_reader.parse_contents(calendar, edit warnings))
+}
+
+fn edited(before: Str, after: Str) -> Edition { republished(after, exported(before)) }
+
+fn Edition.report(self) -> List<Text> { @notices.map(notice => "{notice.news.name} {notice.id}") }
+
+// Lists the revision of each event, in the order of the output.
+fn Edition.revisions(self) -> List<Int> {
+  events = ical_writer.format(@schedule, 0).utf8_lossy().split_text("BEGIN:VEVENT").list()
+  events[1..].map(event => event.cut_text("SEQUENCE:").1?.cut('\r').0.to_int() else 0)
+}
+
+fn zone(name: Str, hours: Int) -> Text {
+  offset = "+{hours.zero_pad(2)}:00"
+  "zone: {name}\n  standard:\n    start: 1970-01-01 00:00\n    from: {offset}\n    to: {offset}\n"
+}
+
+// A series and one change, with these revisions.
+fn yoga(series: Int, change: Int) -> Text {
+  """
+    session: yoga
+      title: Yoga
+      start: 2027-05-03 08:00 UTC
+      duration: 1h
+      revision: {series}
+      repeat: daily; 4 times
+      change: 2027-05-04
+        room: Roof
+        revision: {change}
+
+    """
+}
+
+test "any edit gives all of a session's events one revision, above those published" {
+  (written, replacement) = each(
+    ("Yoga", "Pilates"),
+    ("08:00 UTC", "08:00 floating"),
+    ("1h", "2h"),
+    ("4 times", "5 times"),
+    ("Roof", "Lawn"),
+    ("room: Roof", "room: Roof\n    status: cancelled"),
+    ("4 times", "4 times\n  skip: 2027-05-05"),
+    ("4 times", "4 times\n  also: 2027-05-09"),
+    ("4 times", "4 times\n  change: 2027-05-05\n  tag: calm"),
+  )
+
+  edition = edited(yoga(1, 4), yoga(2, 0).replace(written, replacement))
+  expect Set.of(edition.revisions()) == Set.of([5])
+  expect edition.report() == ["revised yoga"]
+}
+
+test "a revised session takes the timetable's highest revision, if that's higher" {
+  expect edited(yoga(1, 4), yoga(0, 9).replace("Roof", "Lawn")).revisions() == [9, 9]
+  expect edited(yoga(1, 4), yoga(9, 0).replace("Roof", "Lawn")).revisions() == [9, 9]
+}
+
+test "in an unrevised session, each event gets the higher of its two revisions" {
+  edition =
+    edited(yoga(1, 5), "conference: Renamed\n" + yoga(3, 2).replace("duration: 1h", "end: 09:00"))
+  expect edition.revisions() == [3, 5]
+  expect edition.report().is_empty()
+  expect edited(yoga(4, 0), yoga(3, 2)).revisions() == [4, 2]
+}
+
+test "a zone's new definition revises just the sessions that use it" {
+  uses = each(
+    "start: 2027-05-03 08:00 Venue",
+    "start: 2027-05-03 08:00 UTC\n  also: 2027-05-04 08:00 Venue",
+    "start: 2027-05-03\n  change: 2027-05-03\n    start: 08:00 Venue",
+  )
+
+  sessions = "session: a\n  {uses}\nsession: b\n  start: 2027-05-03 08:00 Hub\n" + zone("Hub", 5)
+  redefined = each(zone("Venue", 2), zone("Venue", 1).replace("standard:", "standard: CET"))
+  expect edited(sessions + zone("Venue", 1), sessions + redefined).report() == ["revised a"]
+}
+
+test "a published event that names no occurrence still counts toward the highest revision" {
+  calendar = exported(yoga(1, 7)).replace("COUNT=4", "COUNT=1")
+  expect republished(yoga(0, 0), calendar).revisions() == [8, 8]
+}
+
+test "no revision is raised past iCalendar's limit" {
+  limit = revisions.limit
+  moved = yoga(0, 0).replace("Roof", "Lawn")
+  expect edited(yoga(0, limit - 1), moved).revisions() == [limit, limit]
+  expect edited(yoga(0, each(limit, Int.max_value())), moved) fails revisions.TooHigh { .. }
+  expect edited(each(moved, yoga(0, 0)), yoga(0, limit + 1)) fails revisions.TooHigh { .. }
+
+  // These needn't be raised.
+  expect edited(yoga(limit, limit + 1), yoga(0, limit + 1)).revisions() == [limit, limit + 1]
+}
