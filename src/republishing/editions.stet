@@ -3,6 +3,7 @@ import /src/ical/reader { Contents }
 import /src/schedule { Revision, Schedule, Session }
 import /src/zones { Zones }
 import ./revisions
+import ./taken_back
 
 pub type News = added | revised
 pub data Notice { news: News, id: Text }
@@ -43,6 +44,7 @@ fn update(
   earlier: Session,
   published: Contents,
 ) -> (Session, News?) {
+  taken_back.put_back(edit session, earlier, known)
   if revisions.is_revised(session, known, earlier, published.schedule.zones) {
     (revisions.raised(session, highest_published(earlier, published)), :revised)
   } else {

@@ -107,3 +107,59 @@ test "no revision is raised past iCalendar's limit" {
   // These needn't be raised.
   expect edited(yoga(limit, limit + 1), yoga(0, limit + 1)).revisions() == [limit, limit + 1]
 }
+
+fn desk(start: Str, lines: Str = "") -> Text {
+  "session: desk\n  start: 2027-05-03 {start}\n  room: Lobby\n  repeat: daily; 3 times\n{lines}\n"
+}
+
+const late = "  change: 2027-05-04\n    start: 2027-05-09 17:00 UTC\n    room: Roof"
+const empty_change = "  change: 2027-05-04"
+const first_revision = "  revision: 1\n"
+
+test "a change that's taken back is exported as an empty change" {
+  start = each("08:00 UTC", "08:00 Venue", "08:00 floating", "")
+  edition = edited(desk(start, late) + zone("Venue", 1), desk(start) + zone("Venue", 1))
+  expect edition.schedule
+    == read_timetable(desk(start, first_revision + empty_change) + zone("Venue", 1))
+  expect edition.report() == ["revised desk"]
+}
+
+test "an empty change that's deleted stays, and revises nothing" {
+  edition = edited(desk("08:00 UTC", empty_change), desk("08:00 UTC"))
+  expect edition == Edition { schedule: read_timetable(desk("08:00 UTC", empty_change)) }
+}
+
+test "an occurrence that's now changed, skipped or no longer planned isn't put back" {
+  after = each(
+    desk("08:00 UTC", "  change: 2027-05-04\n    room: Lawn"),
+    desk("08:00 UTC", "  skip: 2027-05-04"),
+    desk("08:00 UTC").replace("3 times", "1 times"),
+    desk("09:00 UTC"),
+  )
+
+  expect edited(desk("08:00 UTC", late), after).schedule == read_timetable(after + first_revision)
+}
+
+test "a skip that's taken back needs no event" {
+  edition = edited(desk("08:00 UTC", "  skip: 2027-05-04"), desk("08:00 UTC"))
+  expect edition.schedule == read_timetable(desk("08:00 UTC", first_revision))
+}
+
+test "an original start is read by the timetable's zone, or if it has none by the published one" {
+  (before, after, zones, is_put_back) = each(
+    ("08:00 Venue", "08:00 Venue", zone("Venue", 2), true),
+    ("08:00 Venue", "09:00 Venue", zone("Venue", 2), false),
+    ("08:00 Venue", "06:00 UTC", zone("Venue", 2), true),
+    ("08:00 Venue", "07:00 UTC", "", true),
+    ("08:00 Venue", "08:00 UTC", "", false),
+    ("08:00 Venue", "12:00 Hub", zone("Hub", 5), true),
+    ("08:00 floating", "08:00 Venue", zone("Venue", 2), true),
+    ("08:00 UTC", "08:00 floating", "", false),
+    ("00:00 UTC", "", "", false),
+    ("", "00:00 UTC", "", false),
+  )
+
+  lines = first_revision + if is_put_back { empty_change } else { "" }
+  expect edited(desk(before, late) + zone("Venue", 1), desk(after) + zones).schedule
+    == read_timetable(desk(after, lines) + zones)
+}
