@@ -110,7 +110,7 @@ fn republish(take timetable: Schedule, file: cli.FileOrDash) -> Edition {
 
   print_warnings(name, warnings)
 
-  editions.next(timetable, published) catch refusal {
+  edition = editions.next(timetable, published) catch refusal {
     reason = match refusal {
       editions.Refusal(:left_out(id)) =>
         "without the session `{id}`, there's no telling what attendees have"
@@ -122,6 +122,15 @@ fn republish(take timetable: Schedule, file: cli.FileOrDash) -> Edition {
 
     fail Failure { trouble: :bad_input, message: "{name}: {reason}" }
   }
+
+  for zone, given in edition.renamed_zones {
+    _ = report(
+      0,
+      "{name}: warning: the timetable defines the zone `{zone}` differently, so this one is named `{given}`",
+    )
+  }
+
+  edition
 }
 
 fn announce(notice: Notice) { _ = report(0, "{notice.news.name} {notice.id}") }

@@ -6,8 +6,9 @@ import ./content { Component }
 import ./events
 import ./timezones { Definition }
 
-// Returns the zones of all the calendars, and changes each event's TZIDs to their names there.
-pub fn merge_zones(edit calendars: List<Component>, edit warnings: Warnings) -> Zones {
+// Returns the zones of all the calendars, and changes each event's TZIDs to their names there. The
+// second result has every zone name that the file has, and those that were given.
+pub fn merge_zones(edit calendars: List<Component>, edit warnings: Warnings) -> (Zones, Set<Text>) {
   var taken = Set<Text>()
   for calendar in calendars { add_zone_names(calendar, edit taken) }
 
@@ -32,7 +33,7 @@ pub fn merge_zones(edit calendars: List<Component>, edit warnings: Warnings) -> 
     rename_zones(edit calendar, renamed[at])
   }
 
-  merged.zones
+  (merged.zones, merged.taken)
 }
 
 // Adds each name that's defined or used in the component, even in a part that's left out.
@@ -77,11 +78,7 @@ fn Merged.add(edit self, name: Str, definition: Definition, edit warnings: Warni
   var given: Text = name
   if @zones.has(name) {
     edit number = @last_numbers.get_or_insert(name, 1)
-    while @taken.has(given) {
-      number += 1
-      given = "{name} ({number})"
-    }
-
+    given = numbered_name(name, @taken, edit number)
     warnings.add(
       definition.line,
       "an earlier calendar defines the zone `{name}` differently, so this one is named `{given}`",
@@ -92,6 +89,17 @@ fn Merged.add(edit self, name: Str, definition: Definition, edit warnings: Warni
   @zones[given] = Zone.from_observances(definition.observances) else panic("it has observances")
   @given[key] = given
   given
+}
+
+// Returns the first of `NAME (2)`, `NAME (3)` and so on that's free and comes after `last_number`.
+pub fn numbered_name(name: Str, taken: Set<Text>, edit last_number: Int) -> Text {
+  claim not taken.has(result)
+
+  loop {
+    last_number += 1
+    numbered = "{name} ({last_number})"
+    if not taken.has(numbered) { return numbered }
+  }
 }
 
 fn Merged.undefined_name(self, name: Str) -> Text {

@@ -12,6 +12,7 @@ pub data Contents {
   schedule: Schedule,
   left_out: List<Text>,                    // The ids of the sessions that are left out whole.
   highest_revisions: Map<Text, Revision>,  // By id, counting events that are left out.
+  zone_names: Set<Text>,                   // Defined or used anywhere in the file.
 }
 
 pub fn parse(input: [u8], edit warnings: Warnings) -> Schedule {
@@ -37,7 +38,7 @@ pub fn parse_contents(input: [u8], edit warnings: Warnings) -> Contents {
     }
   }
 
-  known = joined.merge_zones(edit calendars, edit warnings)
+  (known, zone_names) = joined.merge_zones(edit calendars, edit warnings)
   var events = List<Component>()
   for calendar in take calendars {
     for child in take calendar.children {
@@ -59,7 +60,12 @@ pub fn parse_contents(input: [u8], edit warnings: Warnings) -> Contents {
     sessions.push(session)
   }
 
-  Contents { schedule: Schedule { name, zones: known, sessions }, left_out, highest_revisions }
+  Contents {
+    schedule: Schedule { name, zones: known, sessions },
+    left_out,
+    highest_revisions,
+    zone_names,
+  }
 }
 
 fn group_by_id(

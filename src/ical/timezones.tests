@@ -4,7 +4,7 @@ import ./joined
 
 fn zones_in(text: Str, edit warnings: Warnings) -> Zones {
   var calendars = content.parse("BEGIN:VCALENDAR\n{text}\nEND:VCALENDAR", edit warnings)
-  joined.merge_zones(edit calendars, edit warnings)
+  joined.merge_zones(edit calendars, edit warnings).0
 }
 
 // The United States moved its changes in 2007.

@@ -163,3 +163,69 @@ test "an original start is read by the timetable's zone, or if it has none by th
   expect edited(desk(before, late) + zone("Venue", 1), desk(after) + zones).schedule
     == read_timetable(desk(after, lines) + zones)
 }
+
+const fair = "session: fair\n  start: 2027-05-05\n"
+
+test "a deleted session is withdrawn once, and can come back" {
+  withdrawn = edited(yoga(1, 4) + fair, fair)
+  expect withdrawn.report() == ["withdrawn yoga"]
+  expect withdrawn.revisions() == [0, 5, 5]
+
+  calendar = ical_writer.format(withdrawn.schedule, 0)
+  expect calendar.utf8_lossy().count("\nSTATUS:CANCELLED") == 2
+  expect republished(fair, calendar) == Edition { schedule: withdrawn.schedule }
+
+  restored = republished(fair + yoga(1, 4), calendar)
+  expect restored.schedule == read_timetable(fair + yoga(6, 6))
+  expect restored.report() == ["revised yoga"]
+}
+
+test "at the limit a session can't be withdrawn, but a cancelled one is carried over" {
+  last = yoga(2, revisions.limit)
+  expect edited(fair + last, fair) fails revisions.TooHigh { .. }
+  expect edited(fair + last + "  status: cancelled", fair).revisions() == [0, 2, revisions.limit]
+}
+
+fn tour(clock: Str) -> Text {
+  """
+    session: tour
+      start: 2027-05-03 08:00 {clock}
+      status: cancelled
+      also: 2027-05-04 08:00
+      skip: 2027-05-03
+      change: 2027-05-04
+        start: 09:00
+
+    """
+}
+
+test "a deleted session keeps just the zones that it uses, after the timetable's" {
+  before = "conference: Draft\n" + fair + tour("Venue") + zone("Spare", 3) + zone("Venue", 1)
+  edition = edited(before, fair + zone("Hub", 5))
+  expect edition == Edition {
+    schedule: read_timetable(fair + tour("Venue") + zone("Hub", 5) + zone("Venue", 1)),
+  }
+
+  expect edition.schedule.zones.keys() == ["Hub", "Venue"]
+  expect edited(before, fair + zone("Venue", 1))
+    == Edition { schedule: read_timetable(fair + tour("Venue") + zone("Venue", 1)) }
+}
+
+test "a deleted session's zone is renamed to a name that neither file has" {
+  second = zone("Venue (2)", 1)
+  (published, own, given) = each(
+    ("", "", "Venue (2)"),
+    ("", second, "Venue (3)"),
+    (second.replace("standard:", "standard:\n    repeat: yearly; 2 times"), "", "Venue (3)"),
+  )
+
+  calendar = exported(fair + tour("Venue") + zone("Venue", 1) + published)
+  edition = republished(
+    fair + zone("Venue", 2) + own,
+    calendar.replace("YEARLY", each("YEARLY", "MONTHLY")),
+  )
+  expect edition == Edition {
+    schedule: read_timetable(fair + tour(given) + zone("Venue", 2) + own + zone(given, 1)),
+    renamed_zones: Map.of_pairs([("Venue", given)]),
+  }
+}

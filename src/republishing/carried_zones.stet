@@ -1,0 +1,45 @@
+// A session that's no longer in the timetable stays at its published times, so it needs the zones
+// that it was published with.
+import /src/ical/joined
+import /src/ical/reader { Contents }
+import /src/schedule { Session }
+import /src/times { Time }
+import /src/zones { Zones }
+
+// Adds the published zones that these sessions use to the timetable's. Returns the new name of each
+// one that the timetable defines differently.
+pub fn add(edit known: Zones, deleted: [Session], published: Contents) -> Map<Text, Text> {
+  var used = Set<Text>(), taken = copy published.zone_names, renamed = Map<Text, Text>()
+  for session in deleted { used.add_all(session.zone_names()) }
+  taken.extend(known.keys())
+  for name, zone in published.schedule.zones {
+    if not used.has(name) { continue }
+    if not known.has(name) {
+      known[name] = zone
+    } else if known[name].observances != zone.observances {
+      var number = 1
+      given = joined.numbered_name(name, taken, edit number)
+      taken.add(given)
+      known[given] = zone
+      renamed[name] = given
+    }
+  }
+
+  renamed
+}
+
+// The zones keep their definitions, so every time still means the same instant.
+pub fn rename(take session: Session, renamed: Map<Text, Text>) -> Session {
+  rename_zone(edit session.details.start, renamed)
+  for edit start in session.extra { rename_zone(edit start, renamed) }
+  for _, edit exception in session.exceptions {
+    rename_zone(edit exception.original, renamed)
+    if edit exception.effect is :change(details) { rename_zone(edit details.start, renamed) }
+  }
+
+  session
+}
+
+fn rename_zone(edit time: Time, renamed: Map<Text, Text>) {
+  if time.basis is :zone(name) and renamed.get(name) is some(given) { time.basis = :zone(given) }
+}
