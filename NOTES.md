@@ -7,6 +7,10 @@
   `revision` is raised in the timetable.
 - Do events that `import` leaves out count toward a session's highest revision in PUBLISHED, such as a
   change that names no occurrence? For now they do, by rule 9, since apps may have them.
+- Is it all right by rule 10 that an occurrence can be put back on another clock? That only happens to an
+  extra start that the session's clock can't name, as in the second pass of a repeated hour. For now it's
+  an empty change like any other, so it's at the same instant, but listed in the zone in which it was
+  written. With no event, apps would keep the change that was taken back.
 
 ## Rules that must always hold
 1. A moved session appears exactly once, at its new time.
@@ -85,8 +89,6 @@
 - A published change is only put back if the timetable plans an occurrence at its original start. A date
   never matches a time of day. A floating time is read on the session's clock, and a zone that the
   timetable doesn't define is read by PUBLISHED's definition.
-- An occurrence that's put back is a change with no `start`. So an extra start in the second pass of a
-  repeated hour is then listed at the same instant, but in the zone in which it was written.
 - An occurrence that's put back keeps its event in later calendars, for as long as it's planned and not
   skipped.
 - A withdrawn session's changes keep their own status in X-CONFCAL-STATUS, even if it's `confirmed`.

@@ -13,38 +13,38 @@ import ./timetable/writer as timetable_writer
 import ./zones { Observance, Offset, Season, Zone, Zones }
 
 // What either format has to escape, quote or fold.
-table Piece | text: Str {
-  name      | "Zoë 山田 🎤 Zoë 山田 🎤 Zoë 山田 🎤"
-  space     | " "
-  tab       | "\t"
-  newline   | "\n"
-  quote     | "\""
-  backslash | "\\"
-  n         | "n"
-  marks     | ",;:^"
-  bar       | "| #"
-  mark      | "\u{feff}"
+pub table Piece | text: Str {
+  name          | "Zoë 山田 🎤 Zoë 山田 🎤 Zoë 山田 🎤"
+  space         | " "
+  tab           | "\t"
+  newline       | "\n"
+  quote         | "\""
+  backslash     | "\\"
+  n             | "n"
+  marks         | ",;:^"
+  bar           | "| #"
+  mark          | "\u{feff}"
 }
 
 // The days on which Berlin's clocks change, those before them, and the ends of the calendar.
-table Date | text: Str {
-  saturday | "2027-03-27"
-  spring   | "2027-03-28"
-  friday   | "2027-10-29"
-  autumn   | "2027-10-31"
-  first    | "0000-01-01"
-  last     | "9999-12-31"
+pub table Date | text: Str {
+  saturday     | "2027-03-27"
+  spring       | "2027-03-28"
+  friday       | "2027-10-29"
+  autumn       | "2027-10-31"
+  first        | "0000-01-01"
+  last         | "9999-12-31"
 }
 
-const odd_name = " (UTC+01:00) \"Berlin\"; Bern, Rom\\n^n"
+pub const odd_name = " (UTC+01:00) \"Berlin\"; Bern, Rom\\n^n"
 
-type Clock = berlin | odd_name | named_utc | utc | floating | all_day
-type Small = Int where 0 <= it <= 7
-type Few<T> = List<T> where it.size <= 4
+pub type Clock = berlin | odd_name | named_utc | utc | floating | all_day
+pub type Small = Int where 0 <= it <= 7
+pub type Few<T> = List<T> where it.size <= 4
 
-data DrawnTime { date: Date, half_hours: Small, clock: Clock }
+pub data DrawnTime { date: Date, half_hours: Small, clock: Clock }
 
-data DrawnDetails {
+pub data DrawnDetails {
   start: DrawnTime,
   days: Small?,
   half_hours: Small,
@@ -55,7 +55,7 @@ data DrawnDetails {
   revision: Revision,
 }
 
-data DrawnSession {
+pub data DrawnSession {
   id: Few<Piece>,
   details: DrawnDetails,
   rule: Rule?,
@@ -100,7 +100,7 @@ fn details_of(drawn: DrawnDetails) -> Details {
   }
 }
 
-fn session_of(number: Int, drawn: DrawnSession, known: Zones) -> Session {
+pub fn session_of(number: Int, drawn: DrawnSession, known: Zones) -> Session {
   details = details_of(drawn.details)
   first = details.start.day()
   var session = Session {

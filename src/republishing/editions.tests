@@ -1,7 +1,11 @@
 // Most of these publish one timetable, and then republish another against it.
+import /src/expansion { Occurrence, Period }
 import /src/ical/reader as ical_reader
 import /src/ical/writer as ical_writer
+import /src/listing
 import /src/problems { Warnings }
+import /src/round_trip { DrawnSession, Few }
+import /src/samples
 import /src/timetable/reader as timetable_reader
 
 fn read_timetable(text: Str) -> Schedule {
@@ -164,6 +168,16 @@ test "an original start is read by the timetable's zone, or if it has none by th
     == read_timetable(desk(after, lines) + zones)
 }
 
+test "an extra start in the second pass of a repeated hour is put back in its own zone" {
+  clocks =
+    "zone: Venue\n  standard:\n    start: 2027-10-31 03:00\n    from: +02:00\n    to: +01:00\n"
+  session = "session: a\n  start: 2027-10-30 09:00 Venue\n  also: 2027-10-31 01:30 UTC\n"
+  edition = edited(clocks + session + "  change: 2027-10-31\n    start: 12:00", clocks + session)
+  expect edition.schedule
+    == read_timetable(clocks + session + first_revision + "  change: 2027-10-31")
+  expect ical_writer.format(edition.schedule, 0).contains("DTSTART:20271031T013000Z")
+}
+
 const fair = "session: fair\n  start: 2027-05-05\n"
 
 test "a deleted session is withdrawn once, and can come back" {
@@ -227,5 +241,106 @@ test "a deleted session's zone is renamed to a name that neither file has" {
   expect edition == Edition {
     schedule: read_timetable(fair + tour(given) + zone("Venue", 2) + own + zone(given, 1)),
     renamed_zones: Map.of_pairs([("Venue", given)]),
+  }
+}
+
+// What one day's timetable does with a session.
+type Edit = none_made | deleted | retitled | exceptions_dropped | renumbered
+
+// The first session is never deleted, so that there's always one in common.
+fn timetable_after(drawn: [DrawnSession], edits: [Edit; 4], is_rezoned: Bool) -> Schedule {
+  berlin = samples.berlin()
+  known: Zones = Map.of_pairs([
+    ("Berlin", if is_rezoned { samples.samoa() } else { berlin }),
+    (round_trip.odd_name, berlin),
+    ("UTC", berlin),
+  ])
+
+  var sessions = read_timetable(fair).sessions
+  for at, each in drawn {
+    var session = round_trip.session_of(at, each, known)
+
+    // Revisions near the limit are refused, and have tests of their own.
+    session.details.revision %= 10
+    for _, edit exception in session.exceptions {
+      if edit exception.effect is :change(details) { details.revision %= 10 }
+    }
+
+    match edits[at] {
+      :none_made => {}
+      :deleted => continue
+      :retitled => session.details.title.add("!")
+      :exceptions_dropped => session.exceptions.clear()
+      :renumbered => session.details.revision += 5
+    }
+
+    sessions.push(session)
+  }
+
+  Schedule { zones: known, sessions }
+}
+
+// Lists the occurrences in and around the years in which drawn sessions start.
+fn listed(conference: Schedule) -> List<Text> {
+  years = ["0000", "2027", "9999"].map(year => Period {
+    from: samples.day("{year}-01-01") - 2,
+    to: samples.day("{year}-12-31") + 2,
+  })
+
+  years
+    .flat_map(year => expansion.expand(conference, year))
+    .map(each => line(each, conference))
+    .sorted()
+}
+
+// Leaves out the note `changed`. A start that the session's clock can't name is put back on another
+// clock, so it's given as an instant and a length.
+fn line(each: Occurrence, conference: Schedule) -> Text {
+  whole = listing.line(each, conference)
+  text = whole.replace("\tchanged, ", "\t").replace("\tchanged\n", "\t\n")
+  session = conference.sessions[each.session]
+  on_own_clock = session.details.start.basis.time_at(each.start, conference.zones)
+  if each.start != each.original or on_own_clock is not none { return text }
+  rest = text.split('\t').list()[2..].join("\t")
+  "{each.start}\t{session.details_of(each.original).length}\t{rest}"
+}
+
+fn listed_alone(session: Session, known: Zones) -> List<Text> {
+  listed(Schedule { zones: known, sessions: [session] })
+}
+
+fn event_revisions(session: Session, known: Zones) -> List<Int> {
+  Edition { schedule: Schedule { zones: known, sessions: [session] } }.revisions()
+}
+
+fn expect_apps_to_follow(before: Schedule, after: Schedule) {
+  for earlier in before.sessions {
+    later = after.sessions.first_where(each => each.id == earlier.id) else panic("it was lost")
+    (had, has) = (event_revisions(earlier, before.zones), event_revisions(later, after.zones))
+    if has.all(revision => had.all(published => revision > published)) { continue }
+    expect listed_alone(later, after.zones) == listed_alone(earlier, before.zones)
+    expect has.size == had.size
+    for at, revision in had { expect has[at] >= revision }
+  }
+}
+
+test "apps can follow any edits, and a second run changes nothing" (
+  drawn: Few<DrawnSession>,
+  days: Few<([Edit; 4], Bool)>,
+) {
+  var warnings = Warnings()
+  first = timetable_after(drawn, [:none_made; 4], false)
+  var published = ical_reader.parse_contents(ical_writer.format(first, 0), edit warnings)
+  for (edits, is_rezoned) in days {
+    timetable = timetable_after(drawn, edits, is_rezoned)
+    calendar = ical_writer.format(next(timetable, published).schedule, 0)
+    result = ical_reader.parse_contents(calendar, edit warnings)
+    expect_apps_to_follow(published.schedule, result.schedule)
+    expect listed(result.schedule) == listed(timetable)
+
+    again = next(timetable, result)
+    expect ical_writer.format(again.schedule, 0) == calendar
+    expect again.notices.is_empty() and again.renamed_zones.is_empty()
+    published = result
   }
 }
