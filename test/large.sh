@@ -33,6 +33,16 @@ expect_lines() {
 cmp before after
 expect_lines after 80005
 
+# Every change is taken back, half of the 20,000 are deleted, and the zone is corrected.
+awk '/^session:/ { is_deleted = /s[0-9]*[13579]$/ } !is_deleted && !/^  change: 20[3-9]|^  change: 2027-03-28|^    start: 15:00/' large.txt |
+  sed 's/daylight: CEST/daylight: MESZ/' > edited.txt
+"$PROGRAM" export edited.txt --since large.ics -o large.ics 2> report
+expect_lines report 20004
+"$PROGRAM" export edited.txt --since large.ics -o again.ics 2> report
+expect_lines report 0
+"$PROGRAM" expand again.ics --from 2027-01-01 --to 2027-12-31 | grep 'changed$' > put_back
+expect_lines put_back 10000
+
 # A calendar for each of 2,000 talks, joined into one file, defines its zone 2,000 times.
 awk '{ lines[NR] = $0 } END {
   for (i = 0; i < 2000; i++) for (n = 1; n <= NR; n++) { line = lines[n]; sub(/@/, i "@", line); print line }
@@ -52,6 +62,10 @@ awk 'BEGIN {
 "$PROGRAM" expand clashing.ics --from 2027-01-01 --to 2027-12-31 2> warnings | cut -f 1 | sort -u > starts
 expect_lines starts 20000
 expect_lines warnings 19999
+
+# All but one are withdrawn, and keep their zones.
+printf 'session: 0\n  start: 2027-05-03\n' | "$PROGRAM" export - --since clashing.ics 2> report | grep ^TZID > kept
+expect_lines kept 19999
 
 # Every day that the calendar has. The last occurrence ends in the year 10000.
 printf 'session: a\n  start: 0000-01-01 23:00 UTC\n  duration: 2h\n  repeat: daily\n' > forever.txt
