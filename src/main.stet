@@ -59,6 +59,9 @@ claim before io.save_or_print(_, _) {
     and not editions.next failed _
 }
 
+// Nothing is reported of a calendar that wasn't written.
+claim before announce(_) { io.save_or_print returned _ }
+
 claim never uses files except [files.read, io.save_or_print]
 
 fn run(options: Options) {

@@ -151,11 +151,28 @@ pub fn Session.details_of(self, original: Instant) -> read Details {
 
 // Lists the zones that any of its times are in.
 pub fn Session.zone_names(self) -> Set<Text> {
-  var times = [@details.start] + @extra
+  claim every name: Text { result.has(name) == @uses_zone(name) }
+
+  var names = Set<Text>()
+  add_zone_name(edit names, @details.start)
+  for start in @extra { add_zone_name(edit names, start) }
   for _, exception in @exceptions {
-    times.push(exception.original)
-    if exception.effect is :change(details) { times.push(details.start) }
+    add_zone_name(edit names, exception.original)
+    if exception.effect is :change(details) { add_zone_name(edit names, details.start) }
   }
 
-  Set.of(times.filter_map(time => if time.basis is :zone(name) { some(name) } else { none }))
+  names
+}
+
+fn add_zone_name(edit names: Set<Text>, time: Time) {
+  if time.basis is :zone(name) { names.add(name) }
+}
+
+pub spec fn Session.uses_zone(self, name: Text) -> Bool {
+  @details.start.basis == :zone(name)
+    or (any start in @extra { start.basis == :zone(name) })
+    or any _, exception in @exceptions {
+      exception.original.basis == :zone(name)
+        or (exception.effect is :change(details) and details.start.basis == :zone(name))
+    }
 }

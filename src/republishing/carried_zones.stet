@@ -2,17 +2,23 @@
 // that it was published with.
 import /src/ical/joined
 import /src/ical/reader { Contents }
+import /src/dates { Instant }
 import /src/schedule { Session }
+import /src/specs/versions { revision_at }
 import /src/times { Time }
 import /src/zones { Zones }
 
 // Adds the published zones that these sessions use to the timetable's. Returns the new name of each
 // one that the timetable defines differently.
 pub fn add(edit known: Zones, deleted: [Session], published: Contents) -> Map<Text, Text> {
+  claim every name, zone in old known { known.get(name) == zone }
+
   var used = Set<Text>(), taken = copy published.zone_names, renamed = Map<Text, Text>()
   for session in deleted { used.add_all(session.zone_names()) }
   taken.extend(known.keys())
   for name, zone in published.schedule.zones {
+    invariant every own, defined in old known { taken.has(own) and known.get(own) == defined }
+
     if not used.has(name) { continue }
     if not known.has(name) {
       known[name] = zone
@@ -30,6 +36,12 @@ pub fn add(edit known: Zones, deleted: [Session], published: Contents) -> Map<Te
 
 // The zones keep their definitions, so every time still means the same instant.
 pub fn rename(take session: Session, renamed: Map<Text, Text>) -> Session {
+  claim result.id == old session.id and result.details.status == old session.details.status
+  claim result.details.revision == old session.details.revision
+  claim every original: Instant {
+    revision_at(result, original) == revision_at(old session, original)
+  }
+
   rename_zone(edit session.details.start, renamed)
   for edit start in session.extra { rename_zone(edit start, renamed) }
   for _, edit exception in session.exceptions {

@@ -1,6 +1,7 @@
 // Works out the calendar that follows a published one, so that apps take up every edit.
 import /src/ical/reader { Contents }
 import /src/schedule { Revision, Schedule, Session }
+import /src/specs/versions { is_above, is_never_below, keeps_occurrences }
 import /src/zones { Zones }
 import ./carried_zones
 import ./revisions
@@ -18,6 +19,32 @@ pub data Edition {
 pub type Refusal = left_out(id: Text) | nothing_in_common
 
 pub fn next(take timetable: Schedule, published: Contents) -> Edition {
+  // The timetable's sessions come first, with the same zones and occurrences. The rest are
+  // cancelled.
+  claim if succeeds {
+    (sessions, known) = (old timetable.sessions, old timetable.zones)
+    result.schedule.sessions.size >= sessions.size
+      and (every name, zone in known { result.schedule.zones.get(name) == zone })
+      and every at, later in result.schedule.sessions {
+        if at < sessions.size {
+          keeps_occurrences(later, sessions[at], known)
+        } else {
+          later.details.status is :cancelled
+        }
+      }
+  }
+
+  // No published session is lost, no revision goes down, and one that differs gets a higher one.
+  claim if succeeds and has_unique_ids(published.schedule) {
+    every earlier in published.schedule.sessions {
+      if old timetable.sessions.any(session => session.id == earlier.id) {
+        is_updated_in(result, earlier, old timetable.zones, published)
+      } else {
+        is_withdrawn_in(result, earlier)
+      }
+    }
+  }
+
   if published.left_out.first() is some(id) { fail Refusal.left_out(id) }
   earlier = published.schedule
   positions = positions_by_id(earlier)
@@ -28,7 +55,15 @@ pub fn next(take timetable: Schedule, published: Contents) -> Edition {
   }
 
   var edition = Edition { schedule: Schedule { name: timetable.name, zones: take timetable.zones } }
-  for session in take timetable.sessions {
+  for done, session in take timetable.sessions {
+    invariant if has_unique_ids(earlier) {
+      every each in earlier.sessions {
+        if (old timetable.sessions)[..done].any(other => other.id == each.id) {
+          is_updated_in(edition, each, old timetable.zones, published)
+        }
+      }
+    }
+
     (updated, news) = match positions.get(session.id) {
       some(at) => update(session, edition.schedule.zones, earlier.sessions[at], published)
       none => (session, some(News.added))
@@ -39,7 +74,9 @@ pub fn next(take timetable: Schedule, published: Contents) -> Edition {
 
   // These zones come last, so that nothing above can take one for the timetable's.
   edition.renamed_zones = carried_zones.add(edit edition.schedule.zones, deleted, published)
-  for session in take deleted {
+  for done, session in deleted {
+    invariant every each in deleted[..done] { is_withdrawn_in(edition, each) }
+
     (cancelled, news) = withdraw(session, published)
     edition.add(carried_zones.rename(cancelled, edition.renamed_zones), news)
   }
@@ -59,6 +96,11 @@ fn update(
   earlier: Session,
   published: Contents,
 ) -> (Session, News?) {
+  claim if succeeds { keeps_occurrences(result.0, old session, known) }
+  claim if succeeds {
+    reaches_apps(result.0, known, earlier, published.schedule.zones)
+  }
+
   taken_back.put_back(edit session, earlier, known)
   if revisions.is_revised(session, known, earlier, published.schedule.zones) {
     (revisions.raised(session, highest_published(earlier, published)), :revised)
@@ -69,6 +111,10 @@ fn update(
 
 // Returns what's exported for a published session that the timetable doesn't have.
 fn withdraw(take session: Session, published: Contents) -> (Session, News?) {
+  claim if succeeds {
+    result.0.id == old session.id and is_withdrawal(result.0, old session)
+  }
+
   if session.details.status is :cancelled { return (session, none) }
   highest = highest_published(session, published)
   session.details.status = :cancelled
@@ -81,7 +127,48 @@ fn highest_published(session: Session, published: Contents) -> Revision {
 }
 
 fn positions_by_id(conference: Schedule) -> Map<Text, Int> {
+  claim if has_unique_ids(conference) {
+    every at, session in conference.sessions { result.get(session.id) == at }
+  }
+
   var positions = Map<Text, Int>()
   for at, session in conference.sessions { positions[session.id] = at }
   positions
+}
+
+spec fn has_unique_ids(conference: Schedule) -> Bool {
+  every j, b in conference.sessions {
+    every i in 0..j { conference.sessions[i].id != b.id }
+  }
+}
+
+spec fn is_updated_in(
+  edition: Edition,
+  earlier: Session,
+  known: Zones,
+  published: Contents,
+) -> Bool {
+  any later in edition.schedule.sessions {
+    later.id == earlier.id and reaches_apps(later, known, earlier, published.schedule.zones)
+  }
+}
+
+spec fn is_withdrawn_in(edition: Edition, earlier: Session) -> Bool {
+  any later in edition.schedule.sessions {
+    later.id == earlier.id and is_withdrawal(later, earlier)
+  }
+}
+
+// An app that has `earlier` either takes up every event of `later`, or has it already.
+spec fn reaches_apps(later: Session, known: Zones, earlier: Session, earlier_zones: Zones) -> Bool {
+  is_never_below(later, earlier)
+    and (is_above(later, earlier)
+      or (versions.have_same_events(later, earlier)
+        and versions.have_same_zones(earlier, known, earlier_zones)))
+}
+
+spec fn is_withdrawal(later: Session, earlier: Session) -> Bool {
+  later.details.status is :cancelled
+    and is_never_below(later, earlier)
+    and (is_above(later, earlier) or earlier.details.status is :cancelled)
 }

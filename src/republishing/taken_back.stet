@@ -3,18 +3,25 @@
 import /src/dates { Instant }
 import /src/matching
 import /src/schedule { Exception, Session }
+import /src/specs/versions
 import /src/times { Time }
 import /src/zones { Zones }
 
 // Adds an empty change for each occurrence that's changed in `published`, and is still planned with
 // no change or skip.
 pub fn put_back(edit session: Session, published: Session, known: Zones) {
+  claim versions.keeps_occurrences(session, old session, known)
+  claim session.details == old session.details
+
   first = session.details.start
   references = published.exceptions.filter_map((instant, exception) => {
     changed_start(instant, exception, first, known)
   })
 
   for found in matching.find_all(session, references, known) {
+    invariant versions.keeps_occurrences(session, old session, known)
+    invariant session.details == old session.details
+
     original = found?.first() else continue
     unchanged = session.details.moved_to(session.unmoved_start(original, known))
     _ = session.change(original, unchanged, known)
