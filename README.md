@@ -66,7 +66,7 @@ domain in it.
 | `title`, `room`, `description`, `url` | Text |
 | `speaker`, `tag` | Text, with a line for each |
 | `status` | `confirmed`, `tentative` or `cancelled`. `expand` doesn't list what's cancelled |
-| `revision` | A number to raise when you publish a change, so that apps take it up |
+| `revision` | A number to raise when you publish a change, so that apps take it up. `--since` does that for you |
 | `repeat` | A rule, as below |
 | `also` | One more start |
 | `skip` | An occurrence to exclude, by its original date, or date and time |
@@ -110,6 +110,40 @@ address `invalid:nomail`, as conference tools write.
 Every event of a cancelled session is exported with STATUS:CANCELLED. A change that has another `status`
 keeps it in X-CONFCAL-STATUS, which apps pass over and an import reads back.
 
+## Republishing
+
+Attendees' apps take up an edit only if its revision is higher. So export once, and after each edit
+republish against the calendar that you last published:
+
+    out/confcal export program.txt -o site.ics
+    out/confcal export program.txt --since site.ics -o site.ics
+
+`--since PUBLISHED` is read as `import` reads it, with its warnings, and sessions are matched by id.
+Standard error gets a line such as `confcal: revised ID` for each of the first three kinds below, in the
+output's order. A mistyped id shows up as one that's `added` and one that's `withdrawn`.
+
+| A session that's | Is exported |
+|-|-|
+| `added` | As it is without `--since` |
+| `revised`, since its events or a zone that they use differ, revisions aside | With one revision for all its events: one more than its highest in PUBLISHED, or its highest in the timetable if that's higher |
+| `withdrawn`, since only PUBLISHED has it | As it was published, but cancelled, and revised in the same way |
+| the same as it was | With the higher of each event's published revision and the timetable's |
+| only in PUBLISHED, and already cancelled | As it was published, with the same revisions |
+
+**A change that you take back** is exported as an empty `change` would be, so that apps put the
+occurrence back, and `expand` notes it as `changed`. Its original start is read by the timetable's
+definition of the zone, if there's one. If it's now skipped or no longer planned, it gets no event.
+
+**Deleted sessions** follow the timetable's, in PUBLISHED's order, and keep their own zones. If the
+timetable defines a name differently, theirs becomes `NAME (2)`, with a warning. PUBLISHED's other
+zones and its name are dropped.
+
+`-o` may name PUBLISHED, which is replaced whole or not at all, but not the timetable. It isn't locked,
+so run one at a time. Either input may be `-`, but not both. The exit code is 1, with nothing written and
+no report, if PUBLISHED is damaged or isn't iCalendar, if one of its sessions would be left out whole,
+if it has sessions and none in common with the timetable, or if a revision would have to be raised past
+2147483647.
+
 ## Joined calendars
 
 Several calendars in one file are read as one, and events with one UID are one session, whichever
@@ -152,9 +186,10 @@ calendar, a rule, a clock and a planned occurrence is defined in src/specs/, whi
 | **Joined zones.** The name that a calendar's zone is given means that definition, and giving it changes no earlier zone | Which name that is, and changing the calendar's times to use it |
 | **Exceptions.** In a session that's accepted, every occurrence that a `skip` or an EXDATE names is skipped, on whichever clock it's written. Every one that a `change` or a RECURRENCE-ID names is changed, or else skipped. No other is. A change starts when it says, or if it doesn't say, stays at its time. In a timetable, one that gives only a date keeps its planned time of day | Sorting a file's lines into sessions, reading a session's own start, rule and extra starts from them, and a change's other details. Which of several versions of an event wins. That a valid session is accepted. The claims take an exception's time as the reader parses it |
 | **Cancelled sessions.** Every event that's made for one has STATUS:CANCELLED, and no other STATUS | Printing those events, and that a change's own status comes back |
+| **Republishing.** No published session is lost, and no revision goes down. If a session's times, details or zones differ from those published, all its events get a higher revision than any that it had. A deleted one is cancelled, with such a revision unless it was cancelled already. The timetable's sessions and zones stay as they are, apart from revisions and added changes that leave a planned occurrence at its time | It starts from two schedules that have been read, the published one with no id twice, and ends before printing. Which occurrences are put back, that a revision is no higher than it has to be, a deleted session's times and zones, what the report says, when republishing is refused, and that a second run changes nothing |
 | **Values read back,** in both formats: dates, times, offsets, lengths, an end that's written in place of a length, rules, and the day on which a session's rule ends. So does a line of a timetable's text, and a description under its speakers | Each value is proved by itself, as this program spells it. That a whole schedule comes back is only tested, as are other spellings, a zone's name in iCalendar, the end of a zone's rule, and a timetable's text that runs over several lines |
 | **Folding and escaping.** A line that's folded anywhere, even inside a character, is rejoined byte for byte, and so is one that `export` folded. Unescaping undoes escaping | That the reader and the writer put all text through these, that folds are at 75 bytes, and the escapes in tags and parameters |
-| **Damaged input.** No output is written unless a reader has accepted the input | That the readers notice all damage and warn about all that they leave out, and that `-o` isn't the input |
+| **Damaged input.** No output is written unless a reader has accepted the input, and none if PUBLISHED is refused. There's no report until the calendar is written | That the readers notice all damage and warn about all that they leave out, and that `-o` isn't the input |
 
 Tested:
 - All seven columns of `expand`, on random schedules, against the plain model in test/model.py. Each
@@ -164,5 +199,7 @@ Tested:
 - Rules against the RFC's examples, and zones that skip a whole day or change twice within an hour.
 - That generated schedules and zones come back the same from both formats, across both clock changes.
 - That generated calendars with clashing zones list the same, alone or joined.
+- Each day's calendar and report, over random edits, against the plain model in test/republishing.py.
+  Over generated edits, also that the listing stays the timetable's and that a second run changes nothing.
 - The warnings, damaged input, a calendar that's cut at any byte, and that `-o` holds the old file or the new one whatever fails.
-- Size: 20,000 sessions take under a second, and a daily session over all 10,000 years takes three.
+- Size: 20,000 sessions take under a second, or about one to republish, and a daily session over all 10,000 years takes three.
