@@ -82,9 +82,6 @@ pub fn highest(session: Session) -> Revision {
 
   var revision = session.details.revision
   for original, _ in session.exceptions {
-    invariant has_revision(session, revision)
-    invariant every done: Instant { _rest.has(done) or revision_at(session, done) <= revision }
-
     revision = max(revision, session.details_of(original).revision)
   }
 

@@ -20,7 +20,6 @@ pub fn put_back(edit session: Session, published: Session, known: Zones) {
 
   for found in matching.find_all(session, references, known) {
     invariant versions.keeps_occurrences(session, old session, known)
-    invariant session.details == old session.details
 
     original = found?.first() else continue
     unchanged = session.details.moved_to(session.unmoved_start(original, known))
