@@ -1,16 +1,7 @@
 # Notes
 
 ## Open questions
-- What if PUBLISHED has a cancelled session with a changed occurrence that isn't marked as cancelled, as
-  older exports had? For now it's read as `import` reads it, so the session counts as already cancelled
-  and keeps its revisions. Every event is written as cancelled, but apps may pass that over until its
-  `revision` is raised in the timetable.
-- Do events that `import` leaves out count toward a session's highest revision in PUBLISHED, such as a
-  change that names no occurrence? For now they do, by rule 9, since apps may have them.
-- Is it all right by rule 10 that an occurrence can be put back on another clock? That only happens to an
-  extra start that the session's clock can't name, as in the second pass of a repeated hour. For now it's
-  an empty change like any other, so it's at the same instant, but listed in the zone in which it was
-  written. With no event, apps would keep the change that was taken back.
+None.
 
 ## Rules that must always hold
 1. A moved session appears exactly once, at its new time.
@@ -91,6 +82,13 @@
   timetable doesn't define is read by PUBLISHED's definition.
 - An occurrence that's put back keeps its event in later calendars, for as long as it's planned and not
   skipped.
+- An extra start that the session's clock can't name is put back like any other, as an empty change. So
+  it's at the same instant, but listed in the zone in which it was written, which rule 10 allows.
+- A cancelled session in PUBLISHED counts as already cancelled, and keeps its revisions, even if one of its
+  changes isn't marked as cancelled, as in older exports. Every event is written as cancelled, but apps may
+  pass that over until its `revision` is raised in the timetable.
+- Events that `import` leaves out count toward a session's highest revision in PUBLISHED, since apps may
+  have them.
 - A withdrawn session's changes keep their own status in X-CONFCAL-STATUS, even if it's `confirmed`.
 - A deleted session's zone is never given a name that the timetable defines, or that PUBLISHED defines or
   uses. Renaming it doesn't revise a session that's carried over.
