@@ -1,7 +1,16 @@
 # Notes
 
 ## Open questions
-None.
+- Should `--room` with `--since` withdraw a room's last session? For now, once nothing in the timetable has
+  the room, it's refused as a mistyped name, even if PUBLISHED has it. A cancelled session that's left in
+  the room gets around that.
+- What if a room's PUBLISHED has events from other rooms, as one made from a cut-down copy may? If their
+  session isn't in the room now, withdrawing them would break rule 12. For now they're left out, with a
+  warning, so an app that has them may keep them.
+- May a room's calendar have a series that the timetable doesn't? A change that brings an occurrence into
+  the room is written alone. But apps would then keep a series or another change that PUBLISHED had and
+  that has left the room. For now, in that case or if it's withdrawn, the session gets a series of just its
+  occurrences in the room, with the first one's details, and keeps it in later calendars.
 
 ## Rules that must always hold
 1. A moved session appears exactly once, at its new time.
@@ -16,8 +25,9 @@ None.
 9. No published revision ever goes down, and a session whose times or details differ from those
    published gets a higher one.
 10. A republished calendar lists the same occurrences as the timetable, apart from the note `changed` on
-    those put back.
+    those put back. With `--room`, those are the room's.
 11. Republishing the same timetable against the result changes nothing but DTSTAMP, and reports nothing.
+12. A room's sheet and calendar show nothing from another room.
 
 ## Other rules that a user would notice
 - A session's start is always the first occurrence, and counts toward a rule's count, even if the rule wouldn't
@@ -95,3 +105,12 @@ None.
 - `--since` won't raise a published revision past 2147483647, even to one that the timetable gives. One
   that's past it already can stay as it is, and a new session's isn't checked.
 - The report comes after the calendar has been written, so there's none if writing fails.
+- An occurrence is in the room that its change gives, or else in its session's. A room's calendar excludes
+  one that a change takes elsewhere, by rules 1 and 12.
+- A change that's written without its series names its original start on the session's clock. If that clock
+  can't name it, `expand` of the room's calendar may give the session's `moved from` notes on another.
+- If its session is cancelled, such a change is written as cancelled, and doesn't keep its own status.
+- For `nothing is in the room`, a series counts even if all its occurrences are skipped or elsewhere.
+  What's left out with a warning doesn't count.
+- A session that PUBLISHED has in the room counts as one in common with the timetable, whichever room it's
+  in now. So all of a room's sessions can be replaced at once.
