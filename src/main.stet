@@ -11,6 +11,7 @@ import ./listing
 import ./problems { Problem, Warnings }
 import ./republishing/editions { Edition, Notice }
 import ./republishing/revisions
+import ./rooms
 import ./schedule { Schedule }
 import ./timetable/reader as timetable_reader
 import ./timetable/writer as timetable_writer
@@ -22,22 +23,26 @@ data Options {
 }
 
 type Command =
-  | export(file: cli.FileOrDash, Since)  // turn a timetable into iCalendar
-  | import(file: cli.FileOrDash)         // turn iCalendar into a timetable
-  | expand(file: cli.FileOrDash, Dates)  // list the occurrences in a period, from either format
+  | export(file: cli.FileOrDash, Since)   // turn a timetable into iCalendar
+  | import(file: cli.FileOrDash)          // turn iCalendar into a timetable
+  | expand(file: cli.FileOrDash, Expand)  // list the occurrences in a period, from either format
 
 data Since {
   published: cli.FileOrDash?,  // the calendar that was last published, to bring up to date
 }
 
-data Dates {
+data Expand {
   from: time.Date,  // the first day, as YYYY-MM-DD
   to: time.Date,    // the last day
+  room: Text?,      // list only what's in this room
 } where not to.is_before(from), "--to is before --from"
 
 Options is cli.Cli { out as "-o --out FILE", command as "COMMAND" }
 Since is cli.Cli { published as "--since PUBLISHED" }
-Dates is cli.Cli { from as "--from DATE", to as "--to DATE" }
+
+Expand is cli.Cli {
+  from as "--from DATE", to as "--to DATE", room as "--room NAME"
+}
 
 table Trouble  | exit_code: u8 {
   bad_input    | 1
@@ -71,12 +76,26 @@ fn run(options: Options) {
       conference = load(file, :icalendar, options.out)
       write(options.out, add => add(timetable_writer.format(conference)))
     }
-    :expand(file, days) => {
-      conference = load(file, none, options.out)
-      period = Period { from: days.from.day_number(), to: days.to.day_number() }
-      write(options.out, add => {
-        for each in expansion.expand(conference, period) { add(listing.line(each, conference)) }
-      })
+    :expand(file, asked) => expand(file, asked, options.out)
+  }
+}
+
+fn expand(file: cli.FileOrDash, asked: Expand, out: cli.File?) {
+  conference = load(file, none, out)
+  check_room(conference, asked.room, file)
+  period = Period { from: asked.from.day_number(), to: asked.to.day_number() }
+  var listed = expansion.expand(conference, period)
+  if asked.room is some(room) { listed = rooms.sheet(listed, conference, room) }
+  write(out, add => {
+    for each in listed { add(listing.line(each, conference)) }
+  })
+}
+
+fn check_room(conference: Schedule, room: Text?, file: cli.FileOrDash) {
+  if room is some(name) and not rooms.is_used(conference, name) {
+    fail Failure {
+      trouble: :bad_input,
+      message: "{name_of(file)}: nothing is in the room `{name}`",
     }
   }
 }

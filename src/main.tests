@@ -875,3 +875,147 @@ test "a corrected zone revises its sessions, and a withdrawn one keeps the old z
     expect run_command("import new.ics") == CommandResult { stdout: imported }
   })
 }
+
+const spring = """
+  conference: Spring
+  timezone: Venue
+
+  session: keynote
+    title: Keynote
+    start: 2027-05-03 09:00
+    end: 10:00
+    room: Hall A
+
+  session: panel
+    title: Panel
+    start: 2027-05-03 10:00
+    end: 11:00
+    room: Hall A2
+
+  session: yoga
+    title: Yoga
+    start: 2027-05-03 08:00
+    end: 08:45
+    room: Hall A
+    repeat: daily; 3 times
+    skip: 2027-05-04 08:00
+    change: 2027-05-05 08:00
+      start: 2027-05-05 17:30
+
+  session: stream
+    title: Stream
+    start: 2027-05-03 07:00 Remote
+    end: 08:00
+    room: hall a
+
+  session: lunch
+    title: Lunch
+    start: 2027-05-03 12:00
+    end: 13:00
+
+  session: tour
+    title: Tour
+    start: 2027-05-04 15:00
+    end: 16:00
+    room: Hall A
+    status: cancelled
+
+  zone: Venue
+    standard:
+      start: 1970-01-01 00:00
+      from: +02:00
+      to: +02:00
+
+  zone: Remote
+    standard:
+      start: 1970-01-01 00:00
+      from: -05:00
+      to: -05:00
+
+  """
+
+test "expand --room lists just that room, and an empty name picks what has none" with scenarios {
+  hall = """
+    2027-05-03 08:00 +02:00\t2027-05-03 08:45 +02:00\tYoga\tHall A\t\tyoga\t
+    2027-05-03 09:00 +02:00\t2027-05-03 10:00 +02:00\tKeynote\tHall A\t\tkeynote\t
+    2027-05-05 17:30 +02:00\t2027-05-05 18:15 +02:00\tYoga\tHall A\t\tyoga\tmoved from 2027-05-05 08:00 +02:00
+
+    """
+
+  lunch = "2027-05-03 12:00 +02:00\t2027-05-03 13:00 +02:00\tLunch\t\t\tlunch\t\n"
+  with_tool(() => {
+    expect run_command("expand - {year} --room 'Hall A'", input: spring)
+      == CommandResult { stdout: hall }
+    expect run_command("expand - {year} --room ''", input: spring)
+      == CommandResult { stdout: lunch }
+  })
+}
+
+test "a room's name is matched once it's unescaped, and other rooms' warnings are given"
+    with scenarios {
+  input = calendar_of([
+    "UID:lab SUMMARY:Lab DTSTART:20270503T090000Z DURATION:PT1H LOCATION:Saal_1 BEGIN:VALARM ACTION:DISPLAY TRIGGER:-PT5M END:VALARM",
+    "{talk_event} LOCATION:Saal_1\\, __Süd",
+  ])
+
+  with_tool(() => {
+    expect run_command("expand - {year} --room 'Saal 1, Süd'", input: input) == CommandResult {
+      stdout: "2027-05-03 10:00 UTC\t2027-05-03 11:00 UTC\tTalk\tSaal 1, Süd\t\ttalk\t\n",
+      stderr: "confcal: standard input:9: warning: VALARM is left out\n",
+    }
+  })
+}
+
+fn example_sheet(room: Str) -> Text {
+  example_listing.lines().filter(line => line.contains("\t{room}\t")).join("\n") + "\n"
+}
+
+test "a changed occurrence is on the sheet of its own room" with scenarios {
+  room = each("Garden", "Roof")
+  with_tool(() => {
+    expect run_command("expand - {march} --room {room}", input: each(example, example_ics))
+      == CommandResult { stdout: example_sheet(room) }
+  })
+}
+
+test "a room with nothing in the period, or only what's cancelled, has an empty sheet"
+    with scenarios {
+  (lines, period) = each(
+    ("  room: Roof", march),
+    ("  room: Roof\n  status: cancelled", year),
+    ("  change: 2027-05-03\n    room: Roof\n    status: cancelled", year),
+    ("  room: Roof\n  change: 2027-05-03\n    room: Lawn", year),
+  )
+
+  with_tool(() => {
+    expect run_command("expand - {period} --room Roof", input: talk_timetable + lines)
+      == CommandResult {}
+  })
+}
+
+test "a room that nothing has is refused, and so is a mistake in another room" with scenarios {
+  command = "expand - {year}"
+  room = each("Hall", "HALL A", "Hall A ", "Hall  A")
+  with_tool(() => {
+    write_file("a.ics", "old")
+    expect run_command("{command} --room '{room}' -o a.ics", input: spring) == CommandResult {
+      exit_code: 1,
+      stderr: "confcal: standard input: nothing is in the room `{room}`\n",
+    }
+
+    mistaken = spring.replace("end: 11:00", "end: 09:00")
+    expect run_command("{command} --room 'Hall A' -o a.ics", input: mistaken) == CommandResult {
+      exit_code: 1,
+      stderr: "confcal: standard input:13: this is before the start\n",
+    }
+
+    expect read_file("a.ics") == "old"
+  })
+}
+
+test "import doesn't take --room" with scenarios {
+  with_tool(() => {
+    ran = run_command("import - --room Garden", input: example_ics)
+    expect ran.exit_code == 2 and ran.stdout == "" and ran.stderr.contains("--room")
+  })
+}
