@@ -23,12 +23,13 @@ data Options {
 }
 
 type Command =
-  | export(file: cli.FileOrDash, Since)   // turn a timetable into iCalendar
+  | export(file: cli.FileOrDash, Export)  // turn a timetable into iCalendar
   | import(file: cli.FileOrDash)          // turn iCalendar into a timetable
   | expand(file: cli.FileOrDash, Expand)  // list the occurrences in a period, from either format
 
-data Since {
+data Export {
   published: cli.FileOrDash?,  // the calendar that was last published, to bring up to date
+  room: Text?,                 // write only what's in this room
 }
 
 data Expand {
@@ -38,7 +39,7 @@ data Expand {
 } where not to.is_before(from), "--to is before --from"
 
 Options is cli.Cli { out as "-o --out FILE", command as "COMMAND" }
-Since is cli.Cli { published as "--since PUBLISHED" }
+Export is cli.Cli { published as "--since PUBLISHED", room as "--room NAME" }
 
 Expand is cli.Cli {
   from as "--from DATE", to as "--to DATE", room as "--room NAME"
@@ -71,7 +72,7 @@ claim never uses files except [files.read, io.save_or_print]
 
 fn run(options: Options) {
   match options.command {
-    :export(file, since) => export(file, since.published, options.out)
+    :export(file, asked) => export(file, asked, options.out)
     :import(file) => {
       conference = load(file, :icalendar, options.out)
       write(options.out, add => add(timetable_writer.format(conference)))
@@ -100,13 +101,15 @@ fn check_room(conference: Schedule, room: Text?, file: cli.FileOrDash) {
   }
 }
 
-fn export(file: cli.FileOrDash, since: cli.FileOrDash?, out: cli.File?) {
-  if since is some(published) and published.path() is none and file.path() is none {
+fn export(file: cli.FileOrDash, asked: Export, out: cli.File?) {
+  if asked.published is some(published) and published.path() is none and file.path() is none {
     fail Failure { trouble: :bad_usage, message: "FILE and --since can't both be standard input" }
   }
 
-  timetable = load(file, :timetable, out)
-  edition = match since {
+  var timetable = load(file, :timetable, out)
+  check_room(timetable, asked.room, file)
+  if asked.room is some(room) { timetable = rooms.program(timetable, room) }
+  edition = match asked.published {
     some(published) => republish(timetable, published)
     none => Edition { schedule: timetable }
   }

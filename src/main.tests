@@ -994,7 +994,7 @@ test "a room with nothing in the period, or only what's cancelled, has an empty 
 }
 
 test "a room that nothing has is refused, and so is a mistake in another room" with scenarios {
-  command = "expand - {year}"
+  command = each("expand - {year}", "export -")
   room = each("Hall", "HALL A", "Hall A ", "Hall  A")
   with_tool(() => {
     write_file("a.ics", "old")
@@ -1017,5 +1017,41 @@ test "import doesn't take --room" with scenarios {
   with_tool(() => {
     ran = run_command("import - --room Garden", input: example_ics)
     expect ran.exit_code == 2 and ran.stdout == "" and ran.stderr.contains("--room")
+  })
+}
+
+// The timetable's blocks, without the sessions that have these ids.
+fn without(timetable: Str, ids: [Str]) -> Text {
+  blocks = timetable.split_text("\n\n").list()
+  blocks.filter(block => not ids.any(id => block.starts_with("session: {id}\n"))).join("\n\n")
+}
+
+test "export --room writes that room's events, with the name and all the zones" with scenarios {
+  with_tool(() => {
+    expect run_command("export - --room 'Hall A' -o a.ics", input: spring) == CommandResult {}
+    expect run_command("import a.ics")
+      == CommandResult { stdout: without(spring, ["panel", "stream", "lunch"]) }
+  })
+}
+
+test "a changed occurrence is in the calendar of its own room, and no other" with scenarios {
+  (room, line) = each(("Garden", "EXDATE"), ("Roof", "RECURRENCE-ID"))
+  with_tool(() => {
+    calendar = run_command("export in.txt --room {room}").stdout
+    expect calendar.count("BEGIN:VEVENT") == 1
+    expect calendar.contains("{line};TZID=Europe/Berlin:20270329T080000")
+    expect run_command("expand - {march}", input: calendar)
+      == CommandResult { stdout: example_sheet(room) }
+  })
+}
+
+test "a change is cancelled in its room's calendar if its session is cancelled in another"
+    with scenarios {
+  timetable = talk_timetable
+    + "  status: cancelled\n  change: 2027-05-03\n    room: Roof\n    status: confirmed"
+  with_tool(() => {
+    calendar = run_command("export - --room Roof", input: timetable).stdout
+    expect calendar.count("BEGIN:VEVENT") == 1 and calendar.contains("\nSTATUS:CANCELLED")
+    expect run_command("expand - {year}", input: calendar) == CommandResult {}
   })
 }

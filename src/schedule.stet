@@ -34,6 +34,9 @@ pub data Session {
 
   // The key is when the occurrence would have started, so none can have two exceptions.
   exceptions: Map<Instant, Exception> = Map(),
+
+  // If this is false, only its changes are exported. The series just holds them together.
+  has_series_event: Bool = true,
 }
 
 pub data Schedule { name: Text = "", zones: Zones = Map(), sessions: List<Session> = [] }

@@ -60,7 +60,7 @@ fn observance_component(observance: Observance) -> Component {
   component
 }
 
-// Returns an event for the series, and one for each occurrence that's changed.
+// Returns an event for the series, if it has one, and one for each occurrence that's changed.
 fn events(session: Session, known: Zones, now: Instant) -> List<Component> {
   // An app reads each event by itself, so none may show a cancelled session as going ahead.
   claim if session.details.status is :cancelled {
@@ -97,7 +97,7 @@ fn events(session: Session, known: Zones, now: Instant) -> List<Component> {
     }
   }
 
-  [series] + changes
+  if session.has_series_event { [series] + changes } else { changes }
 }
 
 spec fn says_cancelled(component: Component) -> Bool {

@@ -48,7 +48,11 @@ pub spec fn are_alike(a: Details, b: Details) -> Bool {
 
 // This and the next two leave revisions aside.
 pub spec fn have_same_series(a: Session, b: Session) -> Bool {
-  a.id == b.id and a.rule == b.rule and a.extra == b.extra and are_alike(a.details, b.details)
+  a.id == b.id
+    and a.rule == b.rule
+    and a.extra == b.extra
+    and a.has_series_event == b.has_series_event
+    and are_alike(a.details, b.details)
 }
 
 pub spec fn have_same_exception(a: Session, b: Session, original: Instant) -> Bool {
