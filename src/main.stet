@@ -11,6 +11,7 @@ import ./listing
 import ./problems { Problem, Warnings }
 import ./republishing/editions { Edition, Notice }
 import ./republishing/revisions
+import ./republishing/room_editions
 import ./rooms
 import ./schedule { Schedule }
 import ./timetable/reader as timetable_reader
@@ -63,6 +64,7 @@ claim before io.save_or_print(_, _) {
     and not ical_reader.parse_contents failed _
     and not timetable_reader.parse failed _
     and not editions.next failed _
+    and not room_editions.next failed _
 }
 
 // Nothing is reported of a calendar that wasn't written.
@@ -106,12 +108,12 @@ fn export(file: cli.FileOrDash, asked: Export, out: cli.File?) {
     fail Failure { trouble: :bad_usage, message: "FILE and --since can't both be standard input" }
   }
 
-  var timetable = load(file, :timetable, out)
+  timetable = load(file, :timetable, out)
   check_room(timetable, asked.room, file)
-  if asked.room is some(room) { timetable = rooms.program(timetable, room) }
-  edition = match asked.published {
-    some(published) => republish(timetable, published)
-    none => Edition { schedule: timetable }
+  edition = match (asked.published, asked.room) {
+    (some(published), _) => republish(timetable, asked.room, published)
+    (none, some(room)) => Edition { schedule: rooms.program(timetable, room) }
+    (none, none) => Edition { schedule: timetable }
   }
 
   if edition.schedule.sessions.is_empty() and edition.schedule.zones.is_empty() {
@@ -125,7 +127,7 @@ fn export(file: cli.FileOrDash, asked: Export, out: cli.File?) {
   for notice in edition.notices { announce(notice) }
 }
 
-fn republish(take timetable: Schedule, file: cli.FileOrDash) -> Edition {
+fn republish(take timetable: Schedule, room: Text?, file: cli.FileOrDash) -> Edition {
   input = read_input(file, none)  // --out may replace this one.
   name = name_of(file)
   var warnings = Warnings()
@@ -135,7 +137,12 @@ fn republish(take timetable: Schedule, file: cli.FileOrDash) -> Edition {
 
   print_warnings(name, warnings)
 
-  edition = editions.next(timetable, published) catch refusal {
+  edition = {
+    match room {
+      some(own) => room_editions.next(timetable, own, published)
+      none => editions.next(timetable, published)
+    }
+  } catch refusal {
     reason = match refusal {
       editions.Refusal(:left_out(id)) =>
         "without the session `{id}`, there's no telling what attendees have"
@@ -146,6 +153,13 @@ fn republish(take timetable: Schedule, file: cli.FileOrDash) -> Edition {
     }
 
     fail Failure { trouble: :bad_input, message: "{name}: {reason}" }
+  }
+
+  for id in edition.strays {
+    _ = report(
+      0,
+      "{name}: warning: what `{id}` has in another room is left out, and isn't withdrawn",
+    )
   }
 
   for zone, given in edition.renamed_zones {

@@ -1055,3 +1055,52 @@ test "a change is cancelled in its room's calendar if its session is cancelled i
     expect run_command("expand - {year}", input: calendar) == CommandResult {}
   })
 }
+
+test "a session that's given another room is withdrawn, and one that's new to it is added"
+    with scenarios {
+  edited =
+    spring.replace("10:00\n  room: Hall A", "10:00\n  room: Hall B").replace("Hall A2", "Hall A")
+  withdrawn = """
+    session: keynote
+      title: Keynote
+      start: 2027-05-03 09:00
+      end: 10:00
+      room: Hall A
+      status: cancelled
+      revision: 1
+    """
+
+  imported = without(edited, ["keynote", "stream", "lunch"])
+    .replace("\nzone: Venue", "\n{withdrawn}\n\nzone: Venue")
+  with_tool(() => {
+    expect run_command("export - --room 'Hall A' -o a.ics", input: spring) == CommandResult {}
+    expect run_command("export - --room 'Hall A' --since a.ics -o a.ics", input: edited)
+      == CommandResult { stderr: "confcal: added panel\nconfcal: withdrawn keynote\n" }
+    expect run_command("import a.ics") == CommandResult { stdout: imported }
+  })
+}
+
+test "a room that's been emptied, or another room's calendar, isn't republished" with scenarios {
+  (room, message) = each(
+    ("Roof", "program.txt: nothing is in the room `Roof`"),
+    ("Hall A", "site.ics: it has no session in common with the timetable. Is it the wrong file?"),
+  )
+
+  calendar = calendar_of(["UID:panel DTSTART:20270503T100000Z LOCATION:Roof"])
+  with_published(spring, calendar, () => {
+    expect run_command("{in_place} --room '{room}'")
+      == CommandResult { exit_code: 1, stderr: "confcal: {message}\n" }
+    expect read_file("site.ics") == calendar
+  })
+}
+
+test "what was published in another room is left out of a room's calendar, with a warning"
+    with scenarios {
+  with_tool(() => {
+    expect run_command("export in.txt --room 'Großer Saal' --since -", input: example_ics)
+      == CommandResult {
+        stdout: run_command("export in.txt --room 'Großer Saal'").stdout,
+        stderr: "confcal: standard input: warning: what `yoga@spring.example` has in another room is left out, and isn't withdrawn\n",
+      }
+  })
+}

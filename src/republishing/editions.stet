@@ -14,11 +14,18 @@ pub data Edition {
   schedule: Schedule,
   notices: List<Notice> = [],              // In the order of the sessions.
   renamed_zones: Map<Text, Text> = Map(),  // By their published names.
+  // The ids of published sessions whose events in other rooms are left out.
+  strays: List<Text> = [],
 }
 
 pub type Refusal = left_out(id: Text) | nothing_in_common
 
-pub fn next(take timetable: Schedule, published: Contents) -> Edition {
+// If the timetable is one room's, `elsewhere` has the ids of the conference's other sessions.
+pub fn next(
+  take timetable: Schedule,
+  published: Contents,
+  elsewhere: Set<Text> = Set(),
+) -> Edition {
   // The timetable's sessions come first, with the same zones and occurrences. The rest are
   // cancelled.
   claim if succeeds {
@@ -50,7 +57,9 @@ pub fn next(take timetable: Schedule, published: Contents) -> Edition {
   positions = positions_by_id(earlier)
   ids = Set.of(timetable.sessions.map(session => session.id))
   deleted = earlier.sessions.filter(session => not ids.has(session.id))
-  if not deleted.is_empty() and deleted.size == earlier.sessions.size {
+  if not deleted.is_empty()
+      and deleted.size == earlier.sessions.size
+      and not deleted.any(session => elsewhere.has(session.id)) {
     fail Refusal.nothing_in_common
   }
 
@@ -118,6 +127,7 @@ fn withdraw(take session: Session, published: Contents) -> (Session, News?) {
   if session.details.status is :cancelled { return (session, none) }
   highest = highest_published(session, published)
   session.details.status = :cancelled
+  session.has_series_event = true  // A change's own status is only read under a cancelled series.
   (revisions.raised(session, highest), :withdrawn)
 }
 
@@ -126,7 +136,7 @@ fn highest_published(session: Session, published: Contents) -> Revision {
   max(revisions.highest(session), published.highest_revisions[session.id])
 }
 
-fn positions_by_id(conference: Schedule) -> Map<Text, Int> {
+internal fn positions_by_id(conference: Schedule) -> Map<Text, Int> {
   claim if has_unique_ids(conference) {
     every at, session in conference.sessions { result.get(session.id) == at }
   }
