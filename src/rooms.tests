@@ -8,7 +8,7 @@ import ./samples { berlin, day }
 
 // Lists the occurrences in and around the years in which drawn sessions start. The time that one
 // was moved from is given as an instant.
-pub fn listed(conference: Schedule, room: Str?) -> List<Text> {
+fn listed(conference: Schedule, room: Str?) -> List<Text> {
   var lines = List<Text>()
   for year in ["0000", "2027", "9999"] {
     period = Period { from: day("{year}-01-01") - 2, to: day("{year}-12-31") + 2 }

@@ -33,6 +33,18 @@ expect_lines() {
 cmp before after
 expect_lines after 80005
 
+# Every change is in Roof, without its series. Then 10,080 of them leave it.
+sed 's/^  change: .*[02468]$/&\n    room: Roof/' large.txt > rooms.txt
+"$PROGRAM" expand rooms.txt --room Roof --from 2027-01-01 --to 2099-12-31 -o sheet
+expect_lines sheet 30081
+"$PROGRAM" export rooms.txt --room Roof -o roof.ics
+"$PROGRAM" expand roof.ics --from 2027-01-01 --to 2099-12-31 | cmp - sheet
+"$PROGRAM" export rooms.txt --room Roof --since roof.ics -o roof.ics 2> report
+expect_lines report 0
+sed '/^session: daily/,$s/Roof/Lawn/' rooms.txt |
+  "$PROGRAM" export - --room Roof --since roof.ics -o roof.ics 2> report
+[ "$(cat report)" = 'confcal: withdrawn daily' ]
+
 # Every change is taken back, half of the 20,000 are deleted, and the zone is corrected.
 awk '/^session:/ { is_deleted = /s[0-9]*[13579]$/ } !is_deleted && !/^  change: 20[3-9]|^  change: 2027-03-28|^    start: 15:00/' large.txt |
   sed 's/daylight: CEST/daylight: MESZ/' > edited.txt

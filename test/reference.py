@@ -4,6 +4,7 @@
 It makes up schedules with extra starts, exclusions and moves, and writes each both as a timetable
 and as iCalendar that's folded at random bytes. It expands those, and what each converts to and back.
 It also deals the events out among joined calendars, which mean different zones by the same names.
+Last, it picks out one room.
 """
 import os
 import random
@@ -311,6 +312,15 @@ def check(seed):
             actual = run(data, "expand", "--from", first, "--to", last).decode().splitlines()
             assert sorted(actual) == expected, f"seed {seed}, {name}: {sorted(set(actual) ^ set(expected))[:4]}"
             assert actual == sorted(actual, key=starts.get), f"seed {seed}, {name}: it isn't in order"
+
+    # A room's sheet has its lines of the second period, and so does its calendar.
+    room = rng.choice(TEXTS + [""])
+    sheet = [line for line in expected if line.split("\t")[3] == re.sub("[\t\n]", " ", room)]
+    picked = ["--room", room]
+    for data, options in [(rng.choice([calendar, timetable]), picked), (run(timetable, "export", *picked), [])]:
+        actual = run(data, "expand", "--from", first, "--to", last, *options).decode().splitlines()
+        assert sorted(actual) == sheet, f"seed {seed}, {room!r}: {sorted(set(actual) ^ set(sheet))[:4]}"
+        assert actual == sorted(actual, key=starts.get), f"seed {seed}, {room!r}: it isn't in order"
 
 
 for seed in range(int(sys.argv[1]) if len(sys.argv) > 1 else 20):

@@ -245,10 +245,10 @@ test "a deleted session's zone is renamed to a name that neither file has" {
 }
 
 // What one day's timetable does with a session.
-type Edit = none_made | deleted | retitled | exceptions_dropped | renumbered
+pub type Edit = none_made | deleted | retitled | exceptions_dropped | renumbered
 
 // The first session is never deleted, so that there's always one in common.
-fn timetable_after(drawn: [DrawnSession], edits: [Edit; 4], is_rezoned: Bool) -> Schedule {
+pub fn timetable_after(drawn: [DrawnSession], edits: [Edit; 4], is_rezoned: Bool) -> Schedule {
   berlin = samples.berlin()
   known: Zones = Map.of_pairs([
     ("Berlin", if is_rezoned { samples.samoa() } else { berlin }),
@@ -281,7 +281,7 @@ fn timetable_after(drawn: [DrawnSession], edits: [Edit; 4], is_rezoned: Bool) ->
 }
 
 // Lists the occurrences in and around the years in which drawn sessions start.
-fn listed(conference: Schedule) -> List<Text> {
+pub fn listed(conference: Schedule) -> List<Text> {
   years = ["0000", "2027", "9999"].map(year => Period {
     from: samples.day("{year}-01-01") - 2,
     to: samples.day("{year}-12-31") + 2,
@@ -313,7 +313,7 @@ fn event_revisions(session: Session, known: Zones) -> List<Int> {
   Edition { schedule: Schedule { zones: known, sessions: [session] } }.revisions()
 }
 
-fn expect_apps_to_follow(before: Schedule, after: Schedule) {
+pub fn expect_apps_to_follow(before: Schedule, after: Schedule) {
   for earlier in before.sessions {
     later = after.sessions.first_where(each => each.id == earlier.id) else panic("it was lost")
     (had, has) = (event_revisions(earlier, before.zones), event_revisions(later, after.zones))

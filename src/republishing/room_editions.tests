@@ -1,6 +1,7 @@
 // These follow the calendar of the room Roof.
 import /src/ical/writer as ical_writer
 import /src/problems { Warnings }
+import /src/round_trip { DrawnSession, Few }
 import /src/timetable/reader as timetable_reader
 
 fn read_timetable(text: Str) -> Schedule {
@@ -92,4 +93,46 @@ test "of a deleted session that was published in two rooms, just this one's part
   earlier = talk("Roof") + each(yoga("Roof", [(2, "Lawn")]), yoga("Lawn", [(2, "Roof")]))
   edition = republished(read_timetable(talk("Roof")), read_timetable(earlier))
   expect summary(edition)[0] == "withdrawn yoga" and edition.strays == ["yoga"]
+}
+
+// Whether each session's series, and each of its exceptions, is in Roof.
+type Placing = [[Bool; 5]; 4]
+
+fn placed(
+  drawn: [DrawnSession],
+  placing: Placing,
+  edits: [editions.Edit; 4],
+  is_rezoned: Bool,
+) -> Schedule {
+  var timetable = editions.timetable_after(drawn, edits, is_rezoned)
+  timetable.sessions[0].details.room = "Roof"  // This one is never deleted.
+  for at, edit session in timetable.sessions[1..] {
+    names = placing[at].map(is_roof => if is_roof { "Roof" } else { "Lawn" })
+    session.details.room = names[0]
+    for nth, original in session.exceptions.keys() {
+      if edit session.exceptions[original].effect is :change(details) {
+        details.room = names[nth + 1]
+      }
+    }
+  }
+
+  timetable
+}
+
+test "a crew's apps can follow any moves between rooms" (
+  drawn: Few<DrawnSession>,
+  first: Placing,
+  days: Few<(Placing, [editions.Edit; 4], Bool)>,
+) {
+  var earlier = rooms.program(placed(drawn, first, [:none_made; 4], false), "Roof")
+  for (placing, edits, is_rezoned) in days {
+    timetable = placed(drawn, placing, edits, is_rezoned)
+    later = republished(timetable, earlier).schedule
+    result = as_published(later).schedule
+    editions.expect_apps_to_follow(as_published(earlier).schedule, result)
+    expect editions.listed(result)
+      == editions.listed(as_published(rooms.program(timetable, "Roof")).schedule)
+    expect result.sessions.all(session => rooms.used_by(session).keys() == ["Roof"])
+    earlier = later
+  }
 }
