@@ -5,8 +5,8 @@ import ./expansion { Occurrence }
 import ./schedule { Details, Exception, Schedule, Session }
 import ./specs/clocks
 import ./specs/versions { details_at }
-import ./zones { Zones }
 import ./times { Time }
+import ./zones { Zones }
 
 // What's cancelled counts too.
 pub fn is_used(conference: Schedule, room: Str) -> Bool {
@@ -26,6 +26,15 @@ pub fn used_by(session: Session) -> Set<Text> {
   }
 
   used
+}
+
+pub fn never_leaves(session: Session, room: Str) -> Bool {
+  claim result == is_only_in(session, room)
+
+  session.details.room == room
+    and not session.exceptions.any(
+      (_, each) => each.effect is :change(details) and details.room != room
+    )
 }
 
 // Keeps those of the conference's occurrences that are in the room.
@@ -170,27 +179,29 @@ spec fn has_event_in(session: Session, room: Str) -> Bool {
     or any _, exception in session.exceptions { is_change_in(exception, room) }
 }
 
-spec fn is_only_in(session: Session, room: Str) -> Bool {
+pub spec fn is_only_in(session: Session, room: Str) -> Bool {
   session.details.room == room and every _, exception in session.exceptions {
     exception.effect is :skip or is_change_in(exception, room)
+  }
+}
+
+pub spec fn stays_in_room(later: Session, earlier: Session) -> Bool {
+  every room: Text {
+    if is_only_in(earlier, room) { is_only_in(later, room) }
   }
 }
 
 // Just those occurrences go ahead that do so in the room, and with the same details.
 spec fn is_part(kept: Session, whole: Session, room: Str, known: Zones) -> Bool {
   kept.id == whole.id
-    and if has_true_keys(whole, known) {
-      every original: Instant {
-        details = details_at(whole, original)
-        if goes_ahead(whole, original, known) and details.room == room {
-          goes_ahead(kept, original, known) and details_at(kept, original) == details
-        } else {
-          not goes_ahead(kept, original, known)
-        }
+    and (not has_true_keys(whole, known) or every original: Instant {
+      details = details_at(whole, original)
+      if goes_ahead(whole, original, known) and details.room == room {
+        goes_ahead(kept, original, known) and details_at(kept, original) == details
+      } else {
+        not goes_ahead(kept, original, known)
       }
-    } else {
-      true
-    }
+    })
 }
 
 spec fn goes_ahead(session: Session, original: Instant, known: Zones) -> Bool {

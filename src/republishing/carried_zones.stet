@@ -3,6 +3,7 @@
 import /src/ical/joined
 import /src/ical/reader { Contents }
 import /src/dates { Instant }
+import /src/rooms
 import /src/schedule { Session }
 import /src/specs/versions { revision_at }
 import /src/times { Time }
@@ -37,6 +38,7 @@ pub fn add(edit known: Zones, deleted: [Session], published: Contents) -> Map<Te
 // The zones keep their definitions, so every time still means the same instant.
 pub fn rename(take session: Session, renamed: Map<Text, Text>) -> Session {
   claim result.id == old session.id and result.details.status == old session.details.status
+  claim rooms.stays_in_room(result, old session)
   claim result.details.revision == old session.details.revision
   claim every original: Instant {
     revision_at(result, original) == revision_at(old session, original)

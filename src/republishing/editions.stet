@@ -1,5 +1,6 @@
 // Works out the calendar that follows a published one, so that apps take up every edit.
 import /src/ical/reader { Contents }
+import /src/rooms { is_only_in }
 import /src/schedule { Revision, Schedule, Session }
 import /src/specs/versions { is_above, is_never_below, keeps_occurrences }
 import /src/zones { Zones }
@@ -52,6 +53,15 @@ pub fn next(
     }
   }
 
+  // Every event's room comes from the timetable, or from a deleted session.
+  claim if succeeds {
+    every room: Text {
+      if draws_only_on(room, old timetable, published.schedule) {
+        every session in result.schedule.sessions { is_only_in(session, room) }
+      }
+    }
+  }
+
   if published.left_out.first() is some(id) { fail Refusal.left_out(id) }
   earlier = published.schedule
   positions = positions_by_id(earlier)
@@ -73,6 +83,12 @@ pub fn next(
       }
     }
 
+    invariant every room: Text {
+      if draws_only_on(room, old timetable, earlier) {
+        every each in edition.schedule.sessions { is_only_in(each, room) }
+      }
+    }
+
     (updated, news) = match positions.get(session.id) {
       some(at) => update(session, edition.schedule.zones, earlier.sessions[at], published)
       none => (session, some(News.added))
@@ -85,6 +101,11 @@ pub fn next(
   edition.renamed_zones = carried_zones.add(edit edition.schedule.zones, deleted, published)
   for done, session in deleted {
     invariant every each in deleted[..done] { is_withdrawn_in(edition, each) }
+    invariant every room: Text {
+      if draws_only_on(room, old timetable, earlier) {
+        every each in edition.schedule.sessions { is_only_in(each, room) }
+      }
+    }
 
     (cancelled, news) = withdraw(session, published)
     edition.add(carried_zones.rename(cancelled, edition.renamed_zones), news)
@@ -106,6 +127,7 @@ fn update(
   published: Contents,
 ) -> (Session, News?) {
   claim if succeeds { keeps_occurrences(result.0, old session, known) }
+  claim if succeeds { rooms.stays_in_room(result.0, old session) }
   claim if succeeds {
     reaches_apps(result.0, known, earlier, published.schedule.zones)
   }
@@ -120,6 +142,7 @@ fn update(
 
 // Returns what's exported for a published session that the timetable doesn't have.
 fn withdraw(take session: Session, published: Contents) -> (Session, News?) {
+  claim if succeeds { rooms.stays_in_room(result.0, old session) }
   claim if succeeds {
     result.0.id == old session.id and is_withdrawal(result.0, old session)
   }
@@ -150,6 +173,13 @@ spec fn has_unique_ids(conference: Schedule) -> Bool {
   every j, b in conference.sessions {
     every i in 0..j { conference.sessions[i].id != b.id }
   }
+}
+
+pub spec fn draws_only_on(room: Str, timetable: Schedule, published: Schedule) -> Bool {
+  (every session in timetable.sessions { is_only_in(session, room) })
+    and every earlier in published.sessions {
+      is_only_in(earlier, room) or any session in timetable.sessions { session.id == earlier.id }
+    }
 }
 
 spec fn is_updated_in(

@@ -1,10 +1,15 @@
 // Works out the calendar that follows one room's published one.
 import /src/ical/reader { Contents }
-import /src/rooms
+import /src/rooms { is_only_in }
 import /src/schedule { Schedule, Session }
 import ./editions { Edition, Refusal }
 
 pub fn next(take timetable: Schedule, room: Str, take published: Contents) -> Edition {
+  // Nothing from another room is written, whatever was published.
+  claim if succeeds {
+    every session in result.schedule.sessions { is_only_in(session, room) }
+  }
+
   all_ids = ids_of(timetable)
   var program = rooms.program(timetable, room)
   own_ids = ids_of(program)
@@ -16,6 +21,7 @@ pub fn next(take timetable: Schedule, room: Str, take published: Contents) -> Ed
     fail Refusal.nothing_in_common
   }
 
+  prove editions.draws_only_on(room, program, published.schedule)
   Edition { ..editions.next(program, published, elsewhere: all_ids.difference(own_ids)), strays }
 }
 
@@ -35,6 +41,14 @@ fn drop_made_up_series(edit published: Contents) {
 
 // An app keeps an event that has left the room, until it gets a series that doesn't plan it.
 fn add_needed_series(edit program: Schedule, published: Schedule) {
+  claim program.sessions.size == old program.sessions.size
+  claim every at, session in program.sessions {
+    identical(session, Session {
+      ..(old program.sessions)[at],
+      has_series_event: session.has_series_event,
+    })
+  }
+
   positions = editions.positions_by_id(published)
   for edit session in program.sessions {
     if session.has_series_event { continue }
@@ -53,9 +67,11 @@ fn changes_replace(session: Session, earlier: Session) -> Bool {
 // A published session that isn't among `own_ids` is carried over, but its events in other rooms
 // mustn't be. Returns the ids of the sessions that had any.
 fn drop_strays(edit published: Schedule, room: Str, own_ids: Set<Text>) -> List<Text> {
+  claim every session in published.sessions { own_ids.has(session.id) or is_only_in(session, room) }
+
   var strays = List<Text>()
   for session in replace(edit published.sessions, []) {
-    if own_ids.has(session.id) or rooms.used_by(session).all(used => used == room) {
+    if own_ids.has(session.id) or rooms.never_leaves(session, room) {
       published.sessions.push(session)
       continue
     }
