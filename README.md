@@ -144,6 +144,29 @@ no report, if PUBLISHED is damaged or isn't iCalendar, if one of its sessions wo
 if it has sessions and none in common with the timetable, or if a revision would have to be raised past
 2147483647.
 
+## One room
+
+`--room NAME` makes a sheet for a room's door, or a calendar for its crew:
+
+    out/confcal expand examples/conference.txt --from 2027-03-26 --to 2027-03-30 --room Garden
+    out/confcal export examples/conference.txt --room Garden -o garden.ics
+    out/confcal export examples/conference.txt --room Garden --since garden.ics -o garden.ics
+
+`expand` prints just that room's lines. `export` writes just its events, cancelled ones included, under
+the same ids, and with the conference's name and all its zones. The whole file is still read, with its
+mistakes and warnings. `import` doesn't take the option.
+
+NAME is the room's whole text, with the same case and spaces, once the file's quotes and escapes are
+undone. `--room ''` picks what has no room. If nothing in the file has that room, even counting what's
+cancelled, the exit code is 1 and nothing is written.
+
+**A change with a `room` of its own** takes its occurrence there. In the example, Garden's calendar
+excludes the yoga on March 29, and Roof's has that one changed event, without its series.
+
+**With `--since`,** PUBLISHED is that room's last calendar. A session that has left the room is
+`withdrawn`, one that's new to it is `added`, and one that has gained or lost some occurrences is
+`revised`. If PUBLISHED has events in other rooms, they're left out with a warning, and not withdrawn.
+
 ## Joined calendars
 
 Several calendars in one file are read as one, and events with one UID are one session, whichever
@@ -187,6 +210,7 @@ calendar, a rule, a clock and a planned occurrence is defined in src/specs/, whi
 | **Exceptions.** In a session that's accepted, every occurrence that a `skip` or an EXDATE names is skipped, on whichever clock it's written. Every one that a `change` or a RECURRENCE-ID names is changed, or else skipped. No other is. A change starts when it says, or if it doesn't say, stays at its time. In a timetable, one that gives only a date keeps its planned time of day | Sorting a file's lines into sessions, reading a session's own start, rule and extra starts from them, and a change's other details. Which of several versions of an event wins. That a valid session is accepted. The claims take an exception's time as the reader parses it |
 | **Cancelled sessions.** Every event that's made for one has STATUS:CANCELLED, and no other STATUS | Printing those events, and that a change's own status comes back |
 | **Republishing.** No published session is lost, and no revision goes down. If a session's times, details or zones differ from those published, all its events get a higher revision than any that it had. A deleted one is cancelled, with such a revision unless it was cancelled already. The timetable's sessions and zones stay as they are, apart from revisions and added changes that leave a planned occurrence at its time | It starts from two schedules that have been read, the published one with no id twice, and ends before printing. Which occurrences are put back, that a revision is no higher than it has to be, a deleted session's times and zones, what the report says, when republishing is refused, and that a second run changes nothing |
+| **Rooms.** A room's sheet has just the listed occurrences that are in the room, in the same order. Its calendar has no event in another room, even when it's republished. The schedule that's cut for a room keeps the name, the zones and each session that has an event there. Just the room's occurrences go ahead in it, with the same details | It starts from a schedule that's been read, with each exception under its original start, and ends before printing. Which series are written, and the refusal of a room that nothing has. What's proved of republishing starts from the room's schedule, and from what's kept of PUBLISHED. That only other rooms' events are dropped from that is only tested |
 | **Values read back,** in both formats: dates, times, offsets, lengths, an end that's written in place of a length, rules, and the day on which a session's rule ends. So does a line of a timetable's text, and a description under its speakers | Each value is proved by itself, as this program spells it. That a whole schedule comes back is only tested, as are other spellings, a zone's name in iCalendar, the end of a zone's rule, and a timetable's text that runs over several lines |
 | **Folding and escaping.** A line that's folded anywhere, even inside a character, is rejoined byte for byte, and so is one that `export` folded. Unescaping undoes escaping | That the reader and the writer put all text through these, that folds are at 75 bytes, and the escapes in tags and parameters |
 | **Damaged input.** No output is written unless a reader has accepted the input, and none if PUBLISHED is refused. There's no report until the calendar is written | That the readers notice all damage and warn about all that they leave out, and that `-o` isn't the input |
@@ -201,5 +225,7 @@ Tested:
 - That generated calendars with clashing zones list the same, alone or joined.
 - Each day's calendar and report, over random edits, against the plain model in test/republishing.py.
   Over generated edits, also that the listing stays the timetable's and that a second run changes nothing.
+- That a room's sheet and calendar both list the model's lines for that room. Over generated moves between
+  rooms, that its published sessions are kept, their revisions rise, and a second run changes nothing.
 - The warnings, damaged input, a calendar that's cut at any byte, and that `-o` holds the old file or the new one whatever fails.
 - Size: 20,000 sessions take under a second, or about one to republish, and a daily session over all 10,000 years takes three.
