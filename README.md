@@ -165,7 +165,8 @@ excludes the yoga on March 29, and Roof's has that one changed event, without it
 
 **With `--since`,** PUBLISHED is that room's last calendar. A session that has left the room is
 `withdrawn`, one that's new to it is `added`, and one that has gained or lost some occurrences is
-`revised`. If PUBLISHED has events in other rooms, they're left out with a warning, and not withdrawn.
+`revised`. Events that PUBLISHED has in other rooms are never carried over. Unless their session is in this
+room now, they get a warning, since they aren't withdrawn.
 
 ## Joined calendars
 
