@@ -198,23 +198,56 @@ and layout don't survive a round trip.
 
 ## What's proved, and what's tested
 
-The proofs hold for every input. They're about calls that finish, so they don't rule out a panic:
-indexes and arithmetic that aren't proved safe are checked at run time. What the claims mean by a
-calendar, a rule, a clock and a planned occurrence is defined in src/specs/, which never runs.
+The proofs hold for every input, but each covers one step of a command. **Reading a whole file, passing it
+from step to step and printing the result are only tested,** apart from the pieces that are named below. So
+it's tested, and not proved, that a whole schedule survives an export and an import. The proofs don't rule
+out a crash. What they mean by a date, a rule, a clock and an occurrence is defined in src/specs/.
 
-| Proved | Where the proof stops, and tests take over |
-|-|-|
-| **The list of occurrences.** Each one that's planned for the period appears exactly once, unless it's skipped, cancelled or changed. A moved one appears exactly once, at its new time, if that's in the period. Nothing else appears, and the list is in order | It starts from a schedule that's been read, and ends before the list is printed |
-| **Rules.** A rule gives just the days that RFC 5545 does, by its interval, months, days and positions. It stops at its count or its last day, and no sooner | It starts from a rule that's been read |
-| **Zones.** A zone has just the changes that its definition gives. A local time is the first moment at which the clock shows it, or if the clocks skip it, it's read with the offset from before | Reading the definition from a file, and which of two changes at the same instant counts |
-| **Joined zones.** The name that a calendar's zone is given means that definition, and giving it changes no earlier zone | Which name that is, and changing the calendar's times to use it |
-| **Exceptions.** In a session that's accepted, every occurrence that a `skip` or an EXDATE names is skipped, on whichever clock it's written. Every one that a `change` or a RECURRENCE-ID names is changed, or else skipped. No other is. A change starts when it says, or if it doesn't say, stays at its time. In a timetable, one that gives only a date keeps its planned time of day | Sorting a file's lines into sessions, reading a session's own start, rule and extra starts from them, and a change's other details. Which of several versions of an event wins. That a valid session is accepted. The claims take an exception's time as the reader parses it |
-| **Cancelled sessions.** Every event that's made for one has STATUS:CANCELLED, and no other STATUS | Printing those events, and that a change's own status comes back |
-| **Republishing.** No published session is lost, and no revision goes down. If a session's times, details or zones differ from those published, all its events get a higher revision than any that it had. A deleted one is cancelled, with such a revision unless it was cancelled already. The timetable's sessions and zones stay as they are, apart from revisions and added changes that leave a planned occurrence at its time | It starts from two schedules that have been read, the published one with no id twice, and ends before printing. Which occurrences are put back, that a revision is no higher than it has to be, a deleted session's times and zones, what the report says, when republishing is refused, and that a second run changes nothing |
-| **Rooms.** A room's sheet has just the listed occurrences that are in the room, in the same order. Its calendar has no event in another room, even when it's republished. The schedule that's cut for a room keeps the name, the zones and each session that has an event there. Just the room's occurrences go ahead in it, with the same details | It starts from a schedule that's been read, with each exception under its original start, and ends before printing. Which series are written, and the refusal of a room that nothing has. What's proved of republishing starts from the room's schedule, and from what's kept of PUBLISHED. That only other rooms' events are dropped from that is only tested |
-| **Values read back,** in both formats: dates, times, offsets, lengths, an end that's written in place of a length, rules, and the day on which a session's rule ends. So does a line of a timetable's text, and a description under its speakers | Each value is proved by itself, as this program spells it. That a whole schedule comes back is only tested, as are other spellings, a zone's name in iCalendar, the end of a zone's rule, and a timetable's text that runs over several lines |
-| **Folding and escaping.** A line that's folded anywhere, even inside a character, is rejoined byte for byte, and so is one that `export` folded. Unescaping undoes escaping | That the reader and the writer put all text through these, that folds are at 75 bytes, and the escapes in tags and parameters |
-| **Damaged input.** No output is written unless a reader has accepted the input, and none if PUBLISHED is refused. There's no report until the calendar is written | That the readers notice all damage and warn about all that they leave out, and that `-o` isn't the input |
+Proved:
+- **The list of occurrences.** Each one in the period appears exactly once, unless it's skipped or
+  cancelled. A moved one appears only at its new time, if that's in the period. Nothing else appears. The
+  list is in order of start, with dates and floating times taken as UTC.
+  *Only tested:* each line's end, text and notes.
+- **Rules.** A rule gives just the days that RFC 5545 does. It stops at its count or its last day, and no
+  sooner.
+- **Zones.** A zone has just the clock changes that its definition gives. A time that the clocks repeat is
+  the first of the two, and one that they skip is put off by the size of the jump.
+  *Only tested:* which of two changes at the same instant counts.
+- **Joined zones.** A zone that's added from a joined calendar keeps its definition, and alters no earlier
+  zone.
+  *Only tested:* that each calendar's times then use the right zone, so that joining moves nothing.
+- **Skips and changes,** in both formats. Each applies to just the occurrences that it names, in whichever
+  zone it's written, and a skip wins over a change. A change starts when it says, or else stays where it
+  was. In a timetable, one that gives only a date keeps its time of day.
+  *Only tested:* that a valid session is accepted, that its lines and times are read correctly, a change's
+  other details, and which of several versions of an event wins.
+- **Cancelled sessions.** Every event that's exported for one is marked as cancelled.
+  *Only tested:* that a change's own status comes back in an import.
+- **Republishing.** No published session is lost, and no revision goes down. If a session's times, details
+  or zones have changed, all its events get a higher revision than any that it had. A deleted session is
+  cancelled, and its revision is raised too, unless it was cancelled already. The timetable's occurrences
+  keep their times and details.
+  *Only tested:* that a change that you take back is undone, that a deleted session keeps its times and
+  details, that no revision is raised needlessly, the revisions of published events that are left out with
+  a warning, the report, the refusals, and that a second run changes nothing.
+- **Rooms.** A room's sheet has just that room's occurrences, in the same order. Its calendar has no event
+  in another room, even with `--since`. Picking out a room's part of the schedule keeps just the occurrences
+  that go ahead there, with their details, and keeps the conference's name and zones.
+  *Only tested:* that the calendar has an event for each of those and for the room's cancelled ones, and the
+  refusal of an unknown room. With `--room`, the rules for republishing are proved only from the room's part
+  of each file. Choosing that part of PUBLISHED is only tested, and its events in other rooms can be dropped.
+- **Single values.** In both formats, a date, time, offset, length, end or rule is read back just as this
+  program wrote it. So is a line of a timetable's text, and a description under its speakers.
+  *Only tested:* other ways to write them, a zone's name in iCalendar, the end of a zone's rule, and a
+  timetable's text that runs over several lines.
+- **Folding and escaping.** A line that's folded anywhere, even inside a character, is rejoined byte for
+  byte. Unescaping undoes escaping.
+  *Only tested:* that all text goes through these steps, that folds are at 75 bytes, and the escapes in tags
+  and parameters.
+- **Damaged input.** Nothing is written if a mistake is found in the input, or if PUBLISHED is refused.
+  There's no report until the calendar is written.
+  *Only tested:* that all damage is noticed, that all that's left out gets a warning, and that `-o` isn't
+  the input.
 
 Tested:
 - All seven columns of `expand`, on random schedules, against the plain model in test/model.py. Each
