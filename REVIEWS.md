@@ -85,3 +85,76 @@ Each was seen, and follows from a ticket, README.md or NOTES.md. The likeliest t
    if a changed event in iCalendar has no LOCATION.
 8. **All-day lines can be out of order for a reader.** At -07:00, June 2's all-day session is listed before
    June 1's dinner at 19:00.
+
+## 2027-01-06, a second look at the same code
+
+One more small bug. It drops a session, but with a warning. The two above are still open.
+
+**Tried,** on the built program, where the review above didn't look:
+- The recorded clock changes of 550 real zones, with a daily series across each change, and its UNTIL, EXDATE
+  and RECURRENCE-ID in UTC. All 160,510 starts and ends matched Python's zoneinfo, also after an import and
+  an export. Republishing them revised nothing.
+- 2,000 timetables with quotes, escapes, Unicode spaces and the formats' own words in every text, ids and
+  zones' names included. All came back whole, and adding one character to a detail or a zone's name raised
+  the revision.
+- Mistyped rules and lengths, lines commented out, and hand-made calendars with other programs' habits, as
+  input and as PUBLISHED.
+- Pipes, closed streams, hard links, odd file names, two runs at once, and 80 runs sent SIGINT or SIGKILL at
+  different moments. The calendar was always whole, and no temporary file was left.
+- 20,000 joined calendars, 100,000 versions of an event, a 50 MB attachment and 300,000 nested components.
+  None took a second. A thousand different definitions of a zone took 6 s. See also case 8 below.
+
+No real calendar app was tried.
+
+### Bug
+
+**A zone that's named only in an `X-` property drops the whole session.**
+
+```
+BEGIN:VCALENDAR
+BEGIN:VEVENT
+UID:a
+DTSTART:20270503T100000Z
+X-ORIGINAL-START;TZID=Europe/Paris:20270503T110000
+END:VEVENT
+END:VCALENDAR
+```
+
+`expand` over 2027 should list `a` on May 3 at 10:00 UTC, and warn of the property. README.md says of other
+programs' `X-` properties that just that part is left out, and none of the session's own times is in the
+undefined zone. The program lists nothing, with exit 0, and warns that the session `mixes zones`. `import`
+drops it too, and `--since` refuses the file. This was made by hand.
+
+A session with `DTSTART;TZID=Europe/Paris:20270503T100000` and `DTEND;TZID=UTC:20270503T110000` is dropped
+with the same warning, though README.md says that a DTEND in UTC is left out by itself. With
+`DTEND:20270503T110000Z` it's kept.
+
+### For the owner to decide
+
+Each was seen, and none is ruled out by SPEC.md, README.md or NOTES.md. The likeliest to hurt come first.
+
+1. **A `skip` by date also removes an `also` on that day,** with no warning. In a daily session at 10:00,
+   `skip: 2027-05-04` and `also: 2027-05-04 15:00` read like a move, but leave nothing on May 4. Should a
+   skipped `also` get a warning, as a skipped `change` does?
+2. **Forgetting `--since` once loses the revisions.** `export program.txt -o site.ics` replaces a calendar at
+   revision 1 with one at 0, with no warning, so apps may pass over later edits. `-o` also replaces a
+   timetable that it doesn't know as its input, as in `cat program.txt | confcal export - -o program.txt`.
+3. **Commenting out `description:` can withdraw a session.** Its `|` lines then join the key above. After
+   `room: Garden`, `| Bring a mat.` becomes part of the room. The session leaves Garden's sheet with no
+   warning, and `--room Garden --since` reports it as withdrawn. Should a room have to be on one line?
+4. **A door sheet misses a session that's under way.** An all-day workshop from May 3 to 5 isn't on its
+   room's sheet for May 4, since only starts count.
+5. **An `end` in a repeating session doesn't keep its local time.** A daily session in Berlin from March 27,
+   2027 at 22:00 to March 28 at 06:00 ends at 05:00 on the later nights. That's what RFC 5545 says of DTEND,
+   but may not be what a timetable's author means.
+6. **Other programs' calendars can change meaning.** An event under `METHOD:CANCEL` with no STATUS is exported
+   as going ahead, and the warning only says that METHOD is left out. With no warning,
+   `CONTACT:Front desk\, +1-555-1234` becomes a speaker, and so does an ATTENDEE with `CUTYPE=ROOM` and
+   `invalid:nomail`. Of two versions with one SEQUENCE, the later in the file wins, even if its DTSTAMP is
+   older.
+7. **Taking over another program's calendar can alter events without revising them.** Import it, and export
+   with it as PUBLISHED. A start in an undefined `TZID=Europe/Berlin` becomes floating, with a warning, and an
+   ATTENDEE speaker is added to the description, with none. Both keep their SEQUENCE, so old and new
+   subscribers may see different things.
+8. **A room's sheet costs as much as the whole site's.** With 30 endless daily sessions in Hall and one talk
+   on the Roof, `expand --from 2027-01-01 --to 9999-12-31 --room Roof` took 41 s and 4 GB to print one line.
