@@ -1104,3 +1104,50 @@ test "what was published in another room is left out of a room's calendar, with 
       }
   })
 }
+
+const keynote_session = """
+  session: keynote
+    title: Keynote
+    start: 2027-05-03 09:00
+    room: Hall
+
+  """
+
+const party_session = """
+  session: party
+    title: Party
+    start: 2027-05-03 19:00
+    room: Roof
+
+  """
+
+const two_rooms = "timezone: UTC\n\n{keynote_session}\n{party_session}"
+const keynote_event = "UID:keynote SUMMARY:Keynote DTSTART:20270503T090000Z LOCATION:Hall"
+const party_event = "UID:party SUMMARY:Party DTSTART:20270503T190000Z LOCATION:Roof"
+
+fn another_room(id: Str) -> CommandResult {
+  CommandResult {
+    exit_code: 1,
+    stderr: "confcal: site.ics: `{id}` has an event in another room. Is it the wrong file?\n",
+  }
+}
+
+test "a room's calendar doesn't replace the conference's" with scenarios {
+  calendar = calendar_of(["{keynote_event} SEQUENCE:3", party_event])
+  with_published(two_rooms, calendar, () => {
+    expect run_command("{in_place} --room Roof") == another_room("keynote")
+    expect read_file("site.ics") == calendar
+  })
+}
+
+test "a room's calendar doesn't replace that of a room with which it shares a session"
+    with scenarios {
+  (published, asked) = each(("Garden", "Roof"), ("Roof", "Garden"))
+  with_tool(() => {
+    expect run_command("export in.txt --room {published} -o site.ics") == CommandResult {}
+    calendar = read_file("site.ics")
+    expect run_command("export in.txt --room {asked} --since site.ics -o site.ics")
+      == another_room("yoga@spring.example")
+    expect read_file("site.ics") == calendar
+  })
+}
