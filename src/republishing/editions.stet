@@ -42,7 +42,10 @@ pub fn next(
       }
   }
 
-  // No published session is lost, no revision goes down, and one that differs gets a higher one.
+  // No published session is dropped.
+  claim if succeeds { keeps_sessions(result.schedule, published.schedule) }
+
+  // No revision goes down, and a session that differs gets a higher one.
   claim if succeeds and has_unique_ids(published.schedule) {
     every earlier in published.schedule.sessions {
       if old timetable.sessions.any(session => session.id == earlier.id) {
@@ -167,6 +170,12 @@ internal fn positions_by_id(conference: Schedule) -> Map<Text, Int> {
   var positions = Map<Text, Int>()
   for at, session in conference.sessions { positions[session.id] = at }
   positions
+}
+
+pub spec fn keeps_sessions(later: Schedule, earlier: Schedule) -> Bool {
+  every published in earlier.sessions {
+    any session in later.sessions { session.id == published.id }
+  }
 }
 
 spec fn has_unique_ids(conference: Schedule) -> Bool {

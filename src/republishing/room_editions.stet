@@ -10,6 +10,16 @@ pub fn next(take timetable: Schedule, room: Str, take published: Contents) -> Ed
     every session in result.schedule.sessions { is_only_in(session, room) }
   }
 
+  // No published session is dropped.
+  claim if succeeds {
+    editions.keeps_sessions(result.schedule, old published.schedule)
+  }
+
+  // Only this room's calendar is ever replaced.
+  claim if succeeds {
+    every earlier in old published.schedule.sessions { is_only_in(earlier, room) }
+  }
+
   all_ids = ids_of(timetable)
   var program = rooms.program(timetable, room)
   own_ids = ids_of(program)
