@@ -4,9 +4,6 @@
 - Should `--room` with `--since` withdraw a room's last session? For now, once nothing in the timetable has
   the room, it's refused as a mistyped name, even if PUBLISHED has it. A cancelled session that's left in
   the room gets around that.
-- What if a room's PUBLISHED has events from other rooms, as one made from a cut-down copy may? If their
-  session isn't in the room now, withdrawing them would break rule 12. For now they're left out, with a
-  warning, so an app that has them may keep them.
 - May a room's calendar have a series that the timetable doesn't? A change that brings an occurrence into
   the room is written alone. But apps would then keep a series or another change that PUBLISHED had and
   that has left the room. For now, in that case or if it's withdrawn, the session gets a series of just its
@@ -28,6 +25,7 @@
     those put back. With `--room`, those are the room's.
 11. Republishing the same timetable against the result changes nothing but DTSTAMP, and reports nothing.
 12. A room's sheet and calendar show nothing from another room.
+13. Republishing, with or without `--room`, never drops a session that PUBLISHED has.
 
 ## Other rules that a user would notice
 - A session's start is always the first occurrence, and counts toward a rule's count, even if the rule wouldn't

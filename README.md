@@ -165,8 +165,13 @@ excludes the yoga on March 29, and Roof's has that one changed event, without it
 
 **With `--since`,** PUBLISHED is that room's last calendar. A session that has left the room is
 `withdrawn`, one that's new to it is `added`, and one that has gained or lost some occurrences is
-`revised`. Events that PUBLISHED has in other rooms are never carried over. Unless their session is in this
-room now, they get a warning, since they aren't withdrawn.
+`revised`.
+
+If PUBLISHED has an event in another room, even a cancelled one, the exit code is 1, with nothing written
+and no report. Events that `import` leaves out don't count.
+
+**Keep rooms' calendars apart in an app.** They share ids, so a session that's withdrawn or excluded in one
+can hide the same session in another.
 
 ## Joined calendars
 

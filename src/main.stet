@@ -148,18 +148,13 @@ fn republish(take timetable: Schedule, room: Text?, file: cli.FileOrDash) -> Edi
         "without the session `{id}`, there's no telling what attendees have"
       editions.Refusal(:nothing_in_common) =>
         "it has no session in common with the timetable. Is it the wrong file?"
+      editions.Refusal(:another_room(id)) =>
+        "`{id}` has an event in another room. Is it the wrong file?"
       revisions.TooHigh(session) =>
         "the revision of `{session.id}` can't be raised past {revisions.limit}, iCalendar's limit"
     }
 
     fail Failure { trouble: :bad_input, message: "{name}: {reason}" }
-  }
-
-  for id in edition.strays {
-    _ = report(
-      0,
-      "{name}: warning: what `{id}` has in another room is left out, and isn't withdrawn",
-    )
   }
 
   for zone, given in edition.renamed_zones {

@@ -1083,7 +1083,7 @@ test "a session that's given another room is withdrawn, and one that's new to it
 test "a room that's been emptied, or another room's calendar, isn't republished" with scenarios {
   (room, message) = each(
     ("Roof", "program.txt: nothing is in the room `Roof`"),
-    ("Hall A", "site.ics: it has no session in common with the timetable. Is it the wrong file?"),
+    ("Hall A", "site.ics: `panel` has an event in another room. Is it the wrong file?"),
   )
 
   calendar = calendar_of(["UID:panel DTSTART:20270503T100000Z LOCATION:Roof"])
@@ -1091,17 +1091,6 @@ test "a room that's been emptied, or another room's calendar, isn't republished"
     expect run_command("{in_place} --room '{room}'")
       == CommandResult { exit_code: 1, stderr: "confcal: {message}\n" }
     expect read_file("site.ics") == calendar
-  })
-}
-
-test "what was published in another room is left out of a room's calendar, with a warning"
-    with scenarios {
-  with_tool(() => {
-    expect run_command("export in.txt --room 'Großer Saal' --since -", input: example_ics)
-      == CommandResult {
-        stdout: run_command("export in.txt --room 'Großer Saal'").stdout,
-        stderr: "confcal: standard input: warning: what `yoga@spring.example` has in another room is left out, and isn't withdrawn\n",
-      }
   })
 }
 
@@ -1149,5 +1138,18 @@ test "a room's calendar doesn't replace that of a room with which it shares a se
     expect run_command("export in.txt --room {asked} --since site.ics -o site.ics")
       == another_room("yoga@spring.example")
     expect read_file("site.ics") == calendar
+  })
+}
+
+test "an event in another room doesn't count if it's left out" with scenarios {
+  left_out = each(
+    party_event.replace("Roof", "Hall"),
+    "UID:party RECURRENCE-ID:20270504T190000Z LOCATION:Hall",
+  )
+
+  with_published(two_rooms, calendar_of([left_out, party_event]), () => {
+    ran = run_command("export program.txt --room Roof --since site.ics")
+    expect ran.exit_code == 0 and ran.stderr.contains("warning")
+    expect ran.stdout == run_command("export program.txt --room Roof").stdout
   })
 }

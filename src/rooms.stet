@@ -73,7 +73,7 @@ pub fn program(take conference: Schedule, room: Str) -> Schedule {
 }
 
 // Returns none if none of the session's events is in the room.
-pub fn part_in(take session: Session, room: Str, known: Zones) -> Session? {
+fn part_in(take session: Session, room: Str, known: Zones) -> Session? {
   claim (result is not none) == has_event_in(old session, room)
   claim if result is some(kept) {
     is_only_in(kept, room) and is_part(kept, old session, room, known)

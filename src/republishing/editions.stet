@@ -15,11 +15,9 @@ pub data Edition {
   schedule: Schedule,
   notices: List<Notice> = [],              // In the order of the sessions.
   renamed_zones: Map<Text, Text> = Map(),  // By their published names.
-  // The ids of published sessions whose events in other rooms are left out.
-  strays: List<Text> = [],
 }
 
-pub type Refusal = left_out(id: Text) | nothing_in_common
+pub type Refusal = left_out(id: Text) | nothing_in_common | another_room(id: Text)
 
 // If the timetable is one room's, `elsewhere` has the ids of the conference's other sessions.
 pub fn next(

@@ -20,19 +20,25 @@ pub fn next(take timetable: Schedule, room: Str, take published: Contents) -> Ed
     every earlier in old published.schedule.sessions { is_only_in(earlier, room) }
   }
 
+  // Its own is never taken for another's.
+  claim if fails Refusal.another_room(id) {
+    any earlier in old published.schedule.sessions {
+      earlier.id == id and not is_only_in(earlier, room)
+    }
+  }
+
+  for session in published.schedule.sessions {
+    if not rooms.never_leaves(session, room) { fail Refusal.another_room(session.id) }
+  }
+
   all_ids = ids_of(timetable)
   var program = rooms.program(timetable, room)
   own_ids = ids_of(program)
   drop_made_up_series(edit published)
   add_needed_series(edit program, published.schedule)
 
-  strays = drop_strays(edit published.schedule, room, own_ids)
-  if not strays.is_empty() and published.schedule.sessions.is_empty() {
-    fail Refusal.nothing_in_common
-  }
-
   prove editions.draws_only_on(room, program, published.schedule)
-  Edition { ..editions.next(program, published, elsewhere: all_ids.difference(own_ids)), strays }
+  editions.next(program, published, elsewhere: all_ids.difference(own_ids))
 }
 
 fn ids_of(conference: Schedule) -> Set<Text> {
@@ -42,6 +48,12 @@ fn ids_of(conference: Schedule) -> Set<Text> {
 // The reader makes up a series for changes that have none. It was never published, so it mustn't
 // count as a difference.
 fn drop_made_up_series(edit published: Contents) {
+  claim published.schedule.sessions.size == old published.schedule.sessions.size
+  claim every at, session in published.schedule.sessions {
+    earlier = (old published.schedule.sessions)[at]
+    session.id == earlier.id and rooms.stays_in_room(session, earlier)
+  }
+
   for edit session in published.schedule.sessions {
     if not published.without_series.has(session.id) { continue }
     session =
@@ -72,23 +84,4 @@ fn changes_replace(session: Session, earlier: Session) -> Bool {
   originals = Set.of(session.exceptions.map((_, change) => change.original))
   not earlier.has_series_event
     and earlier.exceptions.all((_, change) => originals.has(change.original))
-}
-
-// A published session that isn't among `own_ids` is carried over, but its events in other rooms
-// mustn't be. Returns the ids of the sessions that had any.
-fn drop_strays(edit published: Schedule, room: Str, own_ids: Set<Text>) -> List<Text> {
-  claim every session in published.sessions { own_ids.has(session.id) or is_only_in(session, room) }
-
-  var strays = List<Text>()
-  for session in replace(edit published.sessions, []) {
-    if own_ids.has(session.id) or rooms.never_leaves(session, room) {
-      published.sessions.push(session)
-      continue
-    }
-
-    strays.push(session.id)
-    if rooms.part_in(session, room, published.zones) is some(rest) { published.sessions.push(rest) }
-  }
-
-  strays
 }

@@ -83,16 +83,20 @@ test "a session is withdrawn when its last change leaves, unless that was cancel
   expect edited(before + "  status: cancelled", after) == ["UID:talk", "{cancelled} {second}"]
 }
 
-test "a room that's renamed keeps its revisions" {
-  earlier = read_timetable(talk("Terrace") + "  revision: 4")
-  expect summary(republished(read_timetable(talk("Roof")), earlier))
-    == ["revised talk", "UID:talk SEQUENCE:5"]
+test "a room that's renamed is refused" {
+  earlier = as_published(read_timetable(talk("Terrace") + "  revision: 4"))
+  expect next(read_timetable(talk("Roof")), "Roof", earlier) fails Refusal.another_room("talk")
 }
 
-test "of a deleted session that was published in two rooms, just this one's part is withdrawn" {
-  earlier = talk("Roof") + each(yoga("Roof", [(2, "Lawn")]), yoga("Lawn", [(2, "Roof")]))
-  edition = republished(read_timetable(talk("Roof")), read_timetable(earlier))
-  expect summary(edition)[0] == "withdrawn yoga" and edition.strays == ["yoga"]
+test "a session that was published in two rooms is refused, even if it's cancelled or deleted" {
+  split = each(yoga("Roof", [(2, "Lawn")]), yoga("Lawn", [(2, "Roof")]), yoga("Roof", [(2, "")]))
+  status = each("", "  status: cancelled", "    status: cancelled")
+  earlier = as_published(read_timetable(talk("Roof") + split + status))
+  expect next(
+    read_timetable(talk("Roof") + each("", split)),
+    "Roof",
+    earlier,
+  ) fails Refusal.another_room("yoga")
 }
 
 // Whether each session's series, and each of its exceptions, is in Roof.
