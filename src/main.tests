@@ -1153,3 +1153,24 @@ test "an event in another room doesn't count if it's left out" with scenarios {
     expect ran.stdout == run_command("export program.txt --room Roof").stdout
   })
 }
+
+test "a room's only session can be moved away or replaced" with scenarios {
+  moved = two_rooms.replace("Roof", "Hall")
+  stars = party_session.replace("party", "stars").replace("Party", "Stars").replace("19:", "22:")
+  replaced = two_rooms.replace(party_session, stars)
+  days: List<(Text, Text)> = each(
+    [(moved, "confcal: withdrawn party\n"), (moved, ""), (replaced, "confcal: added stars\n")],
+    [(replaced, "confcal: added stars\nconfcal: withdrawn party\n")],
+  )
+
+  with_published(two_rooms, calendar_of([party_event]), () => {
+    for (timetable, stderr) in days {
+      write_file("program.txt", timetable)
+      expect run_command("{in_place} --room Roof") == CommandResult { stderr }
+    }
+
+    expect run_command("import site.ics") == CommandResult {
+      stdout: "timezone: UTC\n\n{stars}\n{party_session}  status: cancelled\n  revision: 1\n",
+    }
+  })
+}
