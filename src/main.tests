@@ -1174,3 +1174,58 @@ test "a room's only session can be moved away or replaced" with scenarios {
     }
   })
 }
+
+// What a day's timetable says of a session's room.
+table Place   | lines: Str {
+  deleted     | ""
+  hall        | "  room: Hall\n"
+  roof        | "  room: Roof\n"
+  visits_roof | "  room: Hall\n  change: 2027-05-03\n    room: Roof\n"
+}
+
+fn Place.is_on_roof(self) -> Bool { self is :roof | :visits_roof }
+
+fn timetable_of(places: [Place]) -> Text {
+  var text = "conference: Spring\n"
+  for id, place in places {
+    if place != :deleted {
+      text.add("session: {id}\n  start: 2027-05-03\n{place.lines}")
+    }
+  }
+
+  text
+}
+
+type Days = List<[Place; 2]> where it.size <= 5
+
+test "a room's calendar follows the timetable, whatever is left in the room" (days: Days)
+    with scenarios {
+  with_tool(() => {
+    var before: [Place; 2] = [:roof, :deleted], published = Set.of([0])
+    expect run_command("export - --room Roof -o roof.ics", input: timetable_of(before))
+      == CommandResult {}
+    for places in days {
+      var reported = List<Text>(), listed = List<Text>()
+      for id, place in places {
+        if place.is_on_roof() {
+          listed.push("{id}")
+          news = if published.add(id) { "added" } else { "revised" }
+          if place != before[id] { reported.push("confcal: {news} {id}") }
+        } else if before[id].is_on_roof() {
+          reported.push("confcal: withdrawn {id}")
+        }
+      }
+
+      ran = run_command(
+        "export - --room Roof --since roof.ics -o roof.ics",
+        input: timetable_of(places),
+      )
+      expect ran.stderr.lines().sorted().join("\n") == reported.sorted().join("\n")
+      expect ran.exit_code == 0
+      sheet = run_command("expand roof.ics {year}").stdout
+      expect sheet.lines().map(line => line.split('\t').list()[5]).join(" ") == listed.join(" ")
+      expect run_command("import roof.ics").stdout.count("session: ") == published.size
+      before = places
+    }
+  })
+}
