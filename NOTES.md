@@ -1,13 +1,9 @@
 # Notes
 
 ## Open questions
-- Should `--room` with `--since` withdraw a room's last session? For now, once nothing in the timetable has
-  the room, it's refused as a mistyped name, even if PUBLISHED has it. A cancelled session that's left in
-  the room gets around that.
-- May a room's calendar have a series that the timetable doesn't? A change that brings an occurrence into
-  the room is written alone. But apps would then keep a series or another change that PUBLISHED had and
-  that has left the room. For now, in that case or if it's withdrawn, the session gets a series of just its
-  occurrences in the room, with the first one's details, and keeps it in later calendars.
+- Should an empty file withdraw a room's sessions, as any other wrong timetable does? It's what a failed
+  command leaves, so by rule 6 it's still refused, with `nothing is in the room`. A timetable that has any
+  line, even with no sessions, does withdraw them.
 
 ## Rules that must always hold
 1. A moved session appears exactly once, at its new time.
@@ -83,8 +79,8 @@
   short stops the command, and nothing is written. A timetable has no mark at its end, so one that's
   cut short is read as far as it goes, if that much makes sense.
 - A calendar with nothing in it is imported as a bare `conference:` line.
-- `export` refuses a timetable with no sessions or zones, and `-o` can't name FILE, even if
-  that's read by `- < FILE`. It may name PUBLISHED, however that's read.
+- `export` refuses a timetable with no sessions or zones, unless it's republishing a room.
+- `-o` can't name FILE, even if that's read by `- < FILE`. It may name PUBLISHED, however that's read.
 - A published change is only put back if the timetable plans an occurrence at its original start. A date
   never matches a time of day. A floating time is read on the session's clock, and a zone that the
   timetable doesn't define is read by PUBLISHED's definition.
@@ -110,5 +106,7 @@
 - If its session is cancelled, such a change is written as cancelled, and doesn't keep its own status.
 - For `nothing is in the room`, a series counts even if all its occurrences are skipped or elsewhere.
   What's left out with a warning doesn't count.
-- A session that PUBLISHED has in the room counts as one in common with the timetable, whichever room it's
-  in now. So all of a room's sessions can be replaced at once.
+- A change that brings an occurrence into a room is written alone, unless it's withdrawn, or PUBLISHED had a
+  series or another change that has left the room, which apps would keep. The session then gets a series of
+  just its occurrences in the room, with the first one's details, and keeps it in later calendars.
+- A room that neither file has gets `nothing is in the room`, even if PUBLISHED has events in other rooms.

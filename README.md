@@ -141,8 +141,8 @@ zones and its name are dropped.
 `-o` may name PUBLISHED, which is replaced whole or not at all, but not the timetable. It isn't locked,
 so run one at a time. Either input may be `-`, but not both. The exit code is 1, with nothing written and
 no report, if PUBLISHED is damaged or isn't iCalendar, if one of its sessions would be left out whole,
-if it has sessions and none in common with the timetable, or if a revision would have to be raised past
-2147483647.
+if it has sessions and none in common with the timetable (except with `--room`), or if a revision would have
+to be raised past 2147483647.
 
 ## One room
 
@@ -157,18 +157,22 @@ the same ids, and with the conference's name and all its zones. The whole file i
 mistakes and warnings. `import` doesn't take the option.
 
 NAME is the room's whole text, with the same case and spaces, once the file's quotes and escapes are
-undone. `--room ''` picks what has no room. If nothing in the file has that room, even counting what's
-cancelled, the exit code is 1 and nothing is written.
+undone. `--room ''` picks what has no room. If nothing in the file or in PUBLISHED has that room, even
+counting what's cancelled, the exit code is 1 and nothing is written.
 
 **A change with a `room` of its own** takes its occurrence there. In the example, Garden's calendar
 excludes the yoga on March 29, and Roof's has that one changed event, without its series.
 
 **With `--since`,** PUBLISHED is that room's last calendar. A session that has left the room is
 `withdrawn`, one that's new to it is `added`, and one that has gained or lost some occurrences is
-`revised`.
+`revised`. The room may be left empty, and needn't keep any of its sessions. So **the wrong timetable
+withdraws a room's sessions,** until you republish the right one.
 
 If PUBLISHED has an event in another room, even a cancelled one, the exit code is 1, with nothing written
 and no report. Events that `import` leaves out don't count.
+
+**A renamed room** looks like another one, so it's refused too. Republish its calendar under the old name,
+which withdraws its sessions, and start a new calendar under the new name, without `--since`.
 
 **Keep rooms' calendars apart in an app.** They share ids, so a session that's withdrawn or excluded in one
 can hide the same session in another.

@@ -108,10 +108,13 @@ fn export(file: cli.FileOrDash, asked: Export, out: cli.File?) {
     fail Failure { trouble: :bad_usage, message: "FILE and --since can't both be standard input" }
   }
 
-  timetable = load(file, :timetable, out)
-  check_room(timetable, asked.room, file)
+  input = read_input(file, out)
+  timetable = parse(input, name_of(file), :timetable)
+
+  // A room that's been emptied can still be republished, but not from a file that's empty.
+  if asked.published is none or is_empty(input) { check_room(timetable, asked.room, file) }
   edition = match (asked.published, asked.room) {
-    (some(published), _) => republish(timetable, asked.room, published)
+    (some(published), _) => republish(timetable, file, asked.room, published)
     (none, some(room)) => Edition { schedule: rooms.program(timetable, room) }
     (none, none) => Edition { schedule: timetable }
   }
@@ -127,7 +130,12 @@ fn export(file: cli.FileOrDash, asked: Export, out: cli.File?) {
   for notice in edition.notices { announce(notice) }
 }
 
-fn republish(take timetable: Schedule, room: Text?, file: cli.FileOrDash) -> Edition {
+fn republish(
+  take timetable: Schedule,
+  timetable_file: cli.FileOrDash,
+  room: Text?,
+  file: cli.FileOrDash,
+) -> Edition {
   input = read_input(file, none)  // --out may replace this one.
   name = name_of(file)
   var warnings = Warnings()
@@ -136,6 +144,9 @@ fn republish(take timetable: Schedule, room: Text?, file: cli.FileOrDash) -> Edi
   }
 
   print_warnings(name, warnings)
+  if room is some(own) and not rooms.is_used(published.schedule, own) {
+    check_room(timetable, room, timetable_file)
+  }
 
   edition = {
     match room {
@@ -175,13 +186,18 @@ fn write(out: cli.File?, fill: fn(fn([u8]) fails io.Error) fails io.Error) {
   }
 }
 
-// Reads the input, in either format if none is expected, and prints its warnings.
 fn load(file: cli.FileOrDash, expected: Format?, out: cli.File?) -> Schedule {
-  input = read_input(file, out)
-  name = name_of(file)
+  parse(read_input(file, out), name_of(file), expected)
+}
 
-  // This could be either format, and is what a failed download or a failed command leaves.
-  if expected is none and (input.strip_prefix("\u{feff}") else input).trim().is_empty() {
+// This could be either format, and is what a failed download or a failed command leaves.
+fn is_empty(input: [u8]) -> Bool {
+  (input.strip_prefix("\u{feff}") else input).trim().is_empty()
+}
+
+// Reads the input, in either format if none is expected, and prints its warnings.
+fn parse(input: [u8], name: Str, expected: Format?) -> Schedule {
+  if expected is none and is_empty(input) {
     fail Failure { trouble: :bad_input, message: "{name} is empty" }
   }
 

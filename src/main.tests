@@ -1080,9 +1080,9 @@ test "a session that's given another room is withdrawn, and one that's new to it
   })
 }
 
-test "a room that's been emptied, or another room's calendar, isn't republished" with scenarios {
+test "a room that neither file has, or another room's calendar, isn't republished" with scenarios {
   (room, message) = each(
-    ("Roof", "program.txt: nothing is in the room `Roof`"),
+    ("roof", "program.txt: nothing is in the room `roof`"),
     ("Hall A", "site.ics: `panel` has an event in another room. Is it the wrong file?"),
   )
 
@@ -1175,6 +1175,35 @@ test "a room's only session can be moved away or replaced" with scenarios {
   })
 }
 
+test "an emptied room is only republished against a calendar of its own" with scenarios {
+  unused = CommandResult {
+    exit_code: 1,
+    stderr: "confcal: program.txt: nothing is in the room `Roof`\n",
+  }
+
+  (calendar, expected) = each(
+    (calendar_of([]), unused),
+    (calendar_of([party_event, keynote_event]), another_room("keynote")),
+  )
+
+  with_published(two_rooms.replace("Roof", "Hall"), calendar, () => {
+    expect run_command("{in_place} --room Roof") == expected
+    expect read_file("site.ics") == calendar
+  })
+}
+
+test "an empty file doesn't withdraw a room's sessions" with scenarios {
+  calendar = calendar_of([party_event])
+  with_published(each("", "\u{feff}\n"), calendar, () => {
+    expect run_command("{in_place} --room Roof") == CommandResult {
+      exit_code: 1,
+      stderr: "confcal: program.txt: nothing is in the room `Roof`\n",
+    }
+
+    expect read_file("site.ics") == calendar
+  })
+}
+
 // What a day's timetable says of a session's room.
 table Place   | lines: Str {
   deleted     | ""
@@ -1204,15 +1233,20 @@ test "a room's calendar follows the timetable, whatever is left in the room" (da
     var before: [Place; 2] = [:roof, :deleted], published = Set.of([0])
     expect run_command("export - --room Roof -o roof.ics", input: timetable_of(before))
       == CommandResult {}
+
+    // A session's series and its change each stay in the calendar, once they've been published.
+    var with_series = Set.of([0]), with_change = Set<Int>()
     for places in days {
       var reported = List<Text>(), listed = List<Text>()
       for id, place in places {
         if place.is_on_roof() {
           listed.push("{id}")
           news = if published.add(id) { "added" } else { "revised" }
-          if place != before[id] { reported.push("confcal: {news} {id}") }
+          gains_event = if place == :roof { with_series.add(id) } else { with_change.add(id) }
+          if gains_event or not before[id].is_on_roof() { reported.push("confcal: {news} {id}") }
         } else if before[id].is_on_roof() {
           reported.push("confcal: withdrawn {id}")
+          with_series.add(id)
         }
       }
 

@@ -19,11 +19,10 @@ pub data Edition {
 
 pub type Refusal = left_out(id: Text) | nothing_in_common | another_room(id: Text)
 
-// If the timetable is one room's, `elsewhere` has the ids of the conference's other sessions.
 pub fn next(
   take timetable: Schedule,
   published: Contents,
-  elsewhere: Set<Text> = Set(),
+  may_replace_all: Bool = false,
 ) -> Edition {
   // The timetable's sessions come first, with the same zones and occurrences. The rest are
   // cancelled.
@@ -68,9 +67,7 @@ pub fn next(
   positions = positions_by_id(earlier)
   ids = Set.of(timetable.sessions.map(session => session.id))
   deleted = earlier.sessions.filter(session => not ids.has(session.id))
-  if not deleted.is_empty()
-      and deleted.size == earlier.sessions.size
-      and not deleted.any(session => elsewhere.has(session.id)) {
+  if not may_replace_all and not deleted.is_empty() and deleted.size == earlier.sessions.size {
     fail Refusal.nothing_in_common
   }
 

@@ -20,7 +20,8 @@ pub fn next(take timetable: Schedule, room: Str, take published: Contents) -> Ed
     every earlier in old published.schedule.sessions { is_only_in(earlier, room) }
   }
 
-  // Its own is never taken for another's.
+  // Its own is never taken for the wrong file.
+  claim never fails Refusal.nothing_in_common
   claim if fails Refusal.another_room(id) {
     any earlier in old published.schedule.sessions {
       earlier.id == id and not is_only_in(earlier, room)
@@ -31,18 +32,12 @@ pub fn next(take timetable: Schedule, room: Str, take published: Contents) -> Ed
     if not rooms.never_leaves(session, room) { fail Refusal.another_room(session.id) }
   }
 
-  all_ids = ids_of(timetable)
   var program = rooms.program(timetable, room)
-  own_ids = ids_of(program)
   drop_made_up_series(edit published)
   add_needed_series(edit program, published.schedule)
 
   prove editions.draws_only_on(room, program, published.schedule)
-  editions.next(program, published, elsewhere: all_ids.difference(own_ids))
-}
-
-fn ids_of(conference: Schedule) -> Set<Text> {
-  Set.of(conference.sessions.map(session => session.id))
+  editions.next(program, published, may_replace_all: true)
 }
 
 // The reader makes up a series for changes that have none. It was never published, so it mustn't
