@@ -1263,3 +1263,27 @@ test "a room's calendar follows the timetable, whatever is left in the room" (da
     }
   })
 }
+
+test "a description's lines don't join the key above when `description:` is commented out"
+    with scenarios {
+  timetable = """
+    timezone: UTC
+
+    session: yoga
+      title: Yoga
+      start: 2027-05-03 08:00
+      room: Garden
+      speaker: Zoë Müller
+      # description:
+        | Bring a mat.
+        | And water.
+    """
+
+  with_tool(() => {
+    write_file("program.txt", timetable)
+    expect run_command(each("export program.txt", "expand program.txt {year}")) == CommandResult {
+      exit_code: 1,
+      stderr: "confcal: program.txt:9: `speaker` already has text on its own line, so a `|` line can't follow it\n",
+    }
+  })
+}
