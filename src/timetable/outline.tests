@@ -32,6 +32,37 @@ test mistake {
   ['a', 0xff]                         => "1: this line isn't UTF-8"
 }
 
+// Lists every key that can be somewhere under `parent`, each after the keys that lead to it.
+fn paths_under(parent: Str) -> List<List<Text>> {
+  var paths = List<List<Text>>()
+  for key in keys_under(parent).words() {
+    own: List<Text> = [key]
+    paths.push(own)
+    for rest in paths_under(key) { paths.push(own + rest) }
+  }
+
+  paths
+}
+
+test "`|` lines never add to the text on a key's own line, unless it's a description" {
+  own = each("", "a", `""`, "|")
+  gap = each("", "\n", "# description:\n")
+  for path in paths_under("") {
+    var text = ""
+    for depth, key in path { text.add("\n{"  ".repeat(depth)}{key}: ") }
+    text.add("{own}\n{gap}")
+    first_bar = text.count("\n") + 1
+    text.add("      | b\n      | c")
+    if own.is_empty() or path.last() == "description" {
+      var entry = parse(text)
+      for key in path { entry = entry.required(key) }
+      expect entry.text() == if own.is_empty() { "b\nc" } else { "{unquote(own)}\nb\nc" }
+    } else {
+      expect mistake(text).cut(':').0 == "{first_bar}"
+    }
+  }
+}
+
 table Piece | text: Str {
   letter    | "é"
   space     | " "
