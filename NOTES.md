@@ -22,6 +22,7 @@
 11. Republishing the same timetable against the result changes nothing but DTSTAMP, and reports nothing.
 12. A room's sheet and calendar show nothing from another room.
 13. Republishing, with or without `--room`, never drops a session that PUBLISHED has.
+14. Every timetable that `import` has written still opens, with the same meaning.
 
 ## Other rules that a user would notice
 - A session's start is always the first occurrence, and counts toward a rule's count, even if the rule wouldn't
@@ -74,6 +75,7 @@
 - Before a zone's first change, its offset is that change's `from`. Of two changes at the same instant,
   the later in the file counts.
 - Dates and floating times are sorted among the others as if they were in UTC.
+- A key's `""` counts as text on its own line, so a `|` line under it is a mistake too.
 - A control character is a mistake in a timetable. In iCalendar it becomes a space, with a warning.
 - Text that isn't UTF-8, a bad date, an end before its start, an empty file or a calendar that's cut
   short stops the command, and nothing is written. A timetable has no mark at its end, so one that's

@@ -103,6 +103,10 @@ these can follow, each after a semicolon. A date that doesn't exist, such as Feb
 **Text** is taken as it's written. To keep spaces at its ends, put all of it in quotes, and double any
 quotes inside. So a title that should keep its own outer quotes is written `"""Like this"""`.
 
+Any text but a URL or a zone's name can run over several lines if they're all `|` lines, under a key that
+has nothing after its colon. Only a `description` can start on its key's line and then go on. Under any
+other key that has text on its own line, a `|` line is a mistake.
+
 Speakers are exported as CONTACT, and also head the description, where apps show them. An import
 takes that heading off again. It also reads an ATTENDEE as a speaker if they're the chair, or have the
 address `invalid:nomail`, as conference tools write.

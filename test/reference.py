@@ -89,7 +89,7 @@ def timetable_time(clock, wall, default):
 
 def timetable_text(key, text):
     lines = [line if line == line.strip(' "') else '"' + line.replace('"', '""') + '"' for line in text.split("\n")]
-    return [f"{key}: {lines[0]}"] + [f"  | {line}" for line in lines[1:]]
+    return [f"{key}: {lines[0]}"] if len(lines) == 1 else [f"{key}:"] + [f"  | {line}" for line in lines]
 
 
 def timetable_length(rng, details):

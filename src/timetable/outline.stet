@@ -86,6 +86,14 @@ fn parse_entry(lines: [Line], edit at: Int, parent: Str) -> Entry {
 
   at += 1
   while lines.get(at) is some(next) and next.text.strip_prefix("|") is some(more) {
+    // Such a line is what's left when a `description:` is commented out.
+    if key != "description" and not entry.values[0].is_empty() {
+      fail Problem {
+        line: next.number,
+        message: "`{key}` already has text on its own line, so a `|` line can't follow it",
+      }
+    }
+
     entry.values.push(more.trim())
     at += 1
   }

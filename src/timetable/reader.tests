@@ -137,7 +137,7 @@ expect in_session("repeat: weekly; on mon") == "3: warning: {problems.start_not_
 test "a value that can't be followed is a mistake" {
   (lines, message) = each(
     ("duration: 90", "expected a duration like 45m, 1h30m or 2d"),
-    ("duration: 1h\n  | 30m", "`duration` has to be on one line"),
+    ("duration:\n  | 1h\n  | 30m", "`duration` has to be on one line"),
     ("status: canceled", "expected confirmed, tentative or cancelled"),
     ("revision: two", "expected a whole number"),
     ("repeat: monthly; on the 2th", "`on the 2th` isn't understood in a rule"),
