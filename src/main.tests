@@ -1287,3 +1287,30 @@ test "a description's lines don't join the key above when `description:` is comm
     }
   })
 }
+
+test "an undefined zone doesn't drop a session for a part that's left out anyway" with scenarios {
+  events: List<Text> = [
+    "UID:a DTSTART:20270503T100000Z X-ORIGINAL-START;TZID=Europe/Paris:20270503T110000",
+    "UID:b DTSTART;TZID=Europe/Paris:20270504T100000 DTEND;TZID={each("UTC", "Etc/UTC")}:20270504T110000",
+  ]
+
+  listed = """
+    2027-05-03 10:00 UTC\t2027-05-03 10:00 UTC\t\t\t\ta\t
+    2027-05-04 10:00\t2027-05-04 10:00\t\t\t\tb\t
+
+    """
+
+  stderr = """
+    confcal: site.ics:6: warning: X-ORIGINAL-START in VEVENT is left out
+    confcal: site.ics:10: warning: the zone `Europe/Paris` isn't defined in this file, so its times are read as floating
+    confcal: site.ics:11: warning: a DTEND that isn't the same kind of time as its DTSTART is left out
+
+    """
+
+  with_published("", calendar_of(events), () => {
+    expect run_command("expand site.ics {year}") == CommandResult { stdout: listed, stderr }
+    expect run_command("import site.ics -o program.txt") == CommandResult { stderr }
+    expect run_command(in_place) == CommandResult { stderr }
+    expect run_command("expand site.ics {year}") == CommandResult { stdout: listed }
+  })
+}
