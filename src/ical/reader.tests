@@ -259,3 +259,92 @@ test "an id that's made up never joins two sessions" {
   conference = parse("BEGIN:VCALENDAR\n{events.join("")}END:VCALENDAR", edit warnings)
   expect conference.sessions.map(session => session.id) == ["line-2+", "line-2"]
 }
+
+// Ways to write a time. The calendar below defines B, and not Mars.
+table Clock | parameter: Str  | ending: Str {
+  date      | ";VALUE=DATE"   | ""
+  floating  | ""              | "T090000"
+  utc       | ""              | "T090000Z"
+  named_utc | ";TZID=UTC"     | "T090000"
+  etc_utc   | ";TZID=Etc/UTC" | "T090000"
+  defined   | ";TZID=B"       | "T090000"
+  undefined | ";TZID=Mars"    | "T090000"
+}
+
+fn Clock.line(self, name: Str, day_of_may: Int) -> Text {
+  "{name}{@parameter}:2027050{day_of_may}{@ending}"
+}
+
+fn zone_lines(name: Str) -> Text {
+  "BEGIN:VTIMEZONE TZID:{name} BEGIN:STANDARD DTSTART:19700101T000000 TZOFFSETFROM:+0000"
+    + " TZOFFSETTO:+0000 END:STANDARD END:VTIMEZONE"
+}
+
+// A series with every kind of time, a change, and an old version of that change that can't be read.
+fn calendar_lines(own: Clock, changed: Clock) -> List<Text> {
+  times = [("DTSTART", 1), ("DTEND", 2), ("EXDATE", 2), ("RDATE", 5)].map(
+    ((name, nth)) => own.line(name, nth)
+  )
+  id = own.line("RECURRENCE-ID", 3)
+  events = [
+    "{times.join(" ")} RRULE:FREQ=DAILY;COUNT=3 SUMMARY:Yoga",
+    "{id} DTSTART;TZID=Pluto:20270506T090000 DTEND;TZID=B:20270507T090000",
+    "{id} {changed.line("DTSTART", 7)} DURATION:P1D SEQUENCE:1",
+  ].map(event => "BEGIN:VEVENT UID:a {event} END:VEVENT")
+
+  "BEGIN:VCALENDAR {zone_lines("B")} {events.join(" ")} END:VCALENDAR".words()
+    .map(line => copy line)
+}
+
+fn sessions_in(lines: [Text]) -> List<Session> {
+  var warnings = Warnings()
+  parse(lines.join(" ").replace(" ", "\n"), edit warnings).sessions
+}
+
+// Lists ways to add something to this line, or after it, that has no bearing on dates.
+fn with_additions(line: Str, clock: Clock) -> List<Text> {
+  name = line.cut(':').0.cut(';').0
+  inside = "UID:a {clock.line("DTSTART", 9)} RRULE:FREQ=HOURLY STATUS:CANCELLED"
+  var added = ["X-ORIGINAL-START", "DTSTAMP", "DUE"].map(other => "{line} {clock.line(other, 9)}")
+    + ["VALARM", "VTODO", "X-A"].map(other => "{line} BEGIN:{other} {inside} END:{other}")
+
+  // An event only has one of these, and a change has no dates but its own.
+  if name is "DTSTART" | "DTEND" | "RECURRENCE-ID" { added.push("{line} {clock.line(name, 9)}") }
+  if name == "RECURRENCE-ID" {
+    for other in ["RDATE", "EXDATE"] { added.push("{line} {clock.line(other, 1)}") }
+  }
+
+  if name is "BEGIN" | "END" { return added }  // These aren't properties, so take no parameters.
+  rest = line[name.size..]
+  added.push("{name};X-LINE={line.size}{rest}")
+
+  // A zone only says something of a local time.
+  if not line.ends_with(Clock.floating.ending) { added.push("{name}{clock.parameter}{rest}") }
+  added
+}
+
+test "nothing that has no bearing on dates removes or alters a session, wherever it is" (
+  own: Clock,
+  changed: Clock,
+  added: Clock,
+) {
+  lines = calendar_lines(own, changed)
+  expected = sessions_in(lines)
+  if (own == :undefined) == (changed == :undefined) { expect expected.size == 1 }
+  for at in 0..lines.size - 1 {
+    for altered in with_additions(lines[at], added) {
+      expect sessions_in(lines[..at] + [altered] + lines[at + 1..]) == expected
+    }
+  }
+}
+
+test "a DTEND in UTC is read the same way however that's written, beside any start" {
+  start = each(Clock.all).line("DTSTART", 1)
+  definitions = each("", "{zone_lines("UTC")} {zone_lines("Etc/UTC")}")
+  [plain, named] = [Clock.utc, each(Clock.named_utc, :etc_utc)].map(end => sessions_in([
+    "BEGIN:VCALENDAR {zone_lines("B")} {definitions}",
+    "BEGIN:VEVENT UID:a {start} {end.line("DTEND", 2)} END:VEVENT END:VCALENDAR",
+  ])) else panic("there are two")
+
+  expect plain.size == 1 and named == plain
+}
