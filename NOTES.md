@@ -23,6 +23,8 @@
 12. A room's sheet and calendar show nothing from another room.
 13. Republishing, with or without `--room`, never drops a session that PUBLISHED has.
 14. Every timetable that `import` has written still opens, with the same meaning.
+15. A property, parameter or component that the timetable has no place for, and that has no bearing on
+    dates, never removes or moves a session.
 
 ## Other rules that a user would notice
 - A session's start is always the first occurrence, and counts toward a rule's count, even if the rule wouldn't
@@ -55,7 +57,9 @@
   it's left out, with a warning, so it can't bring back an occurrence that's cancelled.
 - A changed occurrence in iCalendar takes nothing from its series, so one with no SUMMARY has no title.
 - Of two events with the same UID and RECURRENCE-ID, the higher SEQUENCE wins, and then the later one.
-  The other isn't read, unless its RECURRENCE-ID is written another way.
+  The other isn't read, unless its RECURRENCE-ID has another value, zone or RANGE.
+- A session only uses a zone if one of the local times that are read from it has that TZID. So a TZID
+  doesn't count on a date, a time that ends in Z, a second DTSTART, or a change's RDATE or EXDATE.
 - Changed occurrences whose series isn't in the file make up a session of their own.
 - Two ATTENDEEs with one name are two speakers, unless they have the same real address. One who's
   also a CONTACT is listed once.

@@ -201,7 +201,8 @@ Each of these gets a warning, with its line.
   and an exception that can't be placed on the session's clock.
 - **Zones that the file doesn't define** aren't looked up anywhere, and a zone whose rule isn't yearly
   counts as undefined. Their times are read as floating, or if the session also uses another zone,
-  it's left out. A DTEND in UTC is left out by itself, and an UNTIL in UTC is read as local time, which
+  it's left out. The zone of a property that's left out anyway doesn't count. A DTEND in UTC, whether by
+  `Z`, `TZID=UTC` or `TZID=Etc/UTC`, is left out by itself, and an UNTIL in UTC is read as local time, which
   can end the series one occurrence early or late. A calendar whose own definition can't be followed
   doesn't get that of a calendar it's joined to.
 

@@ -31,6 +31,15 @@ pub fn read_time(property: Property) -> Time {
   values.parse_time(property.keyword()) else fail bad_time(property)
 }
 
+// Returns its TZID, unless it only has dates and times that end in Z, which are in no zone.
+pub fn zone_of(property: Property) -> Text? {
+  name = try property.parameter("TZID")
+
+  // That's reported when the times are needed.
+  times = read_times(property) catch _ { return name }
+  if times.any(time => time.basis is :floating) { name } else { none }
+}
+
 fn bad_time(property: Property) -> Problem {
   property.problem(
     "{property.name} needs a real date like 20270326, or a time like 20270326T090000"

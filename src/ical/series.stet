@@ -110,7 +110,7 @@ fn read_changes(group: [Component], known: Zones, edit warnings: Warnings) -> Li
 fn check_zones(group: [Component], known: Zones) {
   var names = Set<Text>()
   for event in group {
-    names.extend(event.properties.filter_map(property => property.parameter("TZID")))
+    names.extend(zones_named(event))
     if event.get("DTSTART") is some(start) and start.keyword().ends_with("Z") { names.add("UTC") }
   }
 
@@ -121,6 +121,27 @@ fn check_zones(group: [Component], known: Zones) {
       reason: "it mixes zones, and `{name}` isn't defined in this file",
     }
   }
+}
+
+// Lists the TZIDs on which an event's times depend.
+fn zones_named(event: Component) -> List<Text> {
+  is_change = event.get("RECURRENCE-ID") is not none
+  var names = List<Text>(), seen = Set<Text>()
+  for property in event.properties {
+    is_read = match property.name {
+      "DTSTART" | "DTEND" | "RECURRENCE-ID" => seen.add(property.name)
+      "RDATE" | "EXDATE" => not is_change
+      else => false
+    }
+
+    if not is_read { continue }
+    name = properties.zone_of(property) else continue
+
+    // Beside a start in an undefined zone, a DTEND in UTC is left out by itself.
+    if property.name != "DTEND" or not events.is_utc(name) { names.push(name) }
+  }
+
+  names
 }
 
 fn read_master(id: Str, event: Component, known: Zones, edit warnings: Warnings) -> Session {

@@ -1,8 +1,9 @@
 // A file can hold several versions of one event, as when old and new exports are joined.
 import /src/problems { Warnings }
 import /src/schedule { Revision }
-import ./content { Component, Parameter }
+import ./content { Component }
 import ./events
+import ./properties
 
 pub const replaced_change = "another event with this RECURRENCE-ID replaces this one"
 
@@ -12,10 +13,12 @@ pub fn current(take group: List<Component>, edit warnings: Warnings) -> List<Com
   // The highest SEQUENCE is the current version. Among equals it's the last in the file.
   group.sort_by(event => (-events.read_revision(event), -event.line))
 
-  var kept = List<Component>(), has_series = false, changed = Set<(List<Parameter>, Text)>()
+  var kept = List<Component>(), has_series = false, changed = Set<(Text, Text?, Text?)>()
   for event in take group {
     match event.get("RECURRENCE-ID") {
-      some(id) => if not changed.add((copy id.parameters, id.keyword())) {
+      some(id) => if not changed.add(
+        (id.keyword(), properties.zone_of(id), id.parameter("RANGE"))
+      ) {
         warnings.add(id.line, replaced_change)
         continue
       }
