@@ -1314,3 +1314,47 @@ test "an undefined zone doesn't drop a session for a part that's left out anyway
     expect run_command("expand site.ics {year}") == CommandResult { stdout: listed }
   })
 }
+
+test "a change to another kind of start is a move, and the same instant in another zone isn't"
+    with scenarios {
+  timetable = """
+    timezone: LA
+
+    session: yoga
+      start: 2027-06-01 17:00
+      repeat: weekly; 3 times
+      change: 2027-06-01
+        start: 2027-06-02 all-day
+      change: 2027-06-08
+        start: 2027-06-09 00:00 floating
+      change: 2027-06-15
+        start: 2027-06-16 00:00 UTC
+
+    session: expo
+      start: 2027-07-02
+      repeat: weekly; 2 times
+      change: 2027-07-02
+        start: 2027-07-01 17:00 LA
+
+    zone: LA
+      standard:
+        start: 2000-01-01 00:00
+        from: -07:00
+        to: -07:00
+    """
+
+  listed = """
+    2027-06-02\t2027-06-02\t\t\t\tyoga\tmoved from 2027-06-01 17:00 -07:00
+    2027-06-09 00:00\t2027-06-09 00:00\t\t\t\tyoga\tmoved from 2027-06-08 17:00 -07:00
+    2027-06-16 00:00 UTC\t2027-06-16 00:00 UTC\t\t\t\tyoga\tchanged
+    2027-07-01 17:00 -07:00\t2027-07-01 17:00 -07:00\t\t\t\texpo\tmoved from 2027-07-02
+    2027-07-09\t2027-07-09\t\t\t\texpo\t
+
+    """
+
+  with_tool(() => {
+    calendar = run_command("export -", input: timetable).stdout
+    expect run_command("expand - {year}", input: each(timetable, calendar))
+      == CommandResult { stdout: listed }
+  })
+}
