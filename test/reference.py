@@ -41,6 +41,10 @@ class Details:
         return start + timedelta(minutes=self.minutes)
 
 
+def kind_of(clock):
+    return UTC if isinstance(clock, Zone) else clock
+
+
 def offset_text(minutes):
     return f"{'-' if minutes < 0 else '+'}{abs(minutes) // 60:02}:{abs(minutes) % 60:02}"
 
@@ -172,11 +176,15 @@ def random_series(rng, clock):
 
 def random_change(rng, session, wall):
     """Returns what becomes of the occurrence that's planned for `wall`, and the lines that say so."""
-    kind = rng.randrange(5)
+    kind = rng.randrange(6)
     clock = random_clock(rng) if kind == 0 else session.clock
     moved = wall if kind == 1 else random_wall(rng, clock, wall.date() if kind == 2 else None)
     if kind == 4:
         moved = datetime.combine(moved.date(), wall.time())
+    if kind == 5:  # Any clock's time for the same instant, with dates and floating times taken as UTC.
+        clock = rng.choice([rng.choice(ZONES), UTC, FLOATING, ALL_DAY])
+        moved = clock.wall(session.clock.instant(wall))
+        moved = midnight(moved) if clock is ALL_DAY else moved
     drawn = random_details(rng, clock, moved)
     change = replace(session, clock=clock, wall=moved)
     if (clock is ALL_DAY) != (session.clock is ALL_DAY):
@@ -233,7 +241,8 @@ def random_session(rng, uid, default):
                 event = [line for line in event if not line.startswith("DTSTART")]
             events.append(event)
             lines += [f"change: {timetable_time(*named, clock)}"] + indented(changed)
-            notes = ["changed" if details.start() == original else f"moved from {listed_time(clock, original)}"]
+            stays = kind_of(details.clock) is kind_of(clock) and details.start() == original
+            notes = ["changed" if stays else f"moved from {listed_time(clock, original)}"]
         if "cancelled" not in (session.status, details.status):
             rows.append(row(uid, details, notes))
     return events, [f"session: {uid}"] + indented(lines), rows
