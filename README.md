@@ -15,7 +15,9 @@ to standard error. The exit code is 0 for success, even with warnings, 1 for a m
 
 `expand` reads either format. It lists the occurrences that start on the days from `--from` to `--to`,
 both included, each by its own clock. The columns have tabs between them: start, end, title, room,
-speakers, id, and notes such as `moved from 2027-03-29 08:00 +02:00`.
+speakers, id, and notes such as `moved from 2027-03-29 08:00 +02:00`. A start is all-day, floating, or in a
+zone or UTC, and a change from one of those three kinds to another is always noted as a move. Any other
+change that keeps the same instant is noted as `changed`, even if it's in another zone.
 
 There's no limit on input, and odd zones can take gigabytes. One that changes its clocks every day takes
 about 70 MB. An ordinary one with daylight saving takes 0.4 MB, for each different definition in the file.

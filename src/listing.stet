@@ -13,10 +13,9 @@ pub fn line(occurrence: Occurrence, conference: Schedule) -> Text {
   end = details.length.end(occurrence.start, basis, conference.zones)
 
   var notes = List<Text>()
-  if occurrence.start != occurrence.original {
-    notes.push(
-      "moved from {time_text(occurrence.original, session.details.start.basis, conference.zones)}"
-    )
+  planned = session.details.start.basis
+  if occurrence.start != occurrence.original or not basis.is_same_kind(planned) {
+    notes.push("moved from {time_text(occurrence.original, planned, conference.zones)}")
   } else if session.exceptions.has(occurrence.original) {
     notes.push("changed")
   }

@@ -22,6 +22,11 @@ pub data Length { days: Days = 0, seconds: Seconds = 0 }
 // Returns true if times on this clock are points in real time.
 pub fn Basis.is_fixed(self) -> Bool { self is :utc | :zone(_) }
 
+// The kinds are all-day, floating and fixed. Equal instants are only the same time within one kind.
+pub fn Basis.is_same_kind(self, other: Basis) -> Bool {
+  self == other or (@is_fixed() and other.is_fixed())
+}
+
 // The length of a session that doesn't give one.
 pub fn Basis.default_length(self) -> Length {
   Length { days: if self is :all_day { 1 } else { 0 } }
