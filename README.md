@@ -248,10 +248,13 @@ Proved:
   a warning, the report, the refusals, and that a second run changes nothing.
 - **Rooms.** A room's sheet has just that room's occurrences, in the same order. Its calendar has no event
   in another room, even with `--since`. Picking out a room's part of the schedule keeps just the occurrences
-  that go ahead there, with their details, and keeps the conference's name and zones.
-  *Only tested:* that the calendar has an event for each of those and for the room's cancelled ones, and the
-  refusal of an unknown room. With `--room`, the rules for republishing are proved only from the room's part
-  of each file. Choosing that part of PUBLISHED is only tested, and its events in other rooms can be dropped.
+  that go ahead there, with their details, and keeps the conference's name and zones. Republishing a room
+  drops no published session. PUBLISHED is refused if one of the events that are read from it is in another
+  room, and otherwise is never refused as `another room` or `no session in common`.
+  *Only tested:* that the calendar has an event for each of those occurrences and for the room's cancelled
+  ones, that an unknown room is refused, and that an emptied one isn't. With `--room`, the other rules for
+  republishing are proved only from the room's part of the timetable, and the step that gives a series to
+  changes that have none is only tested.
 - **Single values.** In both formats, a date, time, offset, length, end or rule is read back just as this
   program wrote it. So is a line of a timetable's text, and a description under its speakers.
   *Only tested:* other ways to write them, a zone's name in iCalendar, the end of a zone's rule, and a
@@ -277,5 +280,9 @@ Tested:
   Over generated edits, also that the listing stays the timetable's and that a second run changes nothing.
 - That a room's sheet and calendar both list the model's lines for that room. Over generated moves between
   rooms, that its published sessions are kept, their revisions rise, and a second run changes nothing.
+  Each day's report and sessions are checked too, even if the room is emptied.
+- That a property, parameter or component with no bearing on dates alters no session, when it's added at any
+  line of a calendar, on any kind of clock.
+- `|` lines under every key of a timetable.
 - The warnings, damaged input, a calendar that's cut at any byte, and that `-o` holds the old file or the new one whatever fails.
 - Size: 20,000 sessions take under a second, or about one to republish, and a daily session over all 10,000 years takes three.

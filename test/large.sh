@@ -45,6 +45,11 @@ sed '/^session: daily/,$s/Roof/Lawn/' rooms.txt |
   "$PROGRAM" export - --room Roof --since roof.ics -o roof.ics 2> report
 [ "$(cat report)" = 'confcal: withdrawn daily' ]
 
+# The rest leave it too.
+sed 's/Roof/Lawn/' rooms.txt | "$PROGRAM" export - --room Roof --since roof.ics -o roof.ics 2> report
+grep '^confcal: withdrawn ' report > withdrawn
+expect_lines withdrawn 20001
+
 # Every change is taken back, half of the 20,000 are deleted, and the zone is corrected.
 awk '/^session:/ { is_deleted = /s[0-9]*[13579]$/ } !is_deleted && !/^  change: 20[3-9]|^  change: 2027-03-28|^    start: 15:00/' large.txt |
   sed 's/daylight: CEST/daylight: MESZ/' > edited.txt
