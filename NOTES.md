@@ -2,8 +2,8 @@
 
 ## Open questions
 - Should an empty file withdraw a room's sessions, as any other wrong timetable does? It's what a failed
-  command leaves, so by rule 6 it's still refused, with `nothing is in the room`. A timetable that has any
-  line, even with no sessions, does withdraw them.
+  command leaves, so by rule 6 it's still refused, with `nothing is in the room`. A timetable that isn't
+  blank does withdraw them, even if it has no sessions.
 
 ## Rules that must always hold
 1. A moved session appears exactly once, at its new time.

@@ -35,7 +35,7 @@ pub fn read_time(property: Property) -> Time {
 pub fn zone_of(property: Property) -> Text? {
   name = try property.parameter("TZID")
 
-  // That's reported when the times are needed.
+  // A value that can't be read is reported later, if its times are needed.
   times = read_times(property) catch _ { return name }
   if times.any(time => time.basis is :floating) { name } else { none }
 }

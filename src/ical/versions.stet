@@ -16,11 +16,12 @@ pub fn current(take group: List<Component>, edit warnings: Warnings) -> List<Com
   var kept = List<Component>(), has_series = false, changed = Set<(Text, Text?, Text?)>()
   for event in take group {
     match event.get("RECURRENCE-ID") {
-      some(id) => if not changed.add(
-        (id.keyword(), properties.zone_of(id), id.parameter("RANGE"))
-      ) {
-        warnings.add(id.line, replaced_change)
-        continue
+      some(id) => {
+        occurrence = (id.keyword(), properties.zone_of(id), id.parameter("RANGE"))
+        if not changed.add(occurrence) {
+          warnings.add(id.line, replaced_change)
+          continue
+        }
       }
       none => if replace(edit has_series, true) {
         warnings.add(event.line, "another event with this UID replaces this one")
