@@ -1358,3 +1358,157 @@ test "a change to another kind of start is a move, and the same instant in anoth
       == CommandResult { stdout: listed }
   })
 }
+
+const roof_talk = talk_timetable + "  room: Roof\n"
+const roof_talk_event = "{talk_event} LOCATION:Roof"
+
+// This change has no series.
+const cancelled_yoga = "UID:yoga SUMMARY:Yoga RECURRENCE-ID:20270504T080000Z DTSTART:20270504T173000Z DURATION:PT1H LOCATION:Roof STATUS:CANCELLED SEQUENCE:2"
+
+const yoga_head = """
+  session: yoga
+    title: Yoga
+    start: 2027-05-04 08:00
+    end: 09:00
+    room: Roof
+  """
+
+const yoga_change = "  change: 2027-05-04 08:00\n    start: 2027-05-04 17:30\n"
+
+test "a deleted session that's only cancelled changes is still withdrawn" with scenarios {
+  with_published(roof_talk, calendar_of([roof_talk_event, cancelled_yoga]), () => {
+    expect run_command(in_place) == CommandResult { stderr: "confcal: withdrawn yoga\n" }
+    expect run_command("import site.ics") == CommandResult {
+      stdout: "{roof_talk}\n{yoga_head}\n  status: cancelled\n  revision: 3\n{yoga_change}",
+    }
+  })
+}
+
+test "in a room's calendar, a deleted session that's only cancelled changes is carried over"
+    with scenarios {
+  with_published(roof_talk, calendar_of([roof_talk_event, cancelled_yoga]), () => {
+    expect run_command("{in_place} --room Roof") == CommandResult {}
+    expect read_file("site.ics")?.count("BEGIN:VEVENT") == 2
+    expect run_command("import site.ics") == CommandResult {
+      stdout: "{roof_talk}\n{yoga_head}\n  revision: 2\n{yoga_change}    status: cancelled\n",
+    }
+  })
+}
+
+const lone_changes: List<Text> = [
+  "UID:yoga SUMMARY:Newest RECURRENCE-ID:20270505T080000Z LOCATION:Roof SEQUENCE:2",
+  "UID:yoga SUMMARY:Earliest RECURRENCE-ID:20270504T080000Z LOCATION:Roof SEQUENCE:1",
+]
+
+test "changes without their series are imported under the newest, and republish unrevised"
+    with scenarios {
+  timetable = """
+    timezone: UTC
+
+    session: yoga
+      title: Newest
+      start: 2027-05-05 08:00
+      room: Roof
+      revision: 2
+      also: 2027-05-04 08:00
+      change: 2027-05-04 08:00
+        title: Earliest
+        revision: 1
+      change: 2027-05-05 08:00
+
+    """
+
+  with_published(timetable, calendar_of(lone_changes), () => {
+    expect run_command("import site.ics") == CommandResult { stdout: timetable }
+    expect run_command("export program.txt --since site.ics")
+      == CommandResult { stdout: run_command("export program.txt").stdout }
+  })
+}
+
+test "changes without their series are withdrawn from a room under the earliest" with scenarios {
+  timetable = """
+    conference: Spring
+    timezone: UTC
+
+    session: yoga
+      title: Earliest
+      start: 2027-05-04 08:00
+      room: Roof
+      status: cancelled
+      revision: 3
+      also: 2027-05-05 08:00
+      change: 2027-05-04 08:00
+        status: confirmed
+      change: 2027-05-05 08:00
+        title: Newest
+        status: confirmed
+
+    """
+
+  with_published("conference: Spring\n", calendar_of(lone_changes), () => {
+    expect run_command("{in_place} --room Roof")
+      == CommandResult { stderr: "confcal: withdrawn yoga\n" }
+    expect run_command("import site.ics") == CommandResult { stdout: timetable }
+  })
+}
+
+test "a timetable with no sessions withdraws a room's, unless it's blank" with scenarios {
+  with_published("\n", calendar_of([roof_talk_event, cancelled_yoga]), () => {
+    // PUBLISHED isn't even looked for.
+    expect run_command("export program.txt --room Roof --since {each("site.ics", "missing.ics")}")
+      == CommandResult {
+        exit_code: 1,
+        stderr: "confcal: program.txt: nothing is in the room `Roof`\n",
+      }
+
+    write_file("program.txt", "conference: Spring\n")
+    expect run_command("{in_place} --room Roof")
+      == CommandResult { stderr: "confcal: withdrawn talk\n" }
+  })
+}
+
+test "of several reasons to refuse a calendar, the first is given" with scenarios {
+  hall = "UID:gala DTSTART:20270503T190000Z LOCATION:Hall SEQUENCE:2147483647"
+  roof = hall.replace("Hall", "Roof")
+  hourly = "UID:shuttle DTSTART:20270503T080000Z RRULE:FREQ=HOURLY"
+  (events, options, message): (List<Text>, Text, Text) = each(
+    ([hourly, hall], "--room Lawn", "program.txt: nothing is in the room `Lawn`"),
+    ([hourly, hall], "--room Roof", "site.ics: `gala` has an event in another room"),
+    ([hourly, roof], "--room Roof", "site.ics: without the session `shuttle`"),
+    ([hourly, hall], "", "site.ics: without the session `shuttle`"),
+    ([hall], "", "site.ics: it has no session in common"),
+    ([roof], "--room Roof", "site.ics: the revision of `gala` can't be raised"),
+  )
+
+  with_published(roof_talk, calendar_of(events), () => {
+    ran = run_command("{in_place} {options}")
+    expect ran.exit_code == 1
+      and ran.stderr.lines().last()?.starts_with("confcal: {message}") == true
+  })
+}
+
+test "a skip by date also removes an extra start on that day" with scenarios {
+  timetable = """
+    session: yoga
+      title: Yoga
+      start: 2027-05-03 08:00 UTC
+      duration: 45m
+      repeat: daily; 3 times
+      also: 2027-05-05 15:00
+      change: 2027-05-03
+        start: 08:00 floating
+      change: 2027-05-04
+        start: 2027-05-04 all-day
+      skip: 2027-05-05
+    """
+
+  listed = """
+    2027-05-03 08:00\t2027-05-03 08:45\tYoga\t\t\tyoga\tmoved from 2027-05-03 08:00 UTC
+    2027-05-04\t2027-05-04\tYoga\t\t\tyoga\tmoved from 2027-05-04 08:00 UTC
+
+    """
+
+  with_tool(() => {
+    expect run_command("expand - {year}", input: timetable) == CommandResult { stdout: listed }
+  })
+}
