@@ -14,6 +14,7 @@ import ./republishing/revisions
 import ./republishing/room_editions
 import ./rooms
 import ./schedule { Schedule }
+import ./stand_ins
 import ./timetable/reader as timetable_reader
 import ./timetable/writer as timetable_writer
 
@@ -139,7 +140,7 @@ fn republish(
   input = read_input(file, none)  // --out may replace this one.
   name = name_of(file)
   var warnings = Warnings()
-  published = ical_reader.parse_contents(input, edit warnings) catch problem {
+  var published = ical_reader.parse_contents(input, edit warnings) catch problem {
     fail mistake(name, problem)
   }
 
@@ -151,7 +152,10 @@ fn republish(
   edition = {
     match room {
       some(own) => room_editions.next(timetable, own, published)
-      none => editions.next(timetable, published)
+      none => {
+        stand_ins.treat_as_real(edit published.schedule)
+        editions.next(timetable, published)
+      }
     }
   } catch refusal {
     reason = match refusal {

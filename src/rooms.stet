@@ -5,7 +5,7 @@ import ./expansion { Occurrence }
 import ./schedule { Details, Exception, Schedule, Session }
 import ./specs/clocks
 import ./specs/versions { details_at }
-import ./times { Time }
+import ./stand_ins
 import ./zones { Zones }
 
 // What's cancelled counts too.
@@ -80,7 +80,7 @@ fn part_in(take session: Session, room: Str, known: Zones) -> Session? {
   }
 
   if session.details.room != room {
-    return without_series(session.id, visits(session, room, known))
+    return stand_ins.for_room(session.id, visits(session, room, known))
   }
 
   // Just dropping a change would put its occurrence back in this room, at its old time.
@@ -130,44 +130,6 @@ fn visits(session: Session, room: Str, known: Zones) -> Map<Instant, Exception> 
   }
 
   found
-}
-
-// Makes a session of just these changed occurrences, if there are any.
-pub fn without_series(id: Str, take changes: Map<Instant, Exception>) -> Session? {
-  claim (result is none) == (old changes).is_empty()
-  claim if result is some(made) {
-    made.id == id
-      and identical(made.exceptions, old changes)
-      and (any _, change in old changes { is_change_in(change, made.details.room) })
-      and (made.details.status is :cancelled) == every _, change in old changes {
-        change.effect is :change(details) and details.status is :cancelled
-      }
-  }
-
-  // Its series plans nothing else.
-  claim if result is some(made) {
-    every time: Time {
-      if made.plan().has_time(time) {
-        any _, change in old changes { change.original == time }
-      }
-    }
-  }
-
-  instants = changes.keys().sorted()
-  first = changes[try instants.first()]
-  :change(details) = first.effect else panic("these are all changes")
-  is_cancelled =
-    changes.all((_, each) => each.effect is :change(change) and change.status is :cancelled)
-  Session {
-    id,
-    details: Details {
-      ..details.moved_to(first.original),
-      status: if is_cancelled { :cancelled } else { :confirmed },
-    },
-    extra: instants[1..].map(instant => changes[instant].original),
-    exceptions: changes,
-    has_series_event: false,
-  }
 }
 
 spec fn is_change_in(exception: Exception, room: Str) -> Bool {

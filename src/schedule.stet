@@ -35,7 +35,8 @@ pub data Session {
   // The key is when the occurrence would have started, so none can have two exceptions.
   exceptions: Map<Instant, Exception> = Map(),
 
-  // If this is false, only its changes are exported. The series just holds them together.
+  // Whether the calendar that it's read from or written to has an event for the series. If not, it
+  // has only the changes, and `details` and `extra` are a stand-in for it (see stand_ins.stet).
   has_series_event: Bool = true,
 }
 

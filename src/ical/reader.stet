@@ -11,7 +11,6 @@ import ./versions
 pub data Contents {
   schedule: Schedule,
   left_out: List<Text>,                    // The ids of the sessions that are left out whole.
-  without_series: Set<Text>,               // The ids of those that only have changed occurrences.
   highest_revisions: Map<Text, Revision>,  // By id, counting events that are left out.
   zone_names: Set<Text>,                   // Defined or used anywhere in the file.
 }
@@ -48,7 +47,7 @@ pub fn parse_contents(input: [u8], edit warnings: Warnings) -> Contents {
   }
 
   var sessions = List<Session>(), left_out = List<Text>()
-  var highest_revisions = Map<Text, Revision>(), without_series = Set<Text>()
+  var highest_revisions = Map<Text, Revision>()
   for id, group in group_by_id(events, edit warnings) {
     current = versions.current(group, edit warnings)
     highest_revisions[id] = versions.highest_revision(current)
@@ -58,14 +57,12 @@ pub fn parse_contents(input: [u8], edit warnings: Warnings) -> Contents {
       continue
     }
 
-    if current.all(event => event.get("RECURRENCE-ID") is not none) { without_series.add(id) }
     sessions.push(session)
   }
 
   Contents {
     schedule: Schedule { name, zones: known, sessions },
     left_out,
-    without_series,
     highest_revisions,
     zone_names,
   }

@@ -128,6 +128,13 @@ test "changes without their series still appear" {
     == "03-29 07:00, 04-01 12:00"
 }
 
+test "only a session whose series is in the file has a series event" {
+  lone = "BEGIN:VEVENT UID:b RECURRENCE-ID:20270329T070000Z END:VEVENT"
+  whole = "BEGIN:VEVENT UID:a DTSTART:20270329T070000Z END:VEVENT {lone.replace("UID:b", "UID:a")}"
+  sessions = sessions_in(["BEGIN:VCALENDAR", whole, lone, "END:VCALENDAR"])
+  expect sessions.map(session => session.has_series_event) == [true, false]
+}
+
 test "an exception that names no occurrence adds nothing" {
   expect outcome(["{daily} EXDATE:20270328T080000Z", moved.replace("0328", "0330")])
     == "03-27 08:00, 03-28 07:00, 03-29 07:00 | an EXDATE that names no occurrence is left out | an event whose RECURRENCE-ID names no occurrence is left out"

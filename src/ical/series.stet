@@ -7,6 +7,7 @@ import /src/problems { Warnings }
 import /src/recurrence { Rule }
 import /src/schedule { Details, Effect, Session, Status }
 import /src/specs/occurrences { Plan }
+import /src/stand_ins
 import /src/times { Time }
 import /src/zones { Zones }
 import ./content { Component, Property }
@@ -44,7 +45,7 @@ pub fn read_session(id: Str, group: [Component], known: Zones, edit warnings: Wa
   check_zones(group, known)
   changes = read_changes(group, known, edit warnings)
   master = group.first_where(event => event.get("RECURRENCE-ID") is none) else {
-    var session = stand_in(id, changes, known)
+    var session = read_stand_in(id, changes, known)
     add_exceptions(edit session, changes, known, edit warnings)
     proof changes_are_kept(session, changes, group, known)
     return session
@@ -222,18 +223,14 @@ fn read_new_details(
   events.read_details(event, start, series, known, edit warnings)
 }
 
-// A file can hold changed occurrences without their series. They then make up a series of their
-// own.
-fn stand_in(id: Str, changes: [Reference], known: Zones) -> Session {
-  first = changes[0]
-  event = first.change else panic("these are all changes")
+// Returns a series for changes that have none in the file. They come newest first.
+fn read_stand_in(id: Str, changes: [Reference], known: Zones) -> Session {
+  newest = changes[0]
+  event = newest.change else panic("these are all changes")
   var repeated = Warnings()  // The same warnings are given when the change itself is added.
-  change = read_new_details(event, first.time, none, known, edit repeated)
-  Session {
-    id,
-    details: Details { ..change.moved_to(first.time), status: :confirmed },
-    extra: changes[1..].map(other => aligned(other.time, first.time, other.line)),
-  }
+  change = read_new_details(event, newest.time, none, known, edit repeated)
+  others = changes[1..].map(other => aligned(other.time, newest.time, other.line))
+  stand_ins.as_read(id, newest.time, change, others)
 }
 
 // Where two references name one occurrence, the first of them wins.

@@ -2,6 +2,7 @@
 import /src/ical/reader { Contents }
 import /src/rooms { is_only_in }
 import /src/schedule { Schedule, Session }
+import /src/stand_ins
 import ./editions { Edition, Refusal }
 
 pub fn next(take timetable: Schedule, room: Str, take published: Contents) -> Edition {
@@ -33,26 +34,26 @@ pub fn next(take timetable: Schedule, room: Str, take published: Contents) -> Ed
   }
 
   var program = rooms.program(timetable, room)
-  drop_made_up_series(edit published)
+  use_room_stand_ins(edit published.schedule)
   add_needed_series(edit program, published.schedule)
 
   prove editions.draws_only_on(room, program, published.schedule)
   editions.next(program, published, may_replace_all: true)
 }
 
-// The reader makes up a series for changes that have none. It was never published, so it mustn't
-// count as a difference.
-fn drop_made_up_series(edit published: Contents) {
-  claim published.schedule.sessions.size == old published.schedule.sessions.size
-  claim every at, session in published.schedule.sessions {
-    earlier = (old published.schedule.sessions)[at]
+// A stand-in was never published, so it mustn't count as a difference. This makes the published
+// sessions' stand-ins in the same way as those that they're compared with.
+fn use_room_stand_ins(edit published: Schedule) {
+  claim published.sessions.size == old published.sessions.size
+  claim every at, session in published.sessions {
+    earlier = (old published.sessions)[at]
     session.id == earlier.id and rooms.stays_in_room(session, earlier)
   }
 
-  for edit session in published.schedule.sessions {
-    if not published.without_series.has(session.id) { continue }
+  for edit session in published.sessions {
+    if session.has_series_event { continue }
     session =
-      rooms.without_series(session.id, session.exceptions) else panic("it was read from a change")
+      stand_ins.for_room(session.id, session.exceptions) else panic("it was read from a change")
   }
 }
 
