@@ -4,17 +4,17 @@ import io
 import system
 import time
 import ./expansion { Period }
+import ./exporting
 import ./ical/content
-import ./ical/reader as ical_reader
+import ./ical/reader as ical_reader { Contents }
 import ./ical/writer as ical_writer
 import ./listing
 import ./problems { Problem, Warnings }
+import ./refusals { Refusal }
 import ./republishing/editions { Edition, Notice }
-import ./republishing/revisions
 import ./republishing/room_editions
 import ./rooms
 import ./schedule { Schedule }
-import ./stand_ins
 import ./timetable/reader as timetable_reader
 import ./timetable/writer as timetable_writer
 
@@ -58,14 +58,17 @@ type Format = timetable | icalendar
 data Failure { trouble: Trouble, message: Text }
 
 // Damaged input never replaces a good file: nothing is written until all of the input has been
-// read, and nothing at all if a reader has found a mistake in it or republishing is refused.
+// read, and nothing at all if a reader has found a mistake in it or the export is refused.
 claim before io.save_or_print(_, _) {
   (ical_reader.parse returned _ or timetable_reader.parse returned _)
     and not ical_reader.parse failed _
     and not ical_reader.parse_contents failed _
     and not timetable_reader.parse failed _
+    and not refusals.check_file failed _
+    and not refusals.check_export failed _
     and not editions.next failed _
     and not room_editions.next failed _
+    and not exporting.edition failed _
 }
 
 // Nothing is reported of a calendar that wasn't written.
@@ -86,7 +89,10 @@ fn run(options: Options) {
 
 fn expand(file: cli.FileOrDash, asked: Expand, out: cli.File?) {
   conference = load(file, none, out)
-  check_room(conference, asked.room, file)
+  if asked.room is some(room) {
+    refusals.check_room(room, conference) catch refusal { fail refused(refusal, file, none) }
+  }
+
   period = Period { from: asked.from.day_number(), to: asked.to.day_number() }
   var listed = expansion.expand(conference, period)
   if asked.room is some(room) { listed = rooms.sheet(listed, conference, room) }
@@ -95,91 +101,52 @@ fn expand(file: cli.FileOrDash, asked: Expand, out: cli.File?) {
   })
 }
 
-fn check_room(conference: Schedule, room: Text?, file: cli.FileOrDash) {
-  if room is some(name) and not rooms.is_used(conference, name) {
-    fail Failure {
-      trouble: :bad_input,
-      message: "{name_of(file)}: nothing is in the room `{name}`",
-    }
-  }
-}
-
 fn export(file: cli.FileOrDash, asked: Export, out: cli.File?) {
   if asked.published is some(published) and published.path() is none and file.path() is none {
     fail Failure { trouble: :bad_usage, message: "FILE and --since can't both be standard input" }
   }
 
-  input = read_input(file, out)
-  timetable = parse(input, name_of(file), :timetable)
-
-  // A room that's been emptied can still be republished, but not from a file that's empty.
-  if asked.published is none or is_empty(input) { check_room(timetable, asked.room, file) }
-  edition = match (asked.published, asked.room) {
-    (some(published), _) => republish(timetable, file, asked.room, published)
-    (none, some(room)) => Edition { schedule: rooms.program(timetable, room) }
-    (none, none) => Edition { schedule: timetable }
+  edition = read_edition(file, asked, out) catch Refusal(refusal) {
+    fail refused(refusal, file, asked.published)
   }
 
-  if edition.schedule.sessions.is_empty() and edition.schedule.zones.is_empty() {
-    fail Failure {
-      trouble: :bad_input,
-      message: "{name_of(file)} has no sessions, and iCalendar can't be empty",
-    }
-  }
-
+  if asked.published is some(published) { print_renamed_zones(name_of(published), edition) }
   write(out, add => add(ical_writer.format(edition.schedule, Clock.now().seconds())))
   for notice in edition.notices { announce(notice) }
 }
 
-fn republish(
-  take timetable: Schedule,
-  timetable_file: cli.FileOrDash,
-  room: Text?,
-  file: cli.FileOrDash,
-) -> Edition {
-  input = read_input(file, none)  // --out may replace this one.
-  name = name_of(file)
+fn read_edition(file: cli.FileOrDash, asked: Export, out: cli.File?) -> Edition {
+  input = read_input(file, out)
+  timetable = parse(input, name_of(file), :timetable)
+  refusals.check_file(is_blank(input), asked.room)
+  published = asked.published.map(calendar => load_published(calendar))
+  exporting.edition(timetable, asked.room, published)
+}
+
+fn load_published(published: cli.FileOrDash) -> Contents {
+  input = read_input(published, none)  // --out may replace this one.
+  name = name_of(published)
   var warnings = Warnings()
-  var published = ical_reader.parse_contents(input, edit warnings) catch problem {
+  contents = ical_reader.parse_contents(input, edit warnings) catch problem {
     fail mistake(name, problem)
   }
 
   print_warnings(name, warnings)
-  if room is some(own) and not rooms.is_used(published.schedule, own) {
-    check_room(timetable, room, timetable_file)
-  }
+  contents
+}
 
-  edition = {
-    match room {
-      some(own) => room_editions.next(timetable, own, published)
-      none => {
-        stand_ins.treat_as_real(edit published.schedule)
-        editions.next(timetable, published)
-      }
-    }
-  } catch refusal {
-    reason = match refusal {
-      editions.Refusal(:left_out(id)) =>
-        "without the session `{id}`, there's no telling what attendees have"
-      editions.Refusal(:nothing_in_common) =>
-        "it has no session in common with the timetable. Is it the wrong file?"
-      editions.Refusal(:another_room(id)) =>
-        "`{id}` has an event in another room. Is it the wrong file?"
-      revisions.TooHigh(session) =>
-        "the revision of `{session.id}` can't be raised past {revisions.limit}, iCalendar's limit"
-    }
+fn refused(refusal: Refusal, file: cli.FileOrDash, published: cli.FileOrDash?) -> Failure {
+  message = refusal.message(name_of(file), published.map(other => name_of(other)) else "")
+  Failure { trouble: :bad_input, message }
+}
 
-    fail Failure { trouble: :bad_input, message: "{name}: {reason}" }
-  }
-
+fn print_renamed_zones(name: Str, edition: Edition) {
   for zone, given in edition.renamed_zones {
     _ = report(
       0,
       "{name}: warning: the timetable defines the zone `{zone}` differently, so this one is named `{given}`",
     )
   }
-
-  edition
 }
 
 fn announce(notice: Notice) { _ = report(0, "{notice.news.name} {notice.id}") }
@@ -195,13 +162,13 @@ fn load(file: cli.FileOrDash, expected: Format?, out: cli.File?) -> Schedule {
 }
 
 // This could be either format, and is what a failed download or a failed command leaves.
-fn is_empty(input: [u8]) -> Bool {
+fn is_blank(input: [u8]) -> Bool {
   (input.strip_prefix("\u{feff}") else input).trim().is_empty()
 }
 
 // Reads the input, in either format if none is expected, and prints its warnings.
 fn parse(input: [u8], name: Str, expected: Format?) -> Schedule {
-  if expected is none and is_empty(input) {
+  if expected is none and is_blank(input) {
     fail Failure { trouble: :bad_input, message: "{name} is empty" }
   }
 

@@ -17,13 +17,7 @@ pub data Edition {
   renamed_zones: Map<Text, Text> = Map(),  // By their published names.
 }
 
-pub type Refusal = left_out(id: Text) | nothing_in_common | another_room(id: Text)
-
-pub fn next(
-  take timetable: Schedule,
-  published: Contents,
-  may_replace_all: Bool = false,
-) -> Edition {
+pub fn next(take timetable: Schedule, published: Contents) -> Edition {
   // The timetable's sessions come first, with the same zones and occurrences. The rest are
   // cancelled.
   claim if succeeds {
@@ -62,14 +56,10 @@ pub fn next(
     }
   }
 
-  if published.left_out.first() is some(id) { fail Refusal.left_out(id) }
   earlier = published.schedule
   positions = positions_by_id(earlier)
   ids = Set.of(timetable.sessions.map(session => session.id))
   deleted = earlier.sessions.filter(session => not ids.has(session.id))
-  if not may_replace_all and not deleted.is_empty() and deleted.size == earlier.sessions.size {
-    fail Refusal.nothing_in_common
-  }
 
   var edition = Edition { schedule: Schedule { name: timetable.name, zones: take timetable.zones } }
   for done, session in take timetable.sessions {

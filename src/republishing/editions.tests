@@ -1,9 +1,11 @@
 // Most of these publish one timetable, and then republish another against it.
 import /src/expansion { Occurrence, Period }
+import /src/exporting
 import /src/ical/reader as ical_reader
 import /src/ical/writer as ical_writer
 import /src/listing
 import /src/problems { Warnings }
+import /src/refusals { Refusal }
 import /src/round_trip { DrawnSession, Few }
 import /src/samples
 import /src/timetable/reader as timetable_reader
@@ -19,7 +21,11 @@ fn exported(timetable: Str) -> Text {
 
 fn republished(timetable: Str, calendar: [u8]) -> Edition {
   var warnings = Warnings()
-  next(read_timetable(timetable), ical_reader.parse_contents(calendar, edit warnings))
+  exporting.edition(
+    read_timetable(timetable),
+    none,
+    ical_reader.parse_contents(calendar, edit warnings),
+  )
 }
 
 fn edited(before: Str, after: Str) -> Edition { republished(after, exported(before)) }
@@ -105,8 +111,8 @@ test "no revision is raised past iCalendar's limit" {
   limit = revisions.limit
   moved = yoga(0, 0).replace("Roof", "Lawn")
   expect edited(yoga(0, limit - 1), moved).revisions() == [limit, limit]
-  expect edited(yoga(0, each(limit, Int.max_value())), moved) fails revisions.TooHigh { .. }
-  expect edited(each(moved, yoga(0, 0)), yoga(0, limit + 1)) fails revisions.TooHigh { .. }
+  expect edited(yoga(0, each(limit, Int.max_value())), moved) fails Refusal.too_high("yoga")
+  expect edited(each(moved, yoga(0, 0)), yoga(0, limit + 1)) fails Refusal.too_high("yoga")
 
   // These needn't be raised.
   expect edited(yoga(limit, limit + 1), yoga(0, limit + 1)).revisions() == [limit, limit + 1]
@@ -196,7 +202,7 @@ test "a deleted session is withdrawn once, and can come back" {
 
 test "at the limit a session can't be withdrawn, but a cancelled one is carried over" {
   last = yoga(2, revisions.limit)
-  expect edited(fair + last, fair) fails revisions.TooHigh { .. }
+  expect edited(fair + last, fair) fails Refusal.too_high("yoga")
   expect edited(fair + last + "  status: cancelled", fair).revisions() == [0, 2, revisions.limit]
 }
 
@@ -333,12 +339,12 @@ test "apps can follow any edits, and a second run changes nothing" (
   var published = ical_reader.parse_contents(ical_writer.format(first, 0), edit warnings)
   for (edits, is_rezoned) in days {
     timetable = timetable_after(drawn, edits, is_rezoned)
-    calendar = ical_writer.format(next(timetable, published).schedule, 0)
+    calendar = ical_writer.format(exporting.edition(timetable, none, published).schedule, 0)
     result = ical_reader.parse_contents(calendar, edit warnings)
     expect_apps_to_follow(published.schedule, result.schedule)
     expect listed(result.schedule) == listed(timetable)
 
-    again = next(timetable, result)
+    again = exporting.edition(timetable, none, result)
     expect ical_writer.format(again.schedule, 0) == calendar
     expect again.notices.is_empty() and again.renamed_zones.is_empty()
     published = result

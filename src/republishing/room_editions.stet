@@ -3,10 +3,12 @@ import /src/ical/reader { Contents }
 import /src/rooms { is_only_in }
 import /src/schedule { Schedule, Session }
 import /src/stand_ins
-import ./editions { Edition, Refusal }
+import ./editions { Edition }
 
 pub fn next(take timetable: Schedule, room: Str, take published: Contents) -> Edition {
-  // Nothing from another room is written, whatever was published.
+  proved require every earlier in published.schedule.sessions { is_only_in(earlier, room) }
+
+  // Nothing from another room is written.
   claim if succeeds {
     every session in result.schedule.sessions { is_only_in(session, room) }
   }
@@ -16,29 +18,12 @@ pub fn next(take timetable: Schedule, room: Str, take published: Contents) -> Ed
     editions.keeps_sessions(result.schedule, old published.schedule)
   }
 
-  // Only this room's calendar is ever replaced.
-  claim if succeeds {
-    every earlier in old published.schedule.sessions { is_only_in(earlier, room) }
-  }
-
-  // Its own is never taken for the wrong file.
-  claim never fails Refusal.nothing_in_common
-  claim if fails Refusal.another_room(id) {
-    any earlier in old published.schedule.sessions {
-      earlier.id == id and not is_only_in(earlier, room)
-    }
-  }
-
-  for session in published.schedule.sessions {
-    if not rooms.never_leaves(session, room) { fail Refusal.another_room(session.id) }
-  }
-
   var program = rooms.program(timetable, room)
   use_room_stand_ins(edit published.schedule)
   add_needed_series(edit program, published.schedule)
 
   prove editions.draws_only_on(room, program, published.schedule)
-  editions.next(program, published, may_replace_all: true)
+  editions.next(program, published)
 }
 
 // A stand-in was never published, so it mustn't count as a difference. This makes the published

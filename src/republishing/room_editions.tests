@@ -1,6 +1,8 @@
 // These follow the calendar of the room Roof.
+import /src/exporting
 import /src/ical/writer as ical_writer
 import /src/problems { Warnings }
+import /src/refusals { Refusal }
 import /src/round_trip { DrawnSession, Few }
 import /src/timetable/reader as timetable_reader
 
@@ -16,8 +18,8 @@ fn as_published(conference: Schedule) -> Contents {
 
 // This also checks that a second run changes nothing.
 fn republished(timetable: Schedule, earlier: Schedule) -> Edition {
-  edition = next(timetable, "Roof", as_published(earlier))
-  again = next(timetable, "Roof", as_published(edition.schedule))
+  edition = exporting.edition(timetable, "Roof", as_published(earlier))
+  again = exporting.edition(timetable, "Roof", as_published(edition.schedule))
   expect ical_writer.format(again.schedule, 0) == ical_writer.format(edition.schedule, 0)
   expect again == Edition { schedule: again.schedule }
   edition
@@ -85,14 +87,18 @@ test "a session is withdrawn when its last change leaves, unless that was cancel
 
 test "a room that's renamed is refused" {
   earlier = as_published(read_timetable(talk("Terrace") + "  revision: 4"))
-  expect next(read_timetable(talk("Roof")), "Roof", earlier) fails Refusal.another_room("talk")
+  expect exporting.edition(
+    read_timetable(talk("Roof")),
+    "Roof",
+    earlier,
+  ) fails Refusal.another_room("talk")
 }
 
 test "a session that was published in two rooms is refused, even if it's cancelled or deleted" {
   split = each(yoga("Roof", [(2, "Lawn")]), yoga("Lawn", [(2, "Roof")]), yoga("Roof", [(2, "")]))
   status = each("", "  status: cancelled", "    status: cancelled")
   earlier = as_published(read_timetable(talk("Roof") + split + status))
-  expect next(
+  expect exporting.edition(
     read_timetable(talk("Roof") + each("", split)),
     "Roof",
     earlier,
