@@ -1,25 +1,18 @@
 // These tests run the real main on a simulated machine.
 import server/scenarios { CommandResult, read_file, run_command, start_command, write_file }
+import ./commands/fixtures {
+  calendar_of, cancelled_yoga, example_ics, example_listing, in_place, march, roof_talk,
+  roof_talk_event, spring, talk_event, talk_timetable, with_published, without, year,
+}
 
-const example: [u8] = embed "../examples/conference.txt"
-const march = "--from 2027-03-01 --to 2027-03-31"
-const year = "--from 2027-01-01 --to 2027-12-31"
+pub const example: [u8] = embed "../examples/conference.txt"
 
-fn with_tool(scene: fn()) {
+pub fn with_tool(scene: fn()) {
   scenarios.run(main, autostart: false, () => {
     write_file("in.txt", example)
     scene()
   })
 }
-
-const example_listing = """
-  2027-03-26 08:00 +01:00\t2027-03-26 08:45 +01:00\tMorning yoga\tGarden\t\tyoga@spring.example\t
-  2027-03-26 10:00 +01:00\t2027-03-26 11:00 +01:00\tClocks, calendars; other lies\tGroßer Saal\tZoë Müller, 山田 太郎\tkeynote@spring.example\t
-  2027-03-28 08:00 +02:00\t2027-03-28 08:45 +02:00\tMorning yoga\tGarden\t\tyoga@spring.example\t
-  2027-03-29 17:30 +02:00\t2027-03-29 18:15 +02:00\tMorning yoga\tRoof\t\tyoga@spring.example\tmoved from 2027-03-29 08:00 +02:00
-  2027-03-30 08:00 +02:00\t2027-03-30 08:45 +02:00\tMorning yoga\tGarden\t\tyoga@spring.example\t
-
-  """
 
 test "expand lists a timetable's occurrences" with scenarios {
   with_tool(() => {
@@ -80,8 +73,6 @@ test "a reader that goes away ends the tool with 141" with scenarios {
     expect process.wait_for_exit(1m) == 141
   })
 }
-
-const example_ics: [u8] = embed "../examples/conference.ics"
 
 test "export writes iCalendar, stamped with the time" with scenarios {
   with_tool(() => {
@@ -497,33 +488,6 @@ test "a change in another calendar is read by that calendar's zone" with scenari
   })
 }
 
-// A calendar with these events, each of which has spaces between its lines, and _ for a space.
-fn calendar_of(events: [Text], head: Str = "") -> Text {
-  body = events.map(event => "BEGIN:VEVENT {event} END:VEVENT ").join("")
-  "BEGIN:VCALENDAR VERSION:2.0 {head}{body}END:VCALENDAR ".replace(" ", "\r\n").replace("_", " ")
-}
-
-const talk_timetable = """
-  timezone: UTC
-
-  session: talk
-    title: Talk
-    start: 2027-05-03 10:00
-    end: 11:00
-
-  """
-
-const talk_event = "UID:talk SUMMARY:Talk DTSTART:20270503T100000Z DURATION:PT1H"
-const in_place = "export program.txt --since site.ics -o site.ics"
-
-fn with_published(timetable: Str, calendar: Str, scene: fn()) {
-  with_tool(() => {
-    write_file("program.txt", timetable)
-    write_file("site.ics", calendar)
-    scene()
-  })
-}
-
 test "a new session is exported as it is without --since, and reported" with scenarios {
   with_published(talk_timetable, calendar_of([]), () => {
     expect run_command("export program.txt --since site.ics") == CommandResult {
@@ -876,186 +840,6 @@ test "a corrected zone revises its sessions, and a withdrawn one keeps the old z
   })
 }
 
-const spring = """
-  conference: Spring
-  timezone: Venue
-
-  session: keynote
-    title: Keynote
-    start: 2027-05-03 09:00
-    end: 10:00
-    room: Hall A
-
-  session: panel
-    title: Panel
-    start: 2027-05-03 10:00
-    end: 11:00
-    room: Hall A2
-
-  session: yoga
-    title: Yoga
-    start: 2027-05-03 08:00
-    end: 08:45
-    room: Hall A
-    repeat: daily; 3 times
-    skip: 2027-05-04 08:00
-    change: 2027-05-05 08:00
-      start: 2027-05-05 17:30
-
-  session: stream
-    title: Stream
-    start: 2027-05-03 07:00 Remote
-    end: 08:00
-    room: hall a
-
-  session: lunch
-    title: Lunch
-    start: 2027-05-03 12:00
-    end: 13:00
-
-  session: tour
-    title: Tour
-    start: 2027-05-04 15:00
-    end: 16:00
-    room: Hall A
-    status: cancelled
-
-  zone: Venue
-    standard:
-      start: 1970-01-01 00:00
-      from: +02:00
-      to: +02:00
-
-  zone: Remote
-    standard:
-      start: 1970-01-01 00:00
-      from: -05:00
-      to: -05:00
-
-  """
-
-test "expand --room lists just that room, and an empty name picks what has none" with scenarios {
-  hall = """
-    2027-05-03 08:00 +02:00\t2027-05-03 08:45 +02:00\tYoga\tHall A\t\tyoga\t
-    2027-05-03 09:00 +02:00\t2027-05-03 10:00 +02:00\tKeynote\tHall A\t\tkeynote\t
-    2027-05-05 17:30 +02:00\t2027-05-05 18:15 +02:00\tYoga\tHall A\t\tyoga\tmoved from 2027-05-05 08:00 +02:00
-
-    """
-
-  lunch = "2027-05-03 12:00 +02:00\t2027-05-03 13:00 +02:00\tLunch\t\t\tlunch\t\n"
-  with_tool(() => {
-    expect run_command("expand - {year} --room 'Hall A'", input: spring)
-      == CommandResult { stdout: hall }
-    expect run_command("expand - {year} --room ''", input: spring)
-      == CommandResult { stdout: lunch }
-  })
-}
-
-test "a room's name is matched once it's unescaped, and other rooms' warnings are given"
-    with scenarios {
-  input = calendar_of([
-    "UID:lab SUMMARY:Lab DTSTART:20270503T090000Z DURATION:PT1H LOCATION:Saal_1 BEGIN:VALARM ACTION:DISPLAY TRIGGER:-PT5M END:VALARM",
-    "{talk_event} LOCATION:Saal_1\\, __Süd",
-  ])
-
-  with_tool(() => {
-    expect run_command("expand - {year} --room 'Saal 1, Süd'", input: input) == CommandResult {
-      stdout: "2027-05-03 10:00 UTC\t2027-05-03 11:00 UTC\tTalk\tSaal 1, Süd\t\ttalk\t\n",
-      stderr: "confcal: standard input:9: warning: VALARM is left out\n",
-    }
-  })
-}
-
-fn example_sheet(room: Str) -> Text {
-  example_listing.lines().filter(line => line.contains("\t{room}\t")).join("\n") + "\n"
-}
-
-test "a changed occurrence is on the sheet of its own room" with scenarios {
-  room = each("Garden", "Roof")
-  with_tool(() => {
-    expect run_command("expand - {march} --room {room}", input: each(example, example_ics))
-      == CommandResult { stdout: example_sheet(room) }
-  })
-}
-
-test "a room with nothing in the period, or only what's cancelled, has an empty sheet"
-    with scenarios {
-  (lines, period) = each(
-    ("  room: Roof", march),
-    ("  room: Roof\n  status: cancelled", year),
-    ("  change: 2027-05-03\n    room: Roof\n    status: cancelled", year),
-    ("  room: Roof\n  change: 2027-05-03\n    room: Lawn", year),
-  )
-
-  with_tool(() => {
-    expect run_command("expand - {period} --room Roof", input: talk_timetable + lines)
-      == CommandResult {}
-  })
-}
-
-test "a room that nothing has is refused, and so is a mistake in another room" with scenarios {
-  command = each("expand - {year}", "export -")
-  room = each("Hall", "HALL A", "Hall A ", "Hall  A")
-  with_tool(() => {
-    write_file("a.ics", "old")
-    expect run_command("{command} --room '{room}' -o a.ics", input: spring) == CommandResult {
-      exit_code: 1,
-      stderr: "confcal: standard input: nothing is in the room `{room}`\n",
-    }
-
-    mistaken = spring.replace("end: 11:00", "end: 09:00")
-    expect run_command("{command} --room 'Hall A' -o a.ics", input: mistaken) == CommandResult {
-      exit_code: 1,
-      stderr: "confcal: standard input:13: this is before the start\n",
-    }
-
-    expect read_file("a.ics") == "old"
-  })
-}
-
-test "import doesn't take --room" with scenarios {
-  with_tool(() => {
-    ran = run_command("import - --room Garden", input: example_ics)
-    expect ran.exit_code == 2 and ran.stdout == "" and ran.stderr.contains("--room")
-  })
-}
-
-// The timetable's blocks, without the sessions that have these ids.
-fn without(timetable: Str, ids: [Str]) -> Text {
-  blocks = timetable.split_text("\n\n").list()
-  blocks.filter(block => not ids.any(id => block.starts_with("session: {id}\n"))).join("\n\n")
-}
-
-test "export --room writes that room's events, with the name and all the zones" with scenarios {
-  with_tool(() => {
-    expect run_command("export - --room 'Hall A' -o a.ics", input: spring) == CommandResult {}
-    expect run_command("import a.ics")
-      == CommandResult { stdout: without(spring, ["panel", "stream", "lunch"]) }
-  })
-}
-
-test "a changed occurrence is in the calendar of its own room, and no other" with scenarios {
-  (room, line) = each(("Garden", "EXDATE"), ("Roof", "RECURRENCE-ID"))
-  with_tool(() => {
-    calendar = run_command("export in.txt --room {room}").stdout
-    expect calendar.count("BEGIN:VEVENT") == 1
-    expect calendar.contains("{line};TZID=Europe/Berlin:20270329T080000")
-    expect run_command("expand - {march}", input: calendar)
-      == CommandResult { stdout: example_sheet(room) }
-  })
-}
-
-test "a change is cancelled in its room's calendar if its session is cancelled in another"
-    with scenarios {
-  timetable = talk_timetable
-    + "  status: cancelled\n  change: 2027-05-03\n    room: Roof\n    status: confirmed"
-  with_tool(() => {
-    calendar = run_command("export - --room Roof", input: timetable).stdout
-    expect calendar.count("BEGIN:VEVENT") == 1 and calendar.contains("\nSTATUS:CANCELLED")
-    expect run_command("expand - {year}", input: calendar) == CommandResult {}
-  })
-}
-
 test "a session that's given another room is withdrawn, and one that's new to it is added"
     with scenarios {
   edited =
@@ -1358,12 +1142,6 @@ test "a change to another kind of start is a move, and the same instant in anoth
       == CommandResult { stdout: listed }
   })
 }
-
-const roof_talk = talk_timetable + "  room: Roof\n"
-const roof_talk_event = "{talk_event} LOCATION:Roof"
-
-// This change has no series.
-const cancelled_yoga = "UID:yoga SUMMARY:Yoga RECURRENCE-ID:20270504T080000Z DTSTART:20270504T173000Z DURATION:PT1H LOCATION:Roof STATUS:CANCELLED SEQUENCE:2"
 
 const yoga_head = """
   session: yoga
