@@ -1,9 +1,8 @@
 // `export` and `import`, and calendars from other programs.
 import server/scenarios { CommandResult, read_file, run_command, write_file }
+import /src/ical/sample_calendars { calendar_of }
 import /src/main { with_tool }
-import ./fixtures {
-  calendar_of, example_ics, example_listing, in_place, march, with_published, year,
-}
+import ./fixtures { example_ics, example_listing, in_place, march, with_published, year }
 
 const outlook: [u8] = embed "../../examples/outlook.ics"
 
@@ -69,15 +68,13 @@ test "import lists a session's exceptions by date" with scenarios {
 }
 
 test "import only writes all-day for a change in a session that has a time of day" with scenarios {
-  events = [
+  calendar = calendar_of([
     "UID:lab SUMMARY:Lab DTSTART:20270503T090000Z DURATION:PT1H RRULE:FREQ=DAILY;COUNT=2",
     "UID:lab SUMMARY:Lab RECURRENCE-ID:20270504T090000Z DTSTART;VALUE=DATE:20270507",
     "UID:fair SUMMARY:Fair DTSTART;VALUE=DATE:20270510 RRULE:FREQ=DAILY;COUNT=2",
     "UID:fair SUMMARY:Fair RECURRENCE-ID;VALUE=DATE:20270511 DTSTART;VALUE=DATE:20270514",
-  ]
+  ])
 
-  body = events.map(event => "BEGIN:VEVENT {event} END:VEVENT").join(" ")
-  calendar = "BEGIN:VCALENDAR VERSION:2.0 {body} END:VCALENDAR ".replace(" ", "\r\n")
   timetable = """
     timezone: UTC
 

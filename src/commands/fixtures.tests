@@ -99,12 +99,6 @@ pub fn with_published(timetable: Str, calendar: Str, scene: fn()) {
   })
 }
 
-// A calendar with these events, each of which has spaces between its lines, and _ for a space.
-pub fn calendar_of(events: [Text], head: Str = "") -> Text {
-  body = events.map(event => "BEGIN:VEVENT {event} END:VEVENT ").join("")
-  "BEGIN:VCALENDAR VERSION:2.0 {head}{body}END:VCALENDAR ".replace(" ", "\r\n").replace("_", " ")
-}
-
 // The timetable's blocks, without the sessions that have these ids.
 pub fn without(timetable: Str, ids: [Str]) -> Text {
   blocks = timetable.split_text("\n\n").list()

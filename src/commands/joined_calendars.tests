@@ -1,40 +1,27 @@
 // Several calendars in one file.
 import server/scenarios { CommandResult, run_command, write_file }
+import /src/ical/sample_calendars { calendar_of, fixed_zone }
 import /src/main { with_tool }
 import ./fixtures { year }
 
-// A calendar with these events. If there's an offset, it defines Customized Time Zone as that.
-fn hub(offset: Str, events: [Text]) -> Text {
-  zone = """
-    BEGIN:VTIMEZONE
-    TZID:Customized Time Zone
-    BEGIN:STANDARD
-    DTSTART:16010101T000000
-    TZOFFSETFROM:{offset}
-    TZOFFSETTO:{offset}
-    END:STANDARD
-    END:VTIMEZONE
-
-    """
-
-  body = events.map(event => "BEGIN:VEVENT\n{event}\nEND:VEVENT\n").join("")
-  head = "BEGIN:VCALENDAR\nVERSION:2.0\n{if offset.is_empty() { "" } else { zone }}"
-  "{head}{body}END:VCALENDAR\n".replace("\n", "\r\n")
-}
+// Each hub's calendar means its own zone by this name.
+fn hub_zone(offset: Str) -> Text { fixed_zone("Customized Time Zone", offset, year: 1601) }
 
 fn hub_event(id: Str, title: Str, start: Str) -> Text {
-  "UID:{id}\nSUMMARY:{title}\nDTSTART;TZID=Customized Time Zone:{start}\nDURATION:PT1H"
+  "UID:{id} SUMMARY:{title} DTSTART;TZID=Customized_Time_Zone:{start} DURATION:PT1H"
 }
 
 test "joined calendars keep their own zones" with scenarios {
+  japan = [
+    hub_event("tokyo", "Tokyo_hub", "20270503T090000"),
+    hub_event("osaka", "Osaka_hub", "20270503T110000"),
+  ]
+
   calendars = [
-    hub("+0900", [
-      hub_event("tokyo", "Tokyo hub", "20270503T090000"),
-      hub_event("osaka", "Osaka hub", "20270503T110000"),
-    ]),
-    hub("-0500", [hub_event("lima", "Lima hub", "20270503T090000")]),
-    hub("", [hub_event("kyoto", "Kyoto hub", "20270503T130000")]),
-    hub("-0500", [hub_event("cusco", "Cusco hub", "20270503T110000")]),
+    calendar_of(japan, hub_zone("+0900")),
+    calendar_of([hub_event("lima", "Lima_hub", "20270503T090000")], hub_zone("-0500")),
+    calendar_of([hub_event("kyoto", "Kyoto_hub", "20270503T130000")]),
+    calendar_of([hub_event("cusco", "Cusco_hub", "20270503T110000")], hub_zone("-0500")),
   ]
 
   listed = """
@@ -97,9 +84,9 @@ test "joined calendars keep their own zones" with scenarios {
 }
 
 test "a change in another calendar is read by that calendar's zone" with scenarios {
-  series = hub_event("standup", "Stand-up", "20270503T090000") + "\nRRULE:FREQ=DAILY;COUNT=3"
+  series = hub_event("standup", "Stand-up", "20270503T090000") + " RRULE:FREQ=DAILY;COUNT=3"
   change = hub_event("standup", "Stand-up", "20270504T100000")
-    + "\nRECURRENCE-ID;TZID=Customized Time Zone:20270504T020000"
+    + " RECURRENCE-ID;TZID=Customized_Time_Zone:20270504T020000"
   listed = """
     2027-05-03 09:00 +09:00\t2027-05-03 10:00 +09:00\tStand-up\t\t\tstandup\t
     2027-05-04 10:00 +02:00\t2027-05-04 11:00 +02:00\tStand-up\t\t\tstandup\tmoved from 2027-05-04 09:00 +09:00
@@ -108,7 +95,8 @@ test "a change in another calendar is read by that calendar's zone" with scenari
     """
 
   with_tool(() => {
-    ran = run_command("expand - {year}", input: hub("+0900", [series]) + hub("+0200", [change]))
+    joined = calendar_of([series], hub_zone("+0900")) + calendar_of([change], hub_zone("+0200"))
+    ran = run_command("expand - {year}", input: joined)
     expect ran.exit_code == 0
     expect ran.stdout == listed
   })

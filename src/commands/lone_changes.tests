@@ -1,8 +1,7 @@
 // Importing and republishing changes whose series isn't in the calendar.
 import server/scenarios { CommandResult, read_file, run_command }
-import ./fixtures {
-  calendar_of, cancelled_yoga, in_place, roof_talk, roof_talk_event, with_published,
-}
+import /src/ical/sample_calendars { calendar_of }
+import ./fixtures { cancelled_yoga, in_place, roof_talk, roof_talk_event, with_published }
 
 const yoga_head = """
   session: yoga

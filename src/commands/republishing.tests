@@ -1,12 +1,8 @@
 // `export --since`, for a whole conference.
 import server/scenarios { CommandResult, read_file, run_command, write_file }
+import /src/ical/sample_calendars { calendar_of, fixed_zone, written_out }
 import /src/main { with_tool }
-import ./fixtures { calendar_of, in_place, talk_event, talk_timetable, with_published, year }
-
-fn fixed_zone(name: Str, offset: Str) -> Text {
-  observance = "DTSTART:19700101T000000 TZOFFSETFROM:{offset} TZOFFSETTO:{offset}"
-  "BEGIN:VTIMEZONE TZID:{name} BEGIN:STANDARD {observance} END:STANDARD END:VTIMEZONE "
-}
+import ./fixtures { in_place, talk_event, talk_timetable, with_published, year }
 
 test "a new session is exported as it is without --since, and reported" with scenarios {
   with_published(talk_timetable, calendar_of([]), () => {
@@ -142,7 +138,7 @@ test "a republished calendar has every kind of edit, and a second run changes no
 
     """
 
-  with_published(timetable, calendar_of(events, "X-WR-CALNAME:Draft "), () => {
+  with_published(timetable, calendar_of(events, written_out("X-WR-CALNAME:Draft")), () => {
     expect run_command(in_place) == CommandResult { stderr: reported }
     first = read_file("site.ics")
     expect run_command(in_place) == CommandResult {}

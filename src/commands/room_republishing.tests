@@ -1,9 +1,9 @@
 // `export --room` with `--since`.
 import server/scenarios { CommandResult, read_file, run_command, write_file }
+import /src/ical/sample_calendars { calendar_of }
 import /src/main { with_tool }
 import ./fixtures {
-  calendar_of, cancelled_yoga, in_place, roof_talk, roof_talk_event, spring, with_published,
-  without, year,
+  cancelled_yoga, in_place, roof_talk, roof_talk_event, spring, with_published, without, year,
 }
 
 const keynote_session = """

@@ -1,9 +1,9 @@
 // `expand --room` and `export --room`.
 import server/scenarios { CommandResult, read_file, run_command, write_file }
+import /src/ical/sample_calendars { calendar_of }
 import /src/main { example, with_tool }
 import ./fixtures {
-  calendar_of, example_ics, example_listing, march, spring, talk_event, talk_timetable, without,
-  year,
+  example_ics, example_listing, march, spring, talk_event, talk_timetable, without, year,
 }
 
 fn example_sheet(room: Str) -> Text {

@@ -6,6 +6,7 @@ import /src/schedule { Schedule }
 import /src/timetable/reader as timetable_reader
 import /src/timetable/writer as timetable_writer
 import ./reader
+import ./sample_calendars { calendar, event, written_out }
 import ./writer
 
 // The second is the name that the first would be given.
@@ -13,10 +14,10 @@ const names: List<Text> = ["Z", "Z (2)"]
 
 // What follows an observance's start. The last can't be followed, so its zone is left out.
 table Kind | lines: Str {
-  east     | "TZOFFSETFROM:+0900\nTZOFFSETTO:+0900"
-  west     | "TZOFFSETFROM:-0500\nTZOFFSETTO:-0500"
-  shifting | "TZOFFSETFROM:+0100\nTZOFFSETTO:+0200"
-  monthly  | "TZOFFSETFROM:+0300\nTZOFFSETTO:+0300\nRRULE:FREQ=MONTHLY"
+  east     | "TZOFFSETFROM:+0900 TZOFFSETTO:+0900"
+  west     | "TZOFFSETFROM:-0500 TZOFFSETTO:-0500"
+  shifting | "TZOFFSETFROM:+0100 TZOFFSETTO:+0200"
+  monthly  | "TZOFFSETFROM:+0300 TZOFFSETTO:+0300 RRULE:FREQ=MONTHLY"
 }
 
 type Clock = first | second | utc
@@ -25,33 +26,37 @@ type Few<T> = List<T> where it.size <= 4
 // The clocks of a session's start, end, extra start and exclusion, and of a change and its start.
 data DrawnCalendar { zones: [Kind; 2], again: Kind?, sessions: Few<[Clock; 6]> }
 
-fn zone_text(name: Str, kind: Kind) -> Text {
-  observance = "BEGIN:STANDARD\nDTSTART:20270504T030000\n{kind.lines}\nEND:STANDARD"
-  "BEGIN:VTIMEZONE\nTZID:{name}\n{observance}\nEND:VTIMEZONE\n"
+fn Kind.zone(self, name: Str) -> Text {
+  sample_calendars.zone(name, "DTSTART:20270504T030000 {@lines}")
 }
 
 fn time_line(property: Str, clock: Clock, time: Str) -> Text {
-  if clock is :utc { return "{property}:202705{time}00Z\n" }
-  "{property};TZID={names[Int(clock)]}:202705{time}00\n"
+  if clock is :utc { return "{property}:202705{time}00Z" }
+  "{property};TZID={names[Int(clock)].replace(" ", "_")}:202705{time}00"
 }
 
 fn session_text(id: Str, clocks: [Clock; 6]) -> Text {
-  series = time_line("DTSTART", clocks[0], "03T0900")
-    + time_line("DTEND", clocks[1], "04T1200")
-    + time_line("RDATE", clocks[2], "20T0900")
-    + time_line("EXDATE", clocks[3], "04T0900")
-    + "RRULE:FREQ=DAILY;UNTIL=20270506T080000Z\n"
-  change =
-    time_line("RECURRENCE-ID", clocks[4], "05T0900") + time_line("DTSTART", clocks[5], "10T1500")
-  [series, change].map(lines => "BEGIN:VEVENT\nUID:{id}\n{lines}END:VEVENT\n").join("")
+  series = [
+    time_line("DTSTART", clocks[0], "03T0900"),
+    time_line("DTEND", clocks[1], "04T1200"),
+    time_line("RDATE", clocks[2], "20T0900"),
+    time_line("EXDATE", clocks[3], "04T0900"),
+    "RRULE:FREQ=DAILY;UNTIL=20270506T080000Z",
+  ]
+
+  change = [
+    time_line("RECURRENCE-ID", clocks[4], "05T0900"),
+    time_line("DTSTART", clocks[5], "10T1500"),
+  ]
+  event("UID:{id} {series.join(" ")}") + event("UID:{id} {change.join(" ")}")
 }
 
 fn calendar_text(number: Int, drawn: DrawnCalendar) -> Text {
-  var text = "BEGIN:VCALENDAR\n"
-  for at, clocks in drawn.sessions { text.add(session_text("{number}.{at}", clocks)) }
-  for at, kind in drawn.zones { text.add(zone_text(names[at], kind)) }
-  if drawn.again is some(kind) { text.add(zone_text(names[0], kind)) }
-  text + "END:VCALENDAR\n"
+  var parts = List<Text>()
+  for at, clocks in drawn.sessions { parts.push(session_text("{number}.{at}", clocks)) }
+  for at, kind in drawn.zones { parts.push(kind.zone(names[at])) }
+  if drawn.again is some(kind) { parts.push(kind.zone(names[0])) }
+  calendar(parts)
 }
 
 fn parse(input: [u8]) -> Schedule {
@@ -82,8 +87,7 @@ test "joining calendars moves no occurrence" (first: DrawnCalendar, others: Few<
   expect parse(writer.format(conference, 0)) == conference
 }
 
-fn calendar(parts: [Text]) -> Text { "BEGIN:VCALENDAR\n{parts.join("")}END:VCALENDAR\n" }
-fn z(kind: Kind) -> Text { zone_text("Z", kind) }
+fn z(kind: Kind) -> Text { kind.zone("Z") }
 
 // Lists each zone with its latest offset in hours, and then any warnings.
 fn naming(calendars: [Text]) -> List<Text> {
@@ -109,7 +113,7 @@ test "definitions that are imported as the same lines are one zone" {
     ("+0300", "+030000"),
     ("FREQ=YEARLY;BYMONTH=5", "bymonth=05;interval=1;freq=yearly;wkst=mo"),
     ("20300504T000000Z", "20300504"),
-    ("TZID:Z", "TZID:Z\nLAST-MODIFIED:20270101T000000Z"),
+    ("TZID:Z", "TZID:Z\r\nLAST-MODIFIED:20270101T000000Z"),
   )
 
   expect naming([calendar([yearly]), calendar([yearly.replace(written, replacement)])]) == ["Z: 3"]
@@ -118,10 +122,10 @@ test "definitions that are imported as the same lines are one zone" {
 test "a new name is never one that the file defines or uses, anywhere" {
   start = time_line("DTSTART", :second, "03T0900")
   other = each(
-    zone_text("Z (2)", :shifting),
-    zone_text("Z (2)", :monthly),
-    "BEGIN:VEVENT\nUID:a\n{start}END:VEVENT\n",
-    "BEGIN:VTODO\n{start}END:VTODO\n",
+    Kind.shifting.zone("Z (2)"),
+    Kind.monthly.zone("Z (2)"),
+    event("UID:a {start}"),
+    written_out("BEGIN:VTODO {start} END:VTODO"),
   )
 
   found = naming([calendar([z(:east)]), calendar([z(:west)]), calendar([other])])
@@ -137,7 +141,7 @@ test "a calendar's second definition is left out, and takes no name" {
     == ["Z: 9", "Z (2): -5", renamed("Z (2)"), second]
 }
 
-const talk = "BEGIN:VEVENT\nUID:a\nDTSTART;TZID=Z:20270503T090000\nEND:VEVENT\n"
+const talk: Text = event("UID:a DTSTART;TZID=Z:20270503T090000")
 
 test "a calendar that doesn't define a zone gets the file's first, even from further on" {
   calendars = [
@@ -162,7 +166,7 @@ test "a calendar whose own zone is left out doesn't get another's" {
 
 test "UTC stays UTC, even where its definition is left out" {
   defined = z(:east).replace("TZID:Z", "TZID:UTC").replace("+0900", "+0000")
-  empty = "BEGIN:VTIMEZONE\nTZID:UTC\nEND:VTIMEZONE\n"
+  empty = written_out("BEGIN:VTIMEZONE TZID:UTC END:VTIMEZONE")
   expect listed(parse(calendar([defined]) + calendar([empty, talk.replace("=Z", "=UTC")])))
     == ["2027-05-03 09:00 +00:00\t2027-05-03 09:00 +00:00\t\t\t\ta\t\n"]
 }

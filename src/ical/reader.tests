@@ -1,22 +1,28 @@
 import /src/dates
 import /src/expansion { Period }
 import /src/samples { day }
+import ./sample_calendars { calendar_of, fixed_zone, written_out }
 
 const example: [u8] = embed "../../examples/conference.ics"
 
-// Reads events, each given as its lines with spaces between them, in a calendar that defines the
-// zone B. Returns the starts in 2027 in UTC, and then any warnings.
-fn outcome(events: [Str]) -> Text {
-  head = example.utf8_lossy().cut_text("BEGIN:VEVENT").0.replace("Europe/Berlin", "B")
-  body = events.map(event => "BEGIN:VEVENT\n{event.replace(" ", "\n")}\nEND:VEVENT\n").join("")
+// Reads events, each given as short lines, under the example's head, with its zone renamed to B.
+// Returns the starts in 2027 in UTC, and then any warnings.
+fn outcome(events: [Text]) -> Text {
+  before_events = example.utf8_lossy().cut_text("BEGIN:VEVENT").0.replace("Europe/Berlin", "B")
+  head = before_events.cut_text("VERSION:2.0\r\n").1 else panic("the example has a version")
   var warnings = Warnings()
-  conference = parse("{head}{body}END:VCALENDAR", edit warnings) catch problem {
+  conference = parse(calendar_of(events, head), edit warnings) catch problem {
     return "error: {problem.message}"
   }
 
   starts = expansion.expand(conference, Period { from: day("2027-01-01"), to: day("2027-12-31") })
     .map(each => dates.wall_text(each.start).replace("2027-", ""))
   ([starts.join(", ")] + warnings.list().map(warning => warning.message)).join(" | ")
+}
+
+fn sessions_in(calendar: Str) -> List<Session> {
+  var warnings = Warnings()
+  parse(calendar, edit warnings).sessions
 }
 
 const daily = "UID:a DTSTART;TZID=B:20270327T090000 RRULE:FREQ=DAILY;COUNT=3"
@@ -118,7 +124,7 @@ test "a version that's been replaced makes no difference, whatever it holds" {
     [other, "{current} SEQUENCE:10", "{replaced} SEQUENCE:9"],
   )
 
-  expect outcome(events.map(event => event[..]))
+  expect outcome(events)
     == "03-27 08:00, 03-29 07:00, 04-01 12:00 | another event with this {key} replaces this one"
 }
 
@@ -129,9 +135,9 @@ test "changes without their series still appear" {
 }
 
 test "only a session whose series is in the file has a series event" {
-  lone = "BEGIN:VEVENT UID:b RECURRENCE-ID:20270329T070000Z END:VEVENT"
-  whole = "BEGIN:VEVENT UID:a DTSTART:20270329T070000Z END:VEVENT {lone.replace("UID:b", "UID:a")}"
-  sessions = sessions_in(["BEGIN:VCALENDAR", whole, lone, "END:VCALENDAR"])
+  change = "RECURRENCE-ID:20270329T070000Z"
+  events: List<Text> = ["UID:a DTSTART:20270329T070000Z", "UID:a {change}", "UID:b {change}"]
+  sessions = sessions_in(calendar_of(events))
   expect sessions.map(session => session.has_series_event) == [true, false]
 }
 
@@ -172,8 +178,7 @@ test "a session whose dates can't be worked out is left out, and the others aren
     ),
   )
 
-  all = events + ["UID:b DTSTART:20270101"]
-  expect outcome(all.map(event => event[..]))
+  expect outcome(events + ["UID:b DTSTART:20270101"])
     == "01-01 00:00 | the session `a` is left out: {reason}"
 }
 
@@ -247,10 +252,7 @@ test "a damaged part of a rule stops the reading" {
 // Returns the mistake in a calendar with these lines, or its warnings.
 fn complaint(lines: Str) -> Text {
   var warnings = Warnings()
-  _ = parse(
-    "BEGIN:VCALENDAR\n{lines.replace(" ", "\n")}\nEND:VCALENDAR",
-    edit warnings,
-  ) catch problem {
+  _ = parse(written_out("BEGIN:VCALENDAR {lines} END:VCALENDAR"), edit warnings) catch problem {
     return "error: {problem.message}"
   }
 
@@ -267,10 +269,8 @@ test complaint {
 }
 
 test "an id that's made up never joins two sessions" {
-  var warnings = Warnings()
-  events = ["", "UID:line-2\n"].map(id => "BEGIN:VEVENT\n{id}DTSTART:20270101\nEND:VEVENT\n")
-  conference = parse("BEGIN:VCALENDAR\n{events.join("")}END:VCALENDAR", edit warnings)
-  expect conference.sessions.map(session => session.id) == ["line-2+", "line-2"]
+  sessions = sessions_in(calendar_of(["DTSTART:20270101", "UID:line-3 DTSTART:20270101"]))
+  expect sessions.map(session => session.id) == ["line-3+", "line-3"]
 }
 
 // Ways to write a time. The calendar below defines B, and not Mars.
@@ -288,11 +288,6 @@ fn Clock.line(self, name: Str, day_of_may: Int) -> Text {
   "{name}{@parameter}:2027050{day_of_may}{@ending}"
 }
 
-fn zone_lines(name: Str) -> Text {
-  "BEGIN:VTIMEZONE TZID:{name} BEGIN:STANDARD DTSTART:19700101T000000 TZOFFSETFROM:+0000"
-    + " TZOFFSETTO:+0000 END:STANDARD END:VTIMEZONE"
-}
-
 // A series with every kind of time, a change, and an old version of that change that can't be read.
 fn calendar_lines(own: Clock, changed: Clock) -> List<Text> {
   times = [("DTSTART", 1), ("DTEND", 2), ("EXDATE", 2), ("RDATE", 5)].map(
@@ -300,18 +295,12 @@ fn calendar_lines(own: Clock, changed: Clock) -> List<Text> {
   )
   id = own.line("RECURRENCE-ID", 3)
   events = [
-    "{times.join(" ")} RRULE:FREQ=DAILY;COUNT=3 SUMMARY:Yoga",
-    "{id} DTSTART;TZID=Pluto:20270506T090000 DTEND;TZID=B:20270507T090000",
-    "{id} {changed.line("DTSTART", 7)} DURATION:P1D SEQUENCE:1",
-  ].map(event => "BEGIN:VEVENT UID:a {event} END:VEVENT")
+    "UID:a {times.join(" ")} RRULE:FREQ=DAILY;COUNT=3 SUMMARY:Yoga",
+    "UID:a {id} DTSTART;TZID=Pluto:20270506T090000 DTEND;TZID=B:20270507T090000",
+    "UID:a {id} {changed.line("DTSTART", 7)} DURATION:P1D SEQUENCE:1",
+  ]
 
-  "BEGIN:VCALENDAR {zone_lines("B")} {events.join(" ")} END:VCALENDAR".words()
-    .map(line => copy line)
-}
-
-fn sessions_in(lines: [Text]) -> List<Session> {
-  var warnings = Warnings()
-  parse(lines.join(" ").replace(" ", "\n"), edit warnings).sessions
+  calendar_of(events, fixed_zone("B", "+0000")).lines().map(line => copy line)
 }
 
 // Lists ways to add something to this line, or after it, that has no bearing on dates.
@@ -342,22 +331,23 @@ test "nothing that has no bearing on dates removes or alters a session, wherever
   added: Clock,
 ) {
   lines = calendar_lines(own, changed)
-  expected = sessions_in(lines)
+  expected = sessions_in(written_out(lines.join(" ")))
   if (own == :undefined) == (changed == :undefined) { expect expected.size == 1 }
   for at in 0..lines.size - 1 {
     for altered in with_additions(lines[at], added) {
-      expect sessions_in(lines[..at] + [altered] + lines[at + 1..]) == expected
+      short = (lines[..at] + [altered] + lines[at + 1..]).join(" ")
+      expect sessions_in(written_out(short)) == expected
     }
   }
 }
 
 test "a DTEND in UTC is read the same way however that's written, beside any start" {
   start = each(Clock.all).line("DTSTART", 1)
-  definitions = each("", "{zone_lines("UTC")} {zone_lines("Etc/UTC")}")
-  [plain, named] = [Clock.utc, each(Clock.named_utc, :etc_utc)].map(end => sessions_in([
-    "BEGIN:VCALENDAR {zone_lines("B")} {definitions}",
-    "BEGIN:VEVENT UID:a {start} {end.line("DTEND", 2)} END:VEVENT END:VCALENDAR",
-  ])) else panic("there are two")
+  definitions =
+    fixed_zone("B", "+0000") + each("", fixed_zone("UTC", "+0000") + fixed_zone("Etc/UTC", "+0000"))
+  [plain, named] = [Clock.utc, each(Clock.named_utc, :etc_utc)].map(end => {
+    sessions_in(calendar_of(["UID:a {start} {end.line("DTEND", 2)}"], definitions))
+  }) else panic("there are two")
 
   expect plain.size == 1 and named == plain
 }
