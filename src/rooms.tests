@@ -1,17 +1,14 @@
-import ./expansion { Period }
 import ./ical/reader as ical_reader
 import ./ical/writer as ical_writer
 import ./listing
 import ./problems { Warnings }
 import ./round_trip { DrawnSession, Few }
-import ./samples { berlin, day }
 
 // Lists the occurrences in and around the years in which drawn sessions start. The time that one
 // was moved from is given as an instant.
 fn listed(conference: Schedule, room: Str?) -> List<Text> {
   var lines = List<Text>()
-  for year in ["0000", "2027", "9999"] {
-    period = Period { from: day("{year}-01-01") - 2, to: day("{year}-12-31") + 2 }
+  for period in round_trip.drawn_periods() {
     var all = expansion.expand(conference, period)
     if room is some(name) { all = sheet(all, conference, name) }
     for each in all {
@@ -28,8 +25,7 @@ fn listed(conference: Schedule, room: Str?) -> List<Text> {
 test "a room's calendar lists the same as its sheet, and has no other room" (
   drawn: Few<DrawnSession>,
 ) {
-  known: Zones =
-    Map.of_pairs([("Berlin", berlin()), (round_trip.odd_name, berlin()), ("UTC", berlin())])
+  known = round_trip.drawn_zones()
   var conference = Schedule { zones: known }, names = Set<Text>()
   for number, each in drawn {
     session = round_trip.session_of(number, each, known)

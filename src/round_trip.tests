@@ -1,5 +1,6 @@
 // Generated schedules have to come back from both formats exactly as they were.
 import ./dates
+import ./expansion { Period }
 import ./ical/reader as ical_reader
 import ./ical/writer as ical_writer
 import ./matching
@@ -36,7 +37,7 @@ pub table Date | text: Str {
   last         | "9999-12-31"
 }
 
-pub const odd_name = " (UTC+01:00) \"Berlin\"; Bern, Rom\\n^n"
+const odd_name = " (UTC+01:00) \"Berlin\"; Bern, Rom\\n^n"
 
 pub type Clock = berlin | odd_name | named_utc | utc | floating | all_day
 pub type Small = Int where 0 <= it <= 7
@@ -61,6 +62,20 @@ pub data DrawnSession {
   rule: Rule?,
   extra: Few<DrawnTime>,
   exceptions: Few<(Small, DrawnDetails?)>,  // Which occurrence, and its change if it isn't skipped.
+}
+
+// The zones that drawn times can be in.
+pub fn drawn_zones() -> Zones {
+  zone = berlin()
+  Map.of_pairs([("Berlin", zone), (odd_name, zone), ("UTC", zone)])
+}
+
+// The years in which drawn sessions start, and the days around them.
+pub fn drawn_periods() -> List<Period> {
+  ["0000", "2027", "9999"].map(year => Period {
+    from: day("{year}-01-01") - 2,
+    to: day("{year}-12-31") + 2,
+  })
 }
 
 fn text_of(pieces: [Piece]) -> Text { pieces.map(piece => piece.text).join("") }
@@ -123,7 +138,7 @@ pub fn session_of(number: Int, drawn: DrawnSession, known: Zones) -> Session {
 }
 
 test "a schedule survives both formats" (name: Few<Piece>, drawn: Few<DrawnSession>) {
-  known: Zones = Map.of_pairs([("Berlin", berlin()), (odd_name, berlin()), ("UTC", berlin())])
+  known = drawn_zones()
   var conference = Schedule { name: text_of(name), zones: known }
   for number, session in drawn { conference.sessions.push(session_of(number, session, known)) }
 

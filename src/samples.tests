@@ -1,6 +1,9 @@
 // Values that several modules' tests share.
 import ./dates { Day, Wall }
+import ./problems { Warnings }
 import ./recurrence { NthWeekday, Rule }
+import ./schedule { Schedule }
+import ./timetable/reader as timetable_reader
 import ./zones { Observance, Offset, Zone, Zones }
 
 pub fn day(text: Str) -> Day { dates.parse_day(text) else panic("not a date") }
@@ -8,6 +11,11 @@ pub fn day(text: Str) -> Day { dates.parse_day(text) else panic("not a date") }
 // Reads "2027-03-28 02:00".
 pub fn wall(text: Str) -> Wall {
   dates.midnight(day(text[..10])) + (dates.parse_clock(text[11..]) else panic("not a time"))
+}
+
+pub fn read_timetable(text: Str) -> Schedule {
+  var warnings = Warnings()
+  timetable_reader.parse(text, edit warnings)
 }
 
 // Berlin's rules up to 2030. In 2027 its clocks change on March 28 and October 31.

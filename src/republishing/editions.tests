@@ -1,5 +1,5 @@
 // Most of these publish one timetable, and then republish another against it.
-import /src/expansion { Occurrence, Period }
+import /src/expansion { Occurrence }
 import /src/exporting
 import /src/ical/reader as ical_reader
 import /src/ical/writer as ical_writer
@@ -7,13 +7,7 @@ import /src/listing
 import /src/problems { Warnings }
 import /src/refusals { Refusal }
 import /src/round_trip { DrawnSession, Few }
-import /src/samples
-import /src/timetable/reader as timetable_reader
-
-fn read_timetable(text: Str) -> Schedule {
-  var warnings = Warnings()
-  timetable_reader.parse(text, edit warnings)
-}
+import /src/samples { read_timetable }
 
 fn exported(timetable: Str) -> Text {
   ical_writer.format(read_timetable(timetable), 0).utf8_lossy()
@@ -255,12 +249,8 @@ pub type Edit = none_made | deleted | retitled | exceptions_dropped | renumbered
 
 // The first session is never deleted, so that there's always one in common.
 pub fn timetable_after(drawn: [DrawnSession], edits: [Edit; 4], is_rezoned: Bool) -> Schedule {
-  berlin = samples.berlin()
-  known: Zones = Map.of_pairs([
-    ("Berlin", if is_rezoned { samples.samoa() } else { berlin }),
-    (round_trip.odd_name, berlin),
-    ("UTC", berlin),
-  ])
+  var known = round_trip.drawn_zones()
+  if is_rezoned { known["Berlin"] = samples.samoa() }
 
   var sessions = read_timetable(fair).sessions
   for at, each in drawn {
@@ -288,13 +278,8 @@ pub fn timetable_after(drawn: [DrawnSession], edits: [Edit; 4], is_rezoned: Bool
 
 // Lists the occurrences in and around the years in which drawn sessions start.
 pub fn listed(conference: Schedule) -> List<Text> {
-  years = ["0000", "2027", "9999"].map(year => Period {
-    from: samples.day("{year}-01-01") - 2,
-    to: samples.day("{year}-12-31") + 2,
-  })
-
-  years
-    .flat_map(year => expansion.expand(conference, year))
+  round_trip.drawn_periods()
+    .flat_map(period => expansion.expand(conference, period))
     .map(each => line(each, conference))
     .sorted()
 }

@@ -4,12 +4,7 @@ import /src/ical/writer as ical_writer
 import /src/problems { Warnings }
 import /src/refusals { Refusal }
 import /src/round_trip { DrawnSession, Few }
-import /src/timetable/reader as timetable_reader
-
-fn read_timetable(text: Str) -> Schedule {
-  var warnings = Warnings()
-  timetable_reader.parse(text, edit warnings)
-}
+import /src/samples { read_timetable }
 
 fn as_published(conference: Schedule) -> Contents {
   var warnings = Warnings()
