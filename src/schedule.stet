@@ -44,11 +44,11 @@ pub data Schedule { name: Text = "", zones: Zones = Map(), sessions: List<Sessio
 
 // The length is kept, unless the move is between a whole day and a time of day.
 pub fn Details.moved_to(self, start: Time) -> Details {
-  is_same_kind = (start.basis is :all_day) == (@start.basis is :all_day)
+  keeps_length = start.basis.agrees_on_all_day(@start.basis)
   Details {
     ..self,
     start,
-    length: if is_same_kind { @length } else { start.basis.default_length() },
+    length: if keeps_length { @length } else { start.basis.default_length() },
   }
 }
 

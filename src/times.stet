@@ -27,6 +27,11 @@ pub fn Basis.is_same_kind(self, other: Basis) -> Bool {
   self == other or (@is_fixed() and other.is_fixed())
 }
 
+// Returns true if both are all-day, or both have a time of day.
+pub fn Basis.agrees_on_all_day(self, other: Basis) -> Bool {
+  (self is :all_day) == (other is :all_day)
+}
+
 // The length of a session that doesn't give one.
 pub fn Basis.default_length(self) -> Length {
   Length { days: if self is :all_day { 1 } else { 0 } }

@@ -115,8 +115,8 @@ fn read_length(event: Component, start: Time, known: Zones, edit warnings: Warni
   }
 
   written = read_time(property, known, edit warnings)
-  is_same_kind = (written.basis is :all_day) == (start.basis is :all_day)
-  (true, some(end)) = (is_same_kind, matching.align(written, start)) else {
+  can_end = written.basis.agrees_on_all_day(start.basis)
+  (true, some(end)) = (can_end, matching.align(written, start)) else {
     warnings.add(
       property.line,
       "a DTEND that isn't the same kind of time as its DTSTART is left out",

@@ -34,7 +34,7 @@ fn changed_start(instant: Instant, exception: Exception, first: Time, known: Zon
   if exception.effect is :skip { return none }
 
   // An all-day occurrence isn't the same one as any that has a time of day.
-  if (original.basis is :all_day) != (first.basis is :all_day) { return none }
+  if not original.basis.agrees_on_all_day(first.basis) { return none }
   if original.basis is :zone(name) and not known.has(name) {
     return Time { wall: instant, basis: :utc }
   }

@@ -81,11 +81,11 @@ pub spec fn keeps_occurrences(exported: Session, session: Session, known: Zones)
 
 pub spec fn is_put_back(session: Session, original: Instant, known: Zones) -> Bool {
   (details, series) = (details_at(session, original), session.details)
-  is_same_kind = (details.start.basis is :all_day) == (series.start.basis is :all_day)
+  agrees_on_all_day = (details.start.basis is :all_day) == (series.start.basis is :all_day)
   session.exceptions.has(original)
     and not session.is_skipped(original)
     and session.plan().has(original, known)
     and session.plan().leaves_in_place(details.start, original, known)
     and are_alike(details, Details { ..series, start: details.start, length: details.length })
-    and (details.length == series.length or not is_same_kind)
+    and (details.length == series.length or not agrees_on_all_day)
 }

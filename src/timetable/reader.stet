@@ -245,7 +245,7 @@ fn read_list(entry: Entry, key: Str) -> List<Text> {
 
 fn read_end(entry: Entry, start: Time, defaults: Defaults, known: Zones) -> Length {
   written = read_time(entry, Defaults { ..defaults.inside(start), day: start.day() }, known)
-  if (written.basis is :all_day) != (start.basis is :all_day) { fail mismatch(entry) }
+  if not written.basis.agrees_on_all_day(start.basis) { fail mismatch(entry) }
   end = matching.align(written, start) else fail mismatch(entry)
   if end.instant(known) < start.instant(known) { fail entry.problem("this is before the start") }
 
