@@ -11,6 +11,9 @@ import ./properties
 import ./speakers
 import ./values
 
+// An event is either a change to one occurrence, or else its session's series.
+pub fn is_change(event: Component) -> Bool { event.get("RECURRENCE-ID") is not none }
+
 pub fn read_time(property: Property, known: Zones, edit warnings: Warnings) -> Time {
   claim if succeeds { gives_time(property, result, known) }
 
@@ -66,11 +69,11 @@ pub fn is_undefined(zone: Str, known: Zones) -> Bool { not known.has(zone) and n
 // These names need no definition.
 pub fn is_utc(zone: Str) -> Bool { zone is "UTC" | "Etc/UTC" }
 
-// `series` is the status of the session, if the event is a change to one.
+// `series_status` is that of the session, if the event is a change to one.
 pub fn read_details(
   event: Component,
   start: Time,
-  series: Status?,
+  series_status: Status?,
   known: Zones,
   edit warnings: Warnings,
 ) -> Details {
@@ -96,13 +99,13 @@ pub fn read_details(
     "UID DTSTART DTEND DURATION SUMMARY LOCATION DESCRIPTION URL STATUS SEQUENCE RECURRENCE-ID"
 
   // If the series isn't cancelled, a change's own status would bring back one that STATUS cancels.
-  if series == :cancelled and details.status is :cancelled {
+  if series_status == :cancelled and details.status is :cancelled {
     details.status = read_status(event, properties.own_status, edit warnings) else :cancelled
     once.add(" {properties.own_status}")
   }
 
   lists = "CONTACT ATTENDEE CATEGORIES"
-  repeatable = if event.get("RECURRENCE-ID") is none { "{lists} RRULE RDATE EXDATE" } else { lists }
+  repeatable = if is_change(event) { lists } else { "{lists} RRULE RDATE EXDATE" }
   omissions.warn_about_rest(event, Understood { once, repeatable }, edit warnings)
   details
 }

@@ -24,8 +24,8 @@ data Reference { line: Int, time: Time, change: Component? }
 // versions of one change.
 pub fn read_session(id: Str, group: [Component], known: Zones, edit warnings: Warnings) -> Session {
   // Every occurrence that one of the series' EXDATEs names is skipped.
-  claim if succeeds and any event in group { is_master(event) } {
-    any master in group { is_master(master) and keeps_exdates(result, master, known) }
+  claim if succeeds and any event in group { is_series(event) } {
+    any series in group { is_series(series) and keeps_exdates(result, series, known) }
   }
 
   // Every occurrence that a RECURRENCE-ID names is changed, or else skipped.
@@ -44,20 +44,20 @@ pub fn read_session(id: Str, group: [Component], known: Zones, edit warnings: Wa
 
   check_zones(group, known)
   changes = read_changes(group, known, edit warnings)
-  master = group.first_where(event => event.get("RECURRENCE-ID") is none) else {
+  series = group.first_where(event => not events.is_change(event)) else {
     var session = read_stand_in(id, changes, known)
     add_exceptions(edit session, changes, known, edit warnings)
     proof changes_are_kept(session, changes, group, known)
     return session
   }
 
-  references = read_skips(master, known, edit warnings) + changes
-  var session = read_master(id, master, known, edit warnings)
+  references = read_skips(series, known, edit warnings) + changes
+  var session = read_series(id, series, known, edit warnings)
   add_exceptions(edit session, references, known, edit warnings)
 
   // The references are the group's changes and the series' EXDATEs, so both are kept.
   proof changes_are_kept(session, references, group, known)
-  proof exdates_are_kept(session, references, master, known)
+  proof exdates_are_kept(session, references, series, known)
   session
 }
 
@@ -95,7 +95,7 @@ fn read_changes(group: [Component], known: Zones, edit warnings: Warnings) -> Li
 
   claim if succeeds {
     every event in group {
-      is_master(event) or any change in result { is_change_of(event, change, known) }
+      is_series(event) or any change in result { is_change_of(event, change, known) }
     }
   }
 
@@ -126,7 +126,7 @@ fn check_zones(group: [Component], known: Zones) {
 
 // Lists the TZIDs on which an event's times depend.
 fn zones_named(event: Component) -> List<Text> {
-  is_change = event.get("RECURRENCE-ID") is not none
+  is_change = events.is_change(event)
   var names = List<Text>(), seen = Set<Text>()
   for property in event.properties {
     is_read = match property.name {
@@ -145,7 +145,7 @@ fn zones_named(event: Component) -> List<Text> {
   names
 }
 
-fn read_master(id: Str, event: Component, known: Zones, edit warnings: Warnings) -> Session {
+fn read_series(id: Str, event: Component, known: Zones, edit warnings: Warnings) -> Session {
   claim if succeeds { result.exceptions.is_empty() }
 
   first = event.get("DTSTART") else fail LeftOut { line: event.line, reason: "it has no DTSTART" }
@@ -188,7 +188,7 @@ fn read_rule(event: Component, start: Time, known: Zones, edit warnings: Warning
 // Returns none if the event isn't a change to one occurrence.
 fn read_change(event: Component, known: Zones, edit warnings: Warnings) -> Reference? {
   claim if succeeds {
-    if result is some(change) { is_change_of(event, change, known) } else { is_master(event) }
+    if result is some(change) { is_change_of(event, change, known) } else { is_series(event) }
   }
 
   property = try event.get("RECURRENCE-ID")
@@ -207,7 +207,7 @@ fn read_change(event: Component, known: Zones, edit warnings: Warnings) -> Refer
 fn read_new_details(
   event: Component,
   unmoved: Time,
-  series: Status?,
+  series_status: Status?,
   known: Zones,
   edit warnings: Warnings,
 ) -> Details {
@@ -220,7 +220,7 @@ fn read_new_details(
 
   start =
     event.get("DTSTART").map(moved => events.read_time(moved, known, edit warnings)) else unmoved
-  events.read_details(event, start, series, known, edit warnings)
+  events.read_details(event, start, series_status, known, edit warnings)
 }
 
 // Returns a series for changes that have none in the file. They come newest first.

@@ -1,7 +1,7 @@
 // What a series' EXDATEs and RECURRENCE-IDs ask for, in the words that its claims use.
 part of series
 
-spec fn is_master(event: Component) -> Bool { event.get("RECURRENCE-ID") is none }
+spec fn is_series(event: Component) -> Bool { event.get("RECURRENCE-ID") is none }
 
 spec fn is_exdate_of(event: Component, time: Time, known: Zones) -> Bool {
   any property in event.properties { lists_exdate(property, time, known) }
@@ -54,7 +54,7 @@ spec fn asks_for(
 ) -> Bool {
   any time: Time {
     plan.names(time, original, known) and match effect {
-      :skip => is_master(event) and is_exdate_of(event, time, known)
+      :skip => is_series(event) and is_exdate_of(event, time, known)
       :change(details) => is_recurrence_id_of(event, time, known)
         and is_new_start(event, plan, original, details.start, known)
     }
@@ -95,7 +95,7 @@ proof fn changes_are_kept(
 ) {
   require applies(session, references, known)
   require every event in group {
-    is_master(event) or any change in references { is_change_of(event, change, known) }
+    is_series(event) or any change in references { is_change_of(event, change, known) }
   }
 
   claim every event in group { keeps_change(session, event, known) }
