@@ -4,7 +4,7 @@ import ./dates { Instant }
 import ./expansion { Occurrence }
 import ./schedule { Details, Exception, Schedule, Session }
 import ./specs/clocks
-import ./specs/versions { details_at }
+import ./specs/session_versions { details_at }
 import ./stand_ins
 import ./zones { Zones }
 

@@ -5,7 +5,7 @@ import ./content { Component }
 import ./joined
 import ./omissions { LeftOut, Understood }
 import ./series
-import ./versions
+import ./event_versions
 
 // A file's schedule, and what republishing has to know about the parts that aren't in it.
 pub data Contents {
@@ -49,8 +49,8 @@ pub fn parse_contents(input: [u8], edit warnings: Warnings) -> Contents {
   var sessions = List<Session>(), left_out = List<Text>()
   var highest_revisions = Map<Text, Revision>()
   for id, group in group_by_id(events, edit warnings) {
-    current = versions.current(group, edit warnings)
-    highest_revisions[id] = versions.highest_revision(current)
+    current = event_versions.current(group, edit warnings)
+    highest_revisions[id] = event_versions.highest_revision(current)
     session = series.read_session(id, current, known, edit warnings) catch LeftOut(cause) {
       warnings.add(cause.line, "the session `{id}` is left out: {cause.reason}")
       left_out.push(id)

@@ -96,7 +96,7 @@ test "an old version in an undefined zone doesn't take the current one with it" 
 test "another program's parameter doesn't make an old version of a change count" {
   old_version = "UID:a RECURRENCE-ID;X-A=b;TZID=B:20270328T090000 DTSTART;TZID=Mars:20270105T090000"
   expect outcome([daily, old_version, moved])
-    == "03-27 08:00, 03-29 07:00, 04-01 12:00 | {versions.replaced_change}"
+    == "03-27 08:00, 03-29 07:00, 04-01 12:00 | {event_versions.replaced_change}"
 }
 
 test "a version that's been replaced makes no difference, whatever it holds" {

@@ -15,7 +15,7 @@ import ./events
 import ./omissions { LeftOut }
 import ./properties
 import ./rules
-import ./versions
+import ./event_versions
 
 // An EXDATE, or the RECURRENCE-ID of the event in `change`.
 data Reference { line: Int, time: Time, change: Component? }
@@ -273,7 +273,7 @@ fn add_exceptions(
     match session.change(original, change, known) {
       :changed => {}
       :was_skipped => warnings.add(line, problems.skipped_and_changed)
-      :was_changed => warnings.add(line, versions.replaced_change)
+      :was_changed => warnings.add(line, event_versions.replaced_change)
     }
   }
 }

@@ -5,7 +5,7 @@ import /src/ical/reader { Contents }
 import /src/dates { Instant }
 import /src/rooms
 import /src/schedule { Session }
-import /src/specs/versions { revision_at }
+import /src/specs/session_versions { revision_at }
 import /src/times { Time }
 import /src/zones { Zones }
 

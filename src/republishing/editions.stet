@@ -2,7 +2,7 @@
 import /src/ical/reader { Contents }
 import /src/rooms { is_only_in }
 import /src/schedule { Revision, Schedule, Session }
-import /src/specs/versions { is_above, is_never_below, keeps_occurrences }
+import /src/specs/session_versions { is_above, is_never_below, keeps_occurrences }
 import /src/zones { Zones }
 import ./carried_zones
 import ./revisions
@@ -197,8 +197,8 @@ spec fn is_withdrawn_in(edition: Edition, earlier: Session) -> Bool {
 spec fn reaches_apps(later: Session, known: Zones, earlier: Session, earlier_zones: Zones) -> Bool {
   is_never_below(later, earlier)
     and (is_above(later, earlier)
-      or (versions.have_same_events(later, earlier)
-        and versions.have_same_zones(earlier, known, earlier_zones)))
+      or (session_versions.have_same_events(later, earlier)
+        and session_versions.have_same_zones(earlier, known, earlier_zones)))
 }
 
 spec fn is_withdrawal(later: Session, earlier: Session) -> Bool {

@@ -2,7 +2,9 @@
 // that it has.
 import /src/dates { Instant }
 import /src/schedule { Revision, Session }
-import /src/specs/versions { has_revision, have_same_events, is_at_least, is_at_most, revision_at }
+import /src/specs/session_versions {
+  has_revision, have_same_events, is_at_least, is_at_most, revision_at,
+}
 import /src/zones { Zones }
 
 pub const limit = 2_147_483_647  // iCalendar's.
@@ -19,7 +21,7 @@ pub fn is_revised(
 ) -> Bool {
   claim result
     != (have_same_events(session, published)
-      and versions.have_same_zones(session, known, published_zones))
+      and session_versions.have_same_zones(session, known, published_zones))
 
   with_revision(session, 0) != with_revision(published, 0) or session.zone_names().any(name => {
     known.get(name)?.observances != published_zones.get(name)?.observances
@@ -58,7 +60,10 @@ pub fn kept(take session: Session, published: Session) -> Session {
   }
 
   // An occurrence with no change here has none in `published`, so the series covers it.
-  prove every original: Instant { versions.have_same_exception(session, published, original) }
+  prove every original: Instant {
+    session_versions.have_same_exception(session, published, original)
+  }
+
   session.details.revision =
     higher(session.details.revision, published.details.revision, session.id)
   for original, edit exception in session.exceptions {

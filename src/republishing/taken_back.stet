@@ -3,14 +3,14 @@
 import /src/dates { Instant }
 import /src/matching
 import /src/schedule { Exception, Session }
-import /src/specs/versions
+import /src/specs/session_versions
 import /src/times { Time }
 import /src/zones { Zones }
 
 // Adds an empty change for each occurrence that's changed in `published`, and is still planned with
 // no change or skip.
 pub fn put_back(edit session: Session, published: Session, known: Zones) {
-  claim versions.keeps_occurrences(session, old session, known)
+  claim session_versions.keeps_occurrences(session, old session, known)
   claim session.details == old session.details
 
   first = session.details.start
@@ -19,7 +19,7 @@ pub fn put_back(edit session: Session, published: Session, known: Zones) {
   })
 
   for found in matching.find_all(session, references, known) {
-    invariant versions.keeps_occurrences(session, old session, known)
+    invariant session_versions.keeps_occurrences(session, old session, known)
 
     original = found?.first() else continue
     unchanged = session.details.moved_to(session.unmoved_start(original, known))
