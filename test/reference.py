@@ -13,6 +13,7 @@ import subprocess
 import sys
 from dataclasses import dataclass, replace
 from datetime import date, datetime, timedelta
+from enum import Enum, auto
 
 sys.dont_write_bytecode = True
 from model import ALL_DAY, DAY, FLOATING, LAST_DAY, UNITS, UTC, ZONES, Clock, Rule, Zone, midnight
@@ -122,16 +123,26 @@ def some(rng, choices):
     return tuple(rng.sample(list(choices), rng.randint(1, 3)))
 
 
+class Days(Enum):
+    """How a rule picks its days. A part that its frequency can't have is left off."""
+    LIKE_THE_START = auto()
+    WEEKDAYS = auto()
+    NTH_WEEKDAYS = auto()
+    MONTH_DAYS = auto()
+    WEEKDAYS_BY_POSITION = auto()
+    WEEKDAYS_ON_MONTH_DAYS = auto()
+
+
 def random_rule(rng):
     rule = Rule(rng.choice(list(UNITS)), rng.choice([1, 1, 1, 2, 5]), rng.randrange(7))
-    kind = rng.randrange(6)
-    if kind in (1, 4, 5):
+    days = rng.choice(list(Days))
+    if days in (Days.WEEKDAYS, Days.WEEKDAYS_BY_POSITION, Days.WEEKDAYS_ON_MONTH_DAYS):
         rule.weekdays = some(rng, [(0, day) for day in range(7)])
-    if kind == 2 and rule.frequency in ("monthly", "yearly"):
+    if days is Days.NTH_WEEKDAYS and rule.frequency in ("monthly", "yearly"):
         rule.weekdays = some(rng, [(nth, day) for nth in (1, 2, 5, -1, -2) for day in range(7)])
-    if kind in (3, 5) and rule.frequency != "weekly":
+    if days in (Days.MONTH_DAYS, Days.WEEKDAYS_ON_MONTH_DAYS) and rule.frequency != "weekly":
         rule.month_days = some(rng, [1, 13, 28, 29, 30, 31, -1, -31])
-    if kind == 4 and rule.frequency != "daily":
+    if days is Days.WEEKDAYS_BY_POSITION and rule.frequency != "daily":
         rule.positions = some(rng, [1, 2, -1, -3])
     if rng.random() < 0.25:
         rule.months = some(rng, [1, 3, 5, 10, 12])
@@ -174,14 +185,24 @@ def random_series(rng, clock):
     return [datetime.combine(day, start.time()) for day in days], rule.icalendar() + ical, rule.words() + words
 
 
+class Move(Enum):
+    """What a change's `start` gives."""
+    ANY_CLOCK = auto()
+    NO_START = auto()
+    TIME_ONLY = auto()
+    DATE_AND_TIME = auto()
+    DATE_ONLY = auto()
+    SAME_INSTANT = auto()
+
+
 def random_change(rng, session, wall):
     """Returns what becomes of the occurrence that's planned for `wall`, and the lines that say so."""
-    kind = rng.randrange(6)
-    clock = random_clock(rng) if kind == 0 else session.clock
-    moved = wall if kind == 1 else random_wall(rng, clock, wall.date() if kind == 2 else None)
-    if kind == 4:
+    move = rng.choice(list(Move))
+    clock = random_clock(rng) if move is Move.ANY_CLOCK else session.clock
+    moved = wall if move is Move.NO_START else random_wall(rng, clock, wall.date() if move is Move.TIME_ONLY else None)
+    if move is Move.DATE_ONLY:
         moved = datetime.combine(moved.date(), wall.time())
-    if kind == 5:  # Any clock's time for the same instant, with dates and floating times taken as UTC.
+    if move is Move.SAME_INSTANT:  # Any clock's time for the same instant, with dates and floating times taken as UTC.
         clock = rng.choice([rng.choice(ZONES), UTC, FLOATING, ALL_DAY])
         moved = clock.wall(session.clock.instant(wall))
         moved = midnight(moved) if clock is ALL_DAY else moved
@@ -191,12 +212,14 @@ def random_change(rng, session, wall):
         change.days, change.minutes = int(clock is ALL_DAY), 0
     for key in rng.sample(["title", "room", "speakers", "status"], 2):
         setattr(change, key, getattr(drawn, key))
-    start = f"{moved:%H:%M}" if kind == 2 and clock is not ALL_DAY else timetable_time(clock, moved, None)
-    if kind == 4:
+    start = timetable_time(clock, moved, None)
+    if move is Move.TIME_ONLY and clock is not ALL_DAY:
+        start = f"{moved:%H:%M}"
+    if move is Move.DATE_ONLY:
         start = f"{moved:%Y-%m-%d}"
     if clock is ALL_DAY and (session.clock is not ALL_DAY or rng.random() < 0.5):
         start += " all-day"
-    lines = ([] if kind == 1 else [f"start: {start}"]) + timetable_details(change, session)
+    lines = ([] if move is Move.NO_START else [f"start: {start}"]) + timetable_details(change, session)
     if rng.random() < 0.3:
         change.days, change.minutes = drawn.days, drawn.minutes
         lines.append(f"duration: {change.days}d{change.minutes}m")

@@ -11,6 +11,7 @@ import subprocess
 import sys
 from copy import deepcopy
 from dataclasses import dataclass, field, replace
+from enum import Enum, auto
 from itertools import count
 
 SKIP = None
@@ -107,25 +108,40 @@ def random_event(rng, zones):
                  rng.choice(["confirmed"] * 4 + ["tentative", "cancelled"]), rng.choice([0, 0, 0, 3, 9]))
 
 
+class Edit(Enum):
+    DELETE = auto()
+    REPLACE_SERIES = auto()
+    RECOUNT = auto()
+    RENUMBER = auto()
+    DEFINE_ZONE = auto()
+    CLEAR_EXCEPTIONS = auto()
+    CHANGE_OR_SKIP = auto()
+
+
+EDITS = list(Edit) + [Edit.CHANGE_OR_SKIP] * 2  # That one is drawn three times as often.
+
+
 def edit(rng, sessions, zones):
     uid = f"s{rng.randrange(8)}"
     if uid not in sessions:
         sessions[uid] = Session(random_event(rng, zones), 3, {})
-    session, kind = sessions[uid], rng.randrange(9)
-    if kind == 0 and uid != "s0":
+    session, kind = sessions[uid], rng.choice(EDITS)
+    if kind is Edit.DELETE and uid == "s0":  # It stays, so that there's always a session in common.
+        kind = Edit.CHANGE_OR_SKIP
+    if kind is Edit.DELETE:
         del sessions[uid]
-    elif kind == 1:
+    elif kind is Edit.REPLACE_SERIES:
         session.series = random_event(rng, zones)
-    elif kind == 2:
+    elif kind is Edit.RECOUNT:
         session.days = rng.randint(1, 4)
         session.exceptions = {day: each for day, each in session.exceptions.items() if day <= session.days}
-    elif kind == 3:
+    elif kind is Edit.RENUMBER:
         rng.choice(session.events()).revision = rng.randrange(12)
-    elif kind == 4:
+    elif kind is Edit.DEFINE_ZONE:
         zones[rng.choice(["A", "B", "A (2)"])] = rng.randrange(3)
-    elif kind == 5:
+    elif kind is Edit.CLEAR_EXCEPTIONS:
         session.exceptions.clear()
-    else:
+    elif kind is Edit.CHANGE_OR_SKIP:
         session.exceptions[rng.randint(1, session.days)] = rng.choice([random_event(rng, zones)] * 3 + [SKIP])
     if rng.random() < 0.3:
         for name in set(zones).difference(*(each.clocks() for each in sessions.values())):
