@@ -17,6 +17,11 @@ pub type BadRule =
 // UNTIL is a time, and only the series' own clock can say which day that is.
 pub data Parsed { rule: Rule, until: Time? }
 
+// The claims number a rule's parts in the order that `text_of` writes them, from FREQ to WKST, as
+// `part_name` lists. FREQ is the only one that can't be left out.
+const freq_number = 0
+const part_count = 9
+
 pub fn parse(value: Str, start: Wall) -> Parsed {
   claim every wanted: Parsed {
     if spells(value, wanted) { succeeds and result == wanted }
@@ -33,9 +38,9 @@ pub fn parse(value: Str, start: Wall) -> Parsed {
   for key, argument in parts {
     invariant every wanted: Parsed {
       if spells(value, wanted) {
-        every part in 0..9 {
+        every part in 0..part_count {
           is_same_in(part, parsed, wanted)
-            or (part != 0 and any left, _ in _rest { part_number(left) == part })
+            or (part != freq_number and any left, _ in _rest { part_number(left) == part })
         }
       }
     }
@@ -97,7 +102,7 @@ fn restates_start(key: Str, argument: Str, start: Wall) -> Bool {
 fn apply_part(edit parsed: Parsed, key: Str, argument: Str) -> Bool {
   claim every wanted: Parsed {
     if key != "FREQ" and spells_argument(argument, part_number(key), wanted) {
-      succeeds and result and every part in 0..9 {
+      succeeds and result and every part in 0..part_count {
         is_same_in(part, parsed, if part == part_number(key) { wanted } else { old parsed })
       }
     }
@@ -306,7 +311,7 @@ fn text_of(parsed: Parsed) -> Text {
 }
 
 fn frequency_part(parsed: Parsed) -> Text {
-  claim spells_parts(result.parts(';'), parsed, 1)
+  claim spells_parts(result.parts(';'), parsed, freq_number + 1)
 
   name = parsed.rule.frequency.name.upper_ascii()
 
@@ -331,7 +336,7 @@ fn list_text(items: [Text]) -> Text {
 // Adds nothing if the argument is empty.
 fn add_part(edit text: Text, key: Str, argument: Str, parsed: ProofOnly<Parsed>) {
   spec part = part_number(key)
-  proved require 1 <= part < 9
+  proved require freq_number < part < part_count
   proved require if can_be_written(parsed) {
     spells_parts(text.parts(';'), parsed, part)
       and not argument.has(';')

@@ -16,11 +16,12 @@ spec fn part_name(part: Int) -> [u8] {
   }
 }
 
+// Returns `part_count` for any other name.
 spec fn part_number(name: [u8]) -> Int {
   opaque
 
-  claim 0 <= result <= 9 and (result == 9 or name == part_name(result))
-  claim every part in 0..9 {
+  claim 0 <= result <= part_count and (result == part_count or name == part_name(result))
+  claim every part in 0..part_count {
     if name == part_name(part) { result == part }
   }
 
@@ -43,7 +44,7 @@ spec fn part_number(name: [u8]) -> Int {
   } else if name == "WKST" {
     8
   } else {
-    9
+    part_count
   }
 }
 
@@ -93,7 +94,8 @@ spec fn is_same_in(part: Int, a: Parsed, b: Parsed) -> Bool {
 }
 
 spec fn can_leave_out(part: Int, wanted: Parsed) -> Bool {
-  part != 0 and is_same_in(part, wanted, Parsed { rule: Rule { frequency: :daily }, until: none })
+  part != freq_number
+    and is_same_in(part, wanted, Parsed { rule: Rule { frequency: :daily }, until: none })
 }
 
 spec fn number_of(piece: [u8]) -> Int { part_number(piece.cut('=').0) }
@@ -114,7 +116,7 @@ spec fn spells_parts(pieces: [[u8]], wanted: Parsed, end: Int) -> Bool {
 }
 
 spec fn spells(value: [u8], wanted: Parsed) -> Bool {
-  spells_parts(value.parts(';'), wanted, 9)
+  spells_parts(value.parts(';'), wanted, part_count)
     and recurrence.is_permitted(wanted.rule)
     and (wanted.until is none or wanted.rule.limit is :forever)
 }
@@ -131,7 +133,7 @@ spec fn holds_pieces(parts: Map<Text, Text>, pieces: [[u8]], wanted: Parsed) -> 
 
 spec fn holds(parts: Map<Text, Text>, wanted: Parsed) -> Bool {
   (every name, text in parts { spells_argument(text, part_number(name), wanted) })
-    and every part in 0..9 {
+    and every part in 0..part_count {
       can_leave_out(part, wanted) or any name, _ in parts { part_number(name) == part }
     }
 }
@@ -147,7 +149,7 @@ spec fn can_be_written(parsed: Parsed) -> Bool {
 }
 
 proof fn part_is_added(before: [u8], part: Int, text: [u8], wanted: Parsed) {
-  require 1 <= part < 9, spells_parts(before.parts(';'), wanted, part)
+  require freq_number < part < part_count, spells_parts(before.parts(';'), wanted, part)
   require spells_argument(text, part, wanted), not text.has(';')
   claim spells_parts(
     (before + [';'] + (part_name(part) + ['='] + text)).parts(';'),
