@@ -1,30 +1,92 @@
 # confcal
 
-Converts a conference timetable to and from iCalendar (RFC 5545), and lists its sessions over a
-period, with repeats, exclusions and moves worked out.
+confcal is for conference organizers who keep their timetable in a plain text file. It turns that file into
+an iCalendar (RFC 5545) file for attendees' calendar apps, and keeps the calendar up to date as the timetable
+is edited. It can also turn a calendar back into a timetable, and list what's on over a period, with
+repeats, exclusions and moves worked out.
 
-Build it with `stet release -o out/confcal`, and then:
+## A first example
 
-    out/confcal export examples/conference.txt -o conference.ics
-    out/confcal import conference.ics
-    out/confcal expand conference.ics --from 2027-03-26 --to 2027-03-30
+Build the program with `stet release -o out/confcal`. Then write a timetable, and **export** it as a calendar:
+
+```sh
+cat > program.txt <<'END'
+conference: Spring Systems Conference
+timezone: UTC
+
+session: keynote@spring.example
+  title: Keynote
+  start: 2027-03-26 10:00
+  end: 11:00
+  room: Hall
+  speaker: Zoë Müller
+
+session: yoga@spring.example
+  title: Yoga
+  start: 2027-03-26 08:00
+  duration: 45m
+  room: Garden
+  repeat: daily; 3 times
+  skip: 2027-03-27
+END
+out/confcal export program.txt -o site.ics
+```
+
+That prints nothing, and site.ics is the file to publish. **List** what attendees will see in it:
+
+```sh
+out/confcal expand site.ics --from 2027-03-26 --to 2027-03-28
+```
+```text
+2027-03-26 08:00 UTC	2027-03-26 08:45 UTC	Yoga	Garden		yoga@spring.example
+2027-03-26 10:00 UTC	2027-03-26 11:00 UTC	Keynote	Hall	Zoë Müller	keynote@spring.example
+2027-03-28 08:00 UTC	2027-03-28 08:45 UTC	Yoga	Garden		yoga@spring.example
+```
+
+Now **edit** the timetable to move the last yoga to the evening, and **republish** it. With `--since`, the program
+compares it with the published calendar, and raises the revision of each session that has changed, so that
+apps take up the edit.
+
+```sh
+cat >> program.txt <<'END'
+  change: 2027-03-28
+    start: 17:30
+    room: Roof
+END
+out/confcal export program.txt --since site.ics -o site.ics
+out/confcal expand site.ics --from 2027-03-28 --to 2027-03-28
+```
+```text
+confcal: revised yoga@spring.example
+2027-03-28 17:30 UTC	2027-03-28 18:15 UTC	Yoga	Roof		yoga@spring.example	moved from 2027-03-28 08:00 UTC
+```
+
+Before you publish a real calendar, read the [limits](#limits), and [what's proved](#whats-proved-and-whats-tested).
+
+## The commands
+
+| Command | What it does |
+|-|-|
+| `export FILE` | It turns a timetable into iCalendar. It takes `--since PUBLISHED` and `--room NAME`. |
+| `import FILE` | It turns iCalendar into a timetable. |
+| `expand FILE --from DATE --to DATE` | It lists the occurrences in either format. It takes `--room NAME`. |
 
 A file of `-` is standard input, and output goes to standard output unless there's a `-o`. Warnings go
 to standard error. The exit code is 0 for success, even with warnings, 1 for a mistake in the input,
 2 for a wrong command line or a file that can't be read, and 3 if the output can't be written.
 
-`expand` reads either format. It lists the occurrences that start on the days from `--from` to `--to`,
-both included, each by its own clock. The columns have tabs between them: start, end, title, room,
-speakers, id, and notes such as `moved from 2027-03-29 08:00 +02:00`. A start is all-day, floating, or in a
-zone or UTC, and a change from one of those three kinds to another is always noted as a move. Any other
-change that keeps the same instant is noted as `changed`, even if it's in another zone.
+`expand` lists the occurrences that start on the days from `--from` to `--to`, both included, each by its own
+clock. They're in order of start, with dates and floating times taken as UTC. The columns have tabs between
+them, and are the start, end, title, room, speakers, id and notes.
 
-There's no limit on input, and odd zones can take gigabytes. One that changes its clocks every day takes
-about 70 MB. An ordinary one with daylight saving takes 0.4 MB, for each different definition in the file.
+A start is all-day, floating, or in a zone or UTC, and a change from one of those three kinds to another is
+always noted as a move. Any other change that keeps the same instant is noted as `changed`, even if it's in
+another zone.
 
 ## The timetable
 
-It's UTF-8, with `key: value` lines that nest by indentation. A line that starts with `#` is a comment.
+A timetable is UTF-8, with `key: value` lines that nest by indentation. A line that starts with `#` is a comment.
+This one defines its own time zone, as examples/conference.txt does.
 
 ```
 conference: Spring Systems Conference
@@ -67,7 +129,7 @@ domain in it.
 | `end` or `duration` | `11:00`, a date and a time, or an all-day session's last day. Or `45m`, `1h30m`, `2d` |
 | `title`, `room`, `description`, `url` | Text |
 | `speaker`, `tag` | Text, with a line for each |
-| `status` | `confirmed`, `tentative` or `cancelled`. `expand` doesn't list what's cancelled |
+| `status` | `confirmed`, `tentative` or `cancelled`. `expand` doesn't list what's cancelled, and cancelling a session cancels its changes too |
 | `revision` | A number to raise when you publish a change, so that apps take it up. `--since` does that for you |
 | `repeat` | A rule, as below |
 | `also` | One more start |
@@ -83,8 +145,9 @@ that has a time of day, add `all-day` to any change that should stay that way.
 
 **Times** are in the file's `timezone`, or inside a session in the zone of its start. To use another,
 put it after the time: a `zone` that the file defines, `UTC`, or `floating` for whatever the reader's
-local time is. A time that the clocks skip is put off by the size of the jump, and one that they
-repeat is the first of the two. `1d` runs to the same local time on the next day, and `24h` is exact.
+local time is. A time that the clocks skip is kept, and put off by the size of the jump, as erratum 4271 to
+the RFC says. One that they repeat is the first of the two. `1d` runs to the same local time on the next day,
+and `24h` is exact.
 
 **A zone** lists its clock changes, each with the local time at which it first happens, the offsets
 before and after, and a yearly `repeat` or `also` lines for later ones. A zone with no daylight saving
@@ -119,14 +182,12 @@ keeps it in X-CONFCAL-STATUS, which apps pass over and an import reads back.
 ## Republishing
 
 Attendees' apps take up an edit only if its revision is higher. So export once, and after each edit
-republish against the calendar that you last published:
-
-    out/confcal export program.txt -o site.ics
-    out/confcal export program.txt --since site.ics -o site.ics
+republish against the calendar that you last published, as the first example does.
 
 `--since PUBLISHED` is read as `import` reads it, with its warnings, and sessions are matched by id.
-Standard error gets a line such as `confcal: revised ID` for each of the first three kinds below, in the
-output's order. A mistyped id shows up as one that's `added` and one that's `withdrawn`.
+Once the calendar has been written, standard error gets a line such as `confcal: revised ID` for each of the
+first three kinds below, in the output's order. A mistyped id shows up as one that's `added` and one that's
+`withdrawn`.
 
 | A session that's | Is exported |
 |-|-|
@@ -212,77 +273,132 @@ Only a file's own bookkeeping is dropped silently: PRODID, DTSTAMP, CREATED, LAS
 X-LIC-LOCATION, and a CALSCALE, METHOD, CLASS or TRANSP that says the usual thing. A timetable's comments
 and layout don't survive a round trip.
 
+## Limits
+
+- **No real calendar app has been tried.**
+- An export without `--since` replaces the published revisions, with no warning. Apps may then pass over
+  later edits.
+- A `skip` by date also removes an `also` on that day, with no warning. To move an occurrence, use a `change`.
+- An `end` in a repeating session is an exact length, so a first night across a clock change sets the later
+  ones. If that night runs from 22:00 to 06:00 as the clocks go forward an hour, the later ones end at 05:00.
+- If you publish a move, then a `skip` in its place, and then no `skip`, an app that keeps old events can show
+  the old move.
+- Taking over another program's calendar, by importing it and republishing against it, can alter an event and
+  keep its SEQUENCE. For example, a start in a zone that the file doesn't define becomes floating. Old and
+  new subscribers may then see different things.
+- `SEQUENCE:+1` is refused, though the RFC allows it.
+- There's no limit on input, and odd zones can take gigabytes. One that changes its clocks every day takes
+  about 70 MB. An ordinary one with daylight saving takes 0.4 MB, for each different definition in the file.
+
 ## What's proved, and what's tested
 
-The proofs hold for every input, but each covers one step of a command. **Reading a whole file, passing it
-from step to step and printing the result are only tested,** apart from the pieces that are named below. So
-it's tested, and not proved, that a whole schedule survives an export and an import. The proofs don't rule
-out a crash. What they mean by a date, a rule, a clock and an occurrence is defined in src/specs/.
+The main steps are proved: working out the occurrences, numbering revisions, picking out a room, and writing
+single values so that they read back. A proof holds for every input, but it covers just one step, and doesn't
+rule out a crash.
 
-Proved:
-- **The list of occurrences.** Each one in the period appears exactly once, unless it's skipped or
-  cancelled. A moved one appears only at its new time, if that's in the period. Nothing else appears. The
-  list is in order of start, with dates and floating times taken as UTC.
-  *Only tested:* each line's end, text and notes.
-- **Rules.** A rule gives just the days that RFC 5545 does. It stops at its count or its last day, and no
-  sooner.
-- **Zones.** A zone has just the clock changes that its definition gives. A time that the clocks repeat is
-  the first of the two, and one that they skip is put off by the size of the jump.
-  *Only tested:* which of two changes at the same instant counts.
-- **Joined zones.** A zone that's added from a joined calendar keeps its definition, and alters no earlier
-  zone.
-  *Only tested:* that each calendar's times then use the right zone, so that joining moves nothing.
-- **Skips and changes,** in both formats. Each applies to just the occurrences that it names, in whichever
-  zone it's written, and a skip wins over a change. A change starts when it says, or else stays where it
-  was. In a timetable, one that gives only a date keeps its time of day.
-  *Only tested:* that a valid session is accepted, that its lines and times are read correctly, a change's
-  other details, and which of several versions of an event wins.
-- **Cancelled sessions.** Every event that's exported for one is marked as cancelled.
-  *Only tested:* that a change's own status comes back in an import.
-- **Republishing.** No published session is lost, and no revision goes down. If a session's times, details
-  or zones have changed, all its events get a higher revision than any that it had. A deleted session is
-  cancelled, and its revision is raised too, unless it was cancelled already. The timetable's occurrences
-  keep their times and details.
-  *Only tested:* that a change that you take back is undone, that a deleted session keeps its times and
-  details, that no revision is raised needlessly, the revisions of published events that are left out with
-  a warning, the report, the refusals, and that a second run changes nothing.
-- **Rooms.** A room's sheet has just that room's occurrences, in the same order. Its calendar has no event
-  in another room, even with `--since`. Picking out a room's part of the schedule keeps just the occurrences
-  that go ahead there, with their details, and keeps the conference's name and zones. Republishing a room
-  drops no published session. PUBLISHED is refused if one of the events that are read from it is in another
-  room, and otherwise is never refused as `another room` or `no session in common`.
-  *Only tested:* that the calendar has an event for each of those occurrences and for the room's cancelled
-  ones, that an unknown room is refused, and that an emptied one isn't. With `--room`, the other rules for
-  republishing are proved only from the room's part of the timetable, and the step that gives a series to
-  changes that have none is only tested.
-- **Single values.** In both formats, a date, time, offset, length, end or rule is read back just as this
-  program wrote it. So is a line of a timetable's text, and a description under its speakers.
-  *Only tested:* other ways to write them, a zone's name in iCalendar, the end of a zone's rule, and a
-  timetable's text that runs over several lines.
-- **Folding and escaping.** A line that's folded anywhere, even inside a character, is rejoined byte for
-  byte. Unescaping undoes escaping.
-  *Only tested:* that all text goes through these steps, that folds are at 75 bytes, and the escapes in tags
-  and parameters.
-- **Damaged input.** Nothing is written if a mistake is found in the input, or if PUBLISHED is refused.
-  There's no report until the calendar is written.
-  *Only tested:* that all damage is noticed, that all that's left out gets a warning, and that `-o` isn't
-  the input.
+**Reading a whole file, passing it from step to step and printing the result are only tested,** apart from the
+pieces that are named below. So it's tested, and not proved, that a whole schedule survives an export and an
+import. What the proofs mean by a date, a rule, a clock and an occurrence is defined in src/specs/.
 
-Tested:
-- All seven columns of `expand`, on random schedules, against the plain model in test/model.py. Each
-  schedule is written as a timetable and as iCalendar by the test itself, and then converted both ways.
-  The model needs only Python. Where dateutil or the time zone database is installed, it's compared
-  with them too.
-- Rules against the RFC's examples, and zones that skip a whole day or change twice within an hour.
-- That generated schedules and zones come back the same from both formats, across both clock changes.
-- That generated calendars with clashing zones list the same, alone or joined.
-- Each day's calendar and report, over random edits, against the plain model in test/republishing.py.
-  Over generated edits, also that the listing stays the timetable's and that a second run changes nothing.
-- That a room's sheet and calendar both list the model's lines for that room. Over generated moves between
-  rooms, that its published sessions are kept, their revisions rise, and a second run changes nothing.
-  Each day's report and sessions are checked too, even if the room is emptied.
-- That a property, parameter or component with no bearing on dates alters no session, when it's added at any
-  line of a calendar, on any kind of clock.
-- `|` lines under every key of a timetable.
-- The warnings, damaged input, a calendar that's cut at any byte, and that `-o` holds the old file or the new one whatever fails.
-- Size: 20,000 sessions take under a second, or about one to republish, and a daily session over all 10,000 years takes three.
+### Occurrences
+
+These are proved:
+- Each occurrence in the period is listed exactly once, in order of start, unless it's skipped or cancelled.
+  A moved one appears only at its new time, if that's in the period. Nothing else appears.
+- A rule gives just the days that RFC 5545 does. It stops at its count or its last day, and no sooner.
+- In both formats, a skip or a change applies to just the occurrences that it names, in whichever zone it's
+  written, and a skip wins over a change.
+- A change starts when it says, or else stays where it was. In a timetable, one that gives only a date keeps
+  its time of day.
+
+Each line's end, text and notes are only tested, and so are a change's other details. It's also only tested
+that a valid session is accepted, that its lines and times are read correctly, and that the right one of
+several versions of an event wins.
+
+### Zones
+
+These are proved:
+- A zone has just the clock changes that its definition gives.
+- A time that the clocks repeat is the first of the two, and one that they skip is put off by the size of the
+  jump.
+- A zone that's added from a joined calendar keeps its definition, and alters no earlier zone.
+
+It's only tested which of two changes at the same instant counts, and that each joined calendar's times use the
+right zone, so that joining moves nothing.
+
+### Writing and reading back
+
+These are proved:
+- In both formats, a date, time, offset, length, end or rule is read back just as this program wrote it. So is
+  a line of a timetable's text, and a description under its speakers.
+- A line that's folded anywhere, even inside a character, is rejoined byte for byte. Unescaping undoes
+  escaping.
+- Every event that's exported for a cancelled session is marked as cancelled.
+
+Other ways to write those values are only tested. So are a zone's name in iCalendar, the end of a zone's rule,
+a timetable's text that runs over several lines, and the escapes in tags and parameters. It's also only tested
+that all text is folded and escaped, that folds are at 75 bytes, and that a change's own status comes back in
+an import.
+
+### Republishing
+
+These are proved:
+- No published session is lost, and no revision goes down.
+- If a session's times, details or zones have changed, all its events get a higher revision than any that it
+  had. That's judged against PUBLISHED as it was read.
+- A deleted session is cancelled, and its revision is raised too, unless it was cancelled already.
+- The timetable's occurrences keep their times and details.
+
+It's only tested that a change that you take back is undone, that a deleted session keeps its times and
+details, that no revision is raised needlessly, and that a second run changes nothing. The report, the refusals
+and the revisions of published events that are left out with a warning are only tested too.
+
+### Rooms
+
+These are proved:
+- A room's sheet has just that room's occurrences, in the same order.
+- Picking out a room's part of the schedule keeps just the occurrences that go ahead there, with their
+  details, and keeps the conference's name and zones.
+- A room's calendar has no event in another room, even with `--since`, and republishing it drops no published
+  session.
+- PUBLISHED is refused if one of the events that are read from it is in another room. Otherwise it's never
+  refused as `another room` or `no session in common`.
+
+It's only tested that the calendar has an event for each of the room's occurrences, cancelled ones included,
+that an unknown room is refused, and that an emptied one isn't. With `--room`, the other rules for
+republishing are proved only from the room's part of the timetable, and the step that gives a series to changes
+that have none is only tested.
+
+### Damaged input
+
+These are proved:
+- Nothing is written if a mistake is found in the input, or if PUBLISHED is refused.
+- There's no report until the calendar is written.
+
+It's only tested that all damage is noticed, that all that's left out gets a warning, and that `-o` isn't the
+input.
+
+### What the tests try
+
+`stet prove` checks the proofs, and `stet test --scripts` runs the tests. Those that run whole commands are in
+src/commands/, by subject, and in test/.
+
+- All seven columns of `expand` are compared with the plain model in test/model.py, on random schedules, and so
+  are a room's sheet and calendar. The test itself writes each schedule in both formats, and then converts it
+  both ways. The model needs only Python, and is compared with dateutil and the time zone database where
+  they're installed.
+- Rules are compared with the RFC's examples. Zones are tried that skip a whole day or change twice within an
+  hour.
+- Generated schedules and zones have to come back the same from both formats, across both clock changes.
+  Generated calendars with clashing zones have to list the same, alone or joined.
+- Over random edits, each day's calendar and report are compared with the plain model in test/republishing.py.
+  Over generated edits, the listing has to stay the timetable's, and a second run has to change nothing.
+- Over generated moves between rooms, a room's published sessions have to be kept, their revisions have to
+  rise, and a second run has to change nothing. Each day's report and sessions are checked too, even if the
+  room is emptied.
+- A property, parameter or component with no bearing on dates is added at every line of a calendar, on every
+  kind of clock, and mustn't alter a session.
+- Other tests try the warnings, damaged input, a calendar that's cut at any byte, `|` lines under every key,
+  and the first example above. They also check that `-o` holds the old file or the new one, whatever fails.
+- Large inputs are tried too. 20,000 sessions take under a second, or about one to republish, and a daily
+  session over all 10,000 years takes three.
